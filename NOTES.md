@@ -1,0 +1,25 @@
+# Notes
+
+## Open questions about the spec
+- **What happens before the first key and after the last?** The curve holds that key's orientation
+  and reports no velocity, since a camera that spun on for ever would be a worse surprise. So the
+  speed jumps at an end, unless that end is a stop.
+- **Does a stop last?** It's an instant at rest. To stay put for a while, give two keys the same
+  orientation.
+- **What's a dropped sample compared with?** The smooth curve through the thinned keys, which is
+  what the user will play back.
+- **How few keys is "the few keys needed"?** So few that no one of them can be dropped. That isn't
+  always the smallest set.
+
+## Rules that must always hold
+1. The curve is at each key's orientation at that key's time.
+2. From the first key to the last, neither the orientation nor the angular velocity ever jumps, and
+   the velocity that I'm told is the one at which the orientation really turns.
+3. Negating any of my quaternions never changes the motion.
+4. Each step takes the shorter way, however uneven my times are, unless I ask for extra turns. Then
+   I get exactly that many.
+5. At a stop, nothing is turning.
+6. Thinned keys are some of my own keys, in their order, with the first and the last among them.
+7. Every sample that thinning drops is within my angle of the curve through the keys that it kept.
+
+## Other rules
