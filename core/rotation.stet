@@ -1,0 +1,57 @@
+// What this package needs of quaternions, beyond what extra/space has.
+import arrays
+import vectors { vec4 }
+import extra/space
+
+pub type Quat = space.Quat<F64>
+pub type Vec3 = vectors.Vec3<F64>
+
+// Returns the other quaternion for the same rotation.
+pub fn negated(q: Quat) -> Quat {
+  [x, y, z, w] = q.parts
+  Quat { parts: [-x, -y, -z, -w] }
+}
+
+// Returns the unit quaternion for the rotation that q stands for, with the same bits for q as for
+// its negation. Returns none if q is zero or isn't finite.
+pub fn standardize(q: Quat) -> Quat? {
+  if not as_vector(q).is_finite() { return none }
+  normalize(with_standard_sign(q))
+}
+
+// Returns the rotation vector, in world axes, that turns one unit quaternion to another by the
+// shorter way. An exact half turn goes about the axis whose first nonzero component is positive.
+pub fn shorter_turn(from: Quat, to: Quat) -> Vec3 {
+  // The product below can be off by a rounding error, and a pause should be perfectly still.
+  if from == to { return Vec3.zero() }
+  with_standard_sign(to.times(from.inverse())).to_rotation_vector()
+}
+
+// Returns the angle of the shorter turn between two unit quaternions, from 0 to pi. It goes by the
+// chord between them, since the usual arccosine of their dot product can't tell 1e-8 from 0.
+pub fn angle_between(a: Quat, b: Quat) -> F64 {
+  near_b = if is_opposed(a, b) { negated(b) } else { b }
+  4.0 * ((as_vector(a) - as_vector(near_b)).length() / 2.0).asin()
+}
+
+// Whether the negation of b is nearer to a than b is.
+pub fn is_opposed(a: Quat, b: Quat) -> Bool { as_vector(a).dot(as_vector(b)) < 0.0 }
+
+// Of q and its negation, returns the one whose first nonzero part is positive, taking w first.
+fn with_standard_sign(q: Quat) -> Quat {
+  [x, y, z, w] = q.parts
+  leading = if w != 0.0 { w } else if x != 0.0 { x } else if y != 0.0 { y } else { z }
+  chosen = if leading < 0.0 { negated(q) } else { q }
+
+  // No -0.0.
+  Quat { parts: arrays.map(chosen.parts, part => if part == 0.0 { 0.0 } else { part }) }
+}
+
+// Dividing by the largest part first keeps the squares from overflowing or vanishing.
+fn normalize(q: Quat) -> Quat? {
+  largest = as_vector(q).max_abs_component()
+  if largest == 0.0 { return none }
+  Quat { parts: arrays.map(q.parts, part => part / largest) }.normalize()
+}
+
+fn as_vector(q: Quat) -> vectors.Vec4<F64> { vec4(q.parts[0], q.parts[1], q.parts[2], q.parts[3]) }
