@@ -23,3 +23,6 @@
 7. Every sample that thinning drops is within my angle of the curve through the keys that it kept.
 
 ## Other rules
+- Keys aren't sorted or merged. Two at the same time are refused, as are keys out of order.
+- A time has to be within 1e100 of 0, and at least 1e-100 after the one before, so that no speed
+  overflows.

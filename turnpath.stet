@@ -2,8 +2,13 @@
 
 pub module
 
+import ./core/keyframe
 import ./core/rotation
 
 // A rotation, whose `parts` are x, y, z and then w, the real part. It's extra/space's type.
 pub type Quat = rotation.Quat
 pub type Vec3 = rotation.Vec3
+
+// An orientation at a time.
+pub type Keyframe = keyframe.Keyframe
+pub type KeyError = keyframe.KeyError
