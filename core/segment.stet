@@ -1,0 +1,75 @@
+// The curve between two keys, given its angular velocity at each.
+//
+// The orientation at any time is sway * step(progress) * start. Progress goes from 0 to 1 along the
+// step. The sway is a small rotation at right angles to the step, which is nothing at either key,
+// and lets the curve arrive and leave in other directions. Both are cubics in time, and each end's
+// velocity is split between their slopes. Unlike a cubic in rotation vectors, this has no
+// singularity at a full turn.
+import ./rotation { Quat, Vec3 }
+import ./step { Step }
+
+pub type Segment { start_time: F64, start: Quat, step: Step, leaving: Slope, arriving: Slope }
+
+// How fast the progress and the sway change at one end, per duration of the step. The sway is a
+// Gibbs vector, which is the vector part of a quaternion whose real part is 1.
+data Slope { progress: F64, sway: Vec3 }
+
+pub fn Segment.new(
+  start_time: F64,
+  start: Quat,
+  step: Step,
+  start_velocity: Vec3,
+  end_velocity: Vec3,
+) -> Segment {
+  leaving = slope_for(step, start_velocity)
+  arriving = slope_for(step, end_velocity)
+  Segment { start_time, start, step, leaving, arriving }
+}
+
+fn slope_for(step: Step, velocity: Vec3) -> Slope {
+  turn = velocity * step.duration
+  Slope { progress: step.share_of(turn), sway: step.sideways_part(turn) / 2.0 }
+}
+
+pub fn Segment.orientation_at(self, time: F64) -> Quat {
+  (progress, sway) = @blend(hermite(@fraction_at(time)))
+  gibbs_rotation(sway).times(@step.rotation_at(progress)).times(@start)
+}
+
+// Returns the exact derivative of `orientation_at`, as an angular velocity in world axes.
+pub fn Segment.velocity_at(self, time: F64) -> Vec3 {
+  fraction = @fraction_at(time)
+  (_, sway) = @blend(hermite(fraction))
+  (progress_slope, sway_slope) = @blend(hermite_slope(fraction))
+  from_sway = (sway_slope + sway.cross(sway_slope)) * (2.0 / (1.0 + sway.length_squared()))
+  from_step = gibbs_rotation(sway).rotate(@step.turn() * progress_slope)
+  (from_sway + from_step) / @step.duration
+}
+
+fn Segment.fraction_at(self, time: F64) -> F64 { (time - @start_time) / @step.duration }
+
+// Returns the progress and the sway, or their slopes if it's given the weights' slopes.
+fn Segment.blend(self, weights: Weights) -> (F64, Vec3) {
+  (
+    weights.end + @leaving.progress * weights.leaving + @arriving.progress * weights.arriving,
+    @leaving.sway * weights.leaving + @arriving.sway * weights.arriving,
+  )
+}
+
+// The weights that a cubic Hermite curve from 0 gives to its end value and its two slopes.
+data Weights { end: F64, leaving: F64, arriving: F64 }
+
+fn hermite(u: F64) -> Weights {
+  rest = 1.0 - u
+  Weights { end: u * u * (3.0 - 2.0 * u), leaving: u * rest * rest, arriving: -u * u * rest }
+}
+
+fn hermite_slope(u: F64) -> Weights {
+  rest = 1.0 - u
+  Weights { end: 6.0 * u * rest, leaving: rest * (1.0 - 3.0 * u), arriving: u * (3.0 * u - 2.0) }
+}
+
+fn gibbs_rotation(gibbs: Vec3) -> Quat {
+  w = 1.0 / (1.0 + gibbs.length_squared()).sqrt()
+  Quat { parts: [gibbs.x * w, gibbs.y * w, gibbs.z * w, w] }
+}
