@@ -2,6 +2,7 @@
 
 pub module
 
+import ./core/curve
 import ./core/keyframe
 import ./core/rotation
 
@@ -12,3 +13,7 @@ pub type Vec3 = rotation.Vec3
 // An orientation at a time.
 pub type Keyframe = keyframe.Keyframe
 pub type KeyError = keyframe.KeyError
+
+// The smooth curve through a list of keys. Build one with `Curve.new(keys)`, and read it with `at`.
+pub type Curve = curve.Curve
+pub type Motion = curve.Motion

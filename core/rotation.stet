@@ -30,12 +30,14 @@ pub fn shorter_turn(from: Quat, to: Quat) -> Vec3 {
 // Returns the angle of the shorter turn between two unit quaternions, from 0 to pi. It goes by the
 // chord between them, since the usual arccosine of their dot product can't tell 1e-8 from 0.
 pub fn angle_between(a: Quat, b: Quat) -> F64 {
-  near_b = if is_opposed(a, b) { negated(b) } else { b }
-  4.0 * ((as_vector(a) - as_vector(near_b)).length() / 2.0).asin()
+  chord = as_vector(a) - as_vector(with_sign_of(b, a))
+  4.0 * (chord.length() / 2.0).asin()
 }
 
-// Whether the negation of b is nearer to a than b is.
-pub fn is_opposed(a: Quat, b: Quat) -> Bool { as_vector(a).dot(as_vector(b)) < 0.0 }
+// Of q and its negation, returns the one that's nearer to the other quaternion.
+pub fn with_sign_of(q: Quat, other: Quat) -> Quat {
+  if as_vector(q).dot(as_vector(other)) < 0.0 { negated(q) } else { q }
+}
 
 // Of q and its negation, returns the one whose first nonzero part is positive, taking w first.
 fn with_standard_sign(q: Quat) -> Quat {

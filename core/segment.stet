@@ -31,6 +31,11 @@ fn slope_for(step: Step, velocity: Vec3) -> Slope {
   Slope { progress: step.share_of(turn), sway: step.sideways_part(turn) / 2.0 }
 }
 
+// Returns the same motion, with its quaternions negated if that brings its start nearer to q.
+pub fn Segment.with_sign_of(self, q: Quat) -> Segment {
+  Segment { ..self, start: rotation.with_sign_of(@start, q) }
+}
+
 pub fn Segment.orientation_at(self, time: F64) -> Quat {
   (progress, sway) = @blend(hermite(@fraction_at(time)))
   gibbs_rotation(sway).times(@step.rotation_at(progress)).times(@start)

@@ -1,0 +1,81 @@
+// The smooth curve through a list of keys.
+import ./keyframe { KeyError, Keyframe, Knot }
+import ./rotation { Quat, Vec3 }
+import ./segment { Segment }
+import ./step { Step }
+import ./velocity
+
+// Segment i goes from times[i] to times[i + 1]. The orientations are the keys', with signs settled
+// so that the curve's quaternion never jumps to its negation.
+pub type Curve { times: List<F64>, orientations: List<Quat>, segments: List<Segment> }
+  where times.size == orientations.size == segments.size + 1
+
+// The angular velocity is in world axes. It points along the axis of turning, by the right-hand
+// rule, and its length is in radians per unit of time.
+pub data Motion { orientation: Quat, angular_velocity: Vec3 }
+
+// Returns the angular velocity in the turning body's own axes, as its gyroscope would read it.
+pub fn Motion.body_angular_velocity(self) -> Vec3 {
+  @orientation.inverse().rotate(@angular_velocity)
+}
+
+// Builds the curve through one or more keys, which have to be in order of time.
+pub fn Curve.new(keys: [Keyframe]) -> Curve fails KeyError { through(keyframe.to_knots(keys)) }
+
+pub fn Curve.start_time(self) -> F64 { @times[0] }
+pub fn Curve.end_time(self) -> F64 { @times[@times.size - 1] }
+
+// Returns the orientation and the angular velocity. Before the first key and after the last, the
+// curve holds still.
+pub fn Curve.at(self, time: F64) -> Motion {
+  require not time.is_nan()
+
+  is_held = @segments.is_empty() or time < @start_time() or time > @end_time()
+  angular_velocity = if is_held { Vec3.zero() } else { @segment_at(time).velocity_at(time) }
+  Motion { orientation: @orientation_at(time), angular_velocity }
+}
+
+// Returns a unit quaternion. It's quicker than `at`, if the velocity isn't needed.
+pub fn Curve.orientation_at(self, time: F64) -> Quat {
+  require not time.is_nan()
+
+  if time <= @start_time() { return @orientations[0] }
+  if time >= @end_time() { return @orientations[@orientations.size - 1] }
+  @segment_at(time).orientation_at(time)
+}
+
+fn Curve.segment_at(self, time: F64) -> read Segment {
+  require not @segments.is_empty()
+
+  inner_times = @times[1..@segments.size]
+  @segments[inner_times.partition_point(inner => inner <= time)]
+}
+
+fn through(knots: [Knot]) -> Curve {
+  require not knots.is_empty()
+
+  var orientations: List<Quat> = [knots[0].orientation], segments = List<Segment>()
+  for index in 1..knots.size {
+    (from, to) = (knots[index - 1], knots[index])
+    joined = join(knots.get(index - 2), from, to, knots.get(index + 1))
+    settled = joined.with_sign_of(orientations[index - 1])
+    orientations.push(rotation.with_sign_of(to.orientation, settled.orientation_at(to.time)))
+    segments.push(settled)
+  }
+
+  Curve { times: knots.map(knot => knot.time), orientations, segments }
+}
+
+// Returns the curve from one knot to the next, which depends on no others but their two neighbors.
+fn join(before: Knot?, from: Knot, to: Knot, after: Knot?) -> Segment {
+  step = Step.between(from, to)
+  leaving = before.map(knot => velocity.between(Step.between(knot, from), step))
+  arriving = after.map(knot => velocity.between(step, Step.between(to, knot)))
+  Segment(
+    from.time,
+    from.orientation,
+    step,
+    leaving else velocity.at_end(step, arriving else step.mean_velocity()),
+    arriving else velocity.at_end(step, leaving else step.mean_velocity()),
+  )
+}
