@@ -1,4 +1,5 @@
 // What the tests share. It measures rotations with extra/space, and not with the package's code.
+import arrays
 import turnpath { Keyframe, Quat, Vec3 }
 import vectors { vec3 }
 
@@ -12,4 +13,26 @@ pub fn turn(from: Quat, to: Quat) -> Vec3 { to.times(from.inverse()).to_rotation
 
 pub fn angle(from: Quat, to: Quat) -> F64 { turn(from, to).length() }
 
+pub fn vector_part(q: Quat) -> Vec3 { vec3(q.parts[0], q.parts[1], q.parts[2]) }
+
 pub fn is_near(a: Vec3, b: Vec3, tolerance: F64 = 1e-12) -> Bool { (a - b).length() <= tolerance }
+
+pub fn unit(q: Quat) -> Quat {
+  q.normalize() else panic("a test's quaternion isn't a rotation")
+}
+
+// Small whole parts often give repeated orientations and exact half turns. The gaps between keys
+// go from a 256th to 256.
+pub data DrawnKey { parts: [i8; 4], gap: i8 }
+pub type DrawnKeys = List<DrawnKey> where 1 <= it.size <= 12
+
+pub fn keys_of(drawn: [DrawnKey]) -> List<Keyframe> {
+  var keys = List<Keyframe>(), time = -1.0
+  for each_key in drawn {
+    time += (F64(each_key.gap) / 16.0).exp2()
+    parts = if each_key.parts == [0; 4] { [0, 0, 0, i8(1)] } else { each_key.parts }
+    keys.push(key(time, Quat { parts: arrays.map(parts, part => F64(part)) }))
+  }
+
+  keys
+}

@@ -1,0 +1,76 @@
+// The curve's rules from NOTES.md, tried on generated keys.
+import math { pi }
+import turnpath { Curve, Keyframe, Quat }
+import ./helpers { DrawnKeys, angle, is_near, keys_of, turn, unit, vector_part }
+
+// Returns the highest mean speed that the step ending at this key could have, for scaling
+// tolerances.
+fn speed_scale(keys: [Keyframe], index: Int) -> F64 {
+  pi / (keys[index].time - keys[index - 1].time)
+}
+
+fn distance(a: Quat, b: Quat) -> F64 {
+  List.filled_by(4, i => (a.parts[i] - b.parts[i]).abs()).sum()
+}
+
+test "the curve passes through every key" (drawn: DrawnKeys) {
+  keys = keys_of(drawn)
+  curve = Curve.new(keys)
+  for key in keys {
+    expect angle(curve.at(key.time).orientation, unit(key.orientation)) < 1e-14
+  }
+}
+
+test "neither the quaternion nor the velocity jumps at a key" (drawn: DrawnKeys) {
+  keys = keys_of(drawn)
+  curve = Curve.new(keys)
+  for index in 1..keys.size {
+    time = keys[index].time
+    (just_before, at_key) = (curve.at(time.nextafter(-1e9)), curve.at(time))
+    speed = speed_scale(keys, index)
+    expect distance(just_before.orientation, at_key.orientation) < 1e-11 * (1.0 + speed)
+    expect is_near(just_before.angular_velocity, at_key.angular_velocity, 1e-8 * speed)
+  }
+}
+
+test "the velocity is the rate at which the orientation turns" (drawn: DrawnKeys, at: u8) {
+  keys = keys_of(drawn)
+  curve = Curve.new(keys)
+  for index in 1..keys.size {
+    duration = keys[index].time - keys[index - 1].time
+    time = keys[index - 1].time + duration * (F64(at) + 1.0) / 257.0
+    speed = speed_scale(keys, index)
+    (early, late) = (time - 1e-4 / speed, time + 1e-4 / speed)
+    measured = turn(curve.orientation_at(early), curve.orientation_at(late)) / (late - early)
+    expect is_near(curve.at(time).angular_velocity, measured, 1e-6 * speed)
+  }
+}
+
+// This splits the rotation since the step's start into a twist about the step's axis, and a swing
+// of that axis. A step that went the long way, or overshot, would twist backward or too far.
+test "each step twists steadily the shorter way, and swings only a little" (drawn: DrawnKeys) {
+  keys = keys_of(drawn)
+  curve = Curve.new(keys)
+  for index in 1..keys.size {
+    (from, to) = (keys[index - 1], keys[index])
+    start = curve.orientation_at(from.time)
+    shorter = angle(unit(from.orientation), unit(to.orientation))
+    whole = curve.orientation_at(to.time).times(start.inverse())
+    axis = vector_part(whole).normalize_or_zero()
+
+    var twist = 0.0
+    for tick in 1..=16 {
+      time = from.time + (to.time - from.time) * F64(tick) / 16.0
+      so_far = curve.orientation_at(time).times(start.inverse())
+      along = vector_part(so_far).dot(axis)
+      next_twist = 2.0 * along.atan2(so_far.parts[3])
+      expect twist - 1e-9 <= next_twist <= shorter + 1e-9
+      twist = next_twist
+
+      swing = 2.0 * (vector_part(so_far) - axis * along).length().asin()
+      expect swing <= min(0.75 * shorter, pi / 4.0) + 1e-9
+    }
+
+    expect twist.is_near(shorter, 1e-9)
+  }
+}
