@@ -69,8 +69,8 @@ fn through(knots: [Knot]) -> Curve {
 // Returns the curve from one knot to the next, which depends on no others but their two neighbors.
 fn join(before: Knot?, from: Knot, to: Knot, after: Knot?) -> Segment {
   step = Step.between(from, to)
-  leaving = before.map(knot => velocity.between(Step.between(knot, from), step))
-  arriving = after.map(knot => velocity.between(step, Step.between(to, knot)))
+  leaving = velocity_at(from, before.map(knot => Step.between(knot, from)), step)
+  arriving = velocity_at(to, step, after.map(knot => Step.between(to, knot)))
   Segment(
     from.time,
     from.orientation,
@@ -78,4 +78,9 @@ fn join(before: Knot?, from: Knot, to: Knot, after: Knot?) -> Segment {
     leaving else velocity.at_end(step, arriving else step.mean_velocity()),
     arriving else velocity.at_end(step, leaving else step.mean_velocity()),
   )
+}
+
+// Returns none for a first or last knot that isn't a stop, since that follows its neighbor.
+fn velocity_at(knot: Knot, before: Step?, after: Step?) -> Vec3? {
+  if knot.is_stop { Vec3.zero() } else { velocity.between(try before, try after) }
 }

@@ -10,6 +10,8 @@ pub data Keyframe {
   time: F64,
   // Of either sign, and any length but zero.
   orientation: Quat,
+  // Whether the curve comes to rest at this key.
+  is_stop: Bool = false,
 }
 
 // Why a list of keys was refused. Each number is the index of the first key that's at fault.
@@ -28,7 +30,7 @@ pub KeyError is Shown {
 
 // A key that has been checked. Its quaternion has unit length and the standard sign, so nothing
 // that's built from knots can depend on the sign that the caller chose.
-pub data Knot { time: F64, orientation: Quat }
+pub data Knot { time: F64, orientation: Quat, is_stop: Bool }
 
 pub fn to_knots(keys: [Keyframe]) -> List<Knot> fails KeyError {
   if keys.is_empty() { fail :no_keys }
@@ -42,5 +44,5 @@ fn to_knot(key: Keyframe, index: Int, previous: Knot?) -> Knot fails KeyError {
   if not (key.time.abs() <= max_time) { fail :bad_time(index) }
   if previous is some(knot) and key.time - knot.time < min_time_gap { fail :out_of_order(index) }
   orientation = rotation.standardize(key.orientation) else fail :bad_orientation(index)
-  Knot { time: key.time, orientation }
+  Knot { time: key.time, orientation, is_stop: key.is_stop }
 }

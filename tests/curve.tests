@@ -1,7 +1,7 @@
 import math { pi }
 import turnpath { Curve, Motion, Quat, Vec3 }
 import vectors { vec3 }
-import ./helpers { about_x, about_z, angle, is_near, key }
+import ./helpers { about_x, about_z, angle, is_near, key, stop }
 
 expect Curve.new([]) fails :no_keys
 
@@ -64,4 +64,18 @@ test "the closest and farthest times give finite answers" {
   motion = Curve.new(keys).at(each(-1e100, -3e99, 0.0, 5e-101, 1.5e-100, 1.0, 7e99, 1e100))
   expect motion.angular_velocity.is_finite()
   expect motion.orientation.parts.sum(part => part * part).is_near(1.0, 1e-14)
+}
+
+test "between two stops, the curve eases in and out" {
+  curve = Curve.new([stop(0.0, about_z(0.0)), stop(2.0, about_z(1.0))])
+  (time, turned, speed) =
+    each((0.0, 0.0, 0.0), (0.5, 0.15625, 0.5625), (1.0, 0.5, 0.75), (2.0, 1.0, 0.0))
+  expect angle(curve.at(time).orientation, about_z(turned)) < 1e-14
+  expect is_near(curve.at(time).angular_velocity, vec3(0.0, 0.0, speed))
+}
+
+test "a stop in the middle of a steady turn brings it to rest there" {
+  curve = Curve.new([key(0.0, about_z(0.0)), stop(1.0, about_z(1.0)), key(2.0, about_z(2.0))])
+  expect curve.at(1.0).angular_velocity == Vec3.zero()
+  expect is_near(curve.at(each(0.0, 2.0)).angular_velocity, vec3(0.0, 0.0, 1.5))
 }

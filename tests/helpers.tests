@@ -8,6 +8,10 @@ pub fn about_z(angle: F64) -> Quat { Quat.from_rotation_vector(vec3(0.0, 0.0, an
 
 pub fn key(time: F64, orientation: Quat) -> Keyframe { Keyframe { time, orientation } }
 
+pub fn stop(time: F64, orientation: Quat) -> Keyframe {
+  Keyframe { time, orientation, is_stop: true }
+}
+
 // Returns the shorter turn between two unit quaternions, in world axes.
 pub fn turn(from: Quat, to: Quat) -> Vec3 { to.times(from.inverse()).to_rotation_vector() }
 
@@ -23,7 +27,7 @@ pub fn unit(q: Quat) -> Quat {
 
 // Small whole parts often give repeated orientations and exact half turns. The gaps between keys
 // go from a 256th to 256.
-pub data DrawnKey { parts: [i8; 4], gap: i8 }
+pub data DrawnKey { parts: [i8; 4], gap: i8, is_stop: Bool }
 pub type DrawnKeys = List<DrawnKey> where 1 <= it.size <= 12
 
 pub fn keys_of(drawn: [DrawnKey]) -> List<Keyframe> {
@@ -31,7 +35,8 @@ pub fn keys_of(drawn: [DrawnKey]) -> List<Keyframe> {
   for each_key in drawn {
     time += (F64(each_key.gap) / 16.0).exp2()
     parts = if each_key.parts == [0; 4] { [0, 0, 0, i8(1)] } else { each_key.parts }
-    keys.push(key(time, Quat { parts: arrays.map(parts, part => F64(part)) }))
+    orientation = Quat { parts: arrays.map(parts, part => F64(part)) }
+    keys.push(Keyframe { time, orientation, is_stop: each_key.is_stop })
   }
 
   keys

@@ -1,6 +1,6 @@
 // The curve's rules from NOTES.md, tried on generated keys.
 import math { pi }
-import turnpath { Curve, Keyframe, Quat }
+import turnpath { Curve, Keyframe, Quat, Vec3 }
 import ./helpers { DrawnKeys, angle, is_near, keys_of, turn, unit, vector_part }
 
 // Returns the highest mean speed that the step ending at this key could have, for scaling
@@ -72,5 +72,13 @@ test "each step twists steadily the shorter way, and swings only a little" (draw
     }
 
     expect twist.is_near(shorter, 1e-9)
+  }
+}
+
+test "nothing is turning at a stop" (drawn: DrawnKeys) {
+  keys = keys_of(drawn)
+  curve = Curve.new(keys)
+  for key in keys {
+    if key.is_stop { expect curve.at(key.time).angular_velocity == Vec3.zero() }
   }
 }
