@@ -26,3 +26,6 @@
 - Keys aren't sorted or merged. Two at the same time are refused, as are keys out of order.
 - A time has to be within 1e100 of 0, and at least 1e-100 after the one before, so that no speed
   overflows.
+- A step of exactly half a turn goes about the world axis whose first nonzero component is positive.
+- Extra turns without a `turn_axis` are refused on a step of less than 1e-6 radians, whose own axis
+  could be rounding noise. A `turn_axis` without extra turns means nothing, and isn't checked.

@@ -1,9 +1,12 @@
 // The keys that a caller passes, and the checks that they have to pass.
-import ./rotation { Quat }
+import ./rotation { Quat, Vec3 }
 
 // These are limits of floats. Beyond them, the square of a turning speed could overflow.
 const max_time = 1e100
 const min_time_gap = 1e-100
+
+// In radians. A smaller step may be just rounding in 32-bit quaternions, with a random axis.
+const min_angle_for_axis = 1e-6
 
 pub data Keyframe {
   // In any unit. Angular velocities come out in radians per that unit.
@@ -12,10 +15,22 @@ pub data Keyframe {
   orientation: Quat,
   // Whether the curve comes to rest at this key.
   is_stop: Bool = false,
+  // Full turns to add to the step that arrives at this key.
+  extra_turns: Int = 0,
+  // The world axis of those turns, by the right-hand rule. If it's none, they're about the step's
+  // own axis, so 1 goes on round once more, and -1 takes the longer way.
+  turn_axis: Vec3? = none,
 }
 
 // Why a list of keys was refused. Each number is the index of the first key that's at fault.
-pub type KeyError = no_keys | bad_time(Int) | out_of_order(Int) | bad_orientation(Int)
+pub type KeyError =
+  | no_keys
+  | bad_time(Int)
+  | out_of_order(Int)
+  | bad_orientation(Int)
+  | turns_on_first_key
+  | needs_turn_axis(Int)
+  | bad_turn_axis(Int)
 
 pub KeyError is Shown {
   fn text(self) -> Text {
@@ -24,13 +39,19 @@ pub KeyError is Shown {
       :bad_time(index) => "key {index}'s time isn't a number within {max_time} of 0"
       :out_of_order(index) => "key {index} isn't at least {min_time_gap} later than the one before"
       :bad_orientation(index) => "key {index}'s quaternion is zero or isn't finite"
+      :turns_on_first_key => "key 0 has extra turns, but they belong on the key where a step ends"
+      :needs_turn_axis(index) => "key {index} repeats an orientation, so its turns need a turn_axis"
+      :bad_turn_axis(index) => "key {index}'s turn_axis is zero or isn't finite"
     }
   }
 }
 
 // A key that has been checked. Its quaternion has unit length and the standard sign, so nothing
 // that's built from knots can depend on the sign that the caller chose.
-pub data Knot { time: F64, orientation: Quat, is_stop: Bool }
+pub data Knot { time: F64, orientation: Quat, is_stop: Bool, spin: Spin? }
+
+// Extra turns, about a unit axis in the world. Their number is whole, and isn't 0.
+pub data Spin { axis: Vec3, turns: F64 }
 
 pub fn to_knots(keys: [Keyframe]) -> List<Knot> fails KeyError {
   if keys.is_empty() { fail :no_keys }
@@ -44,5 +65,20 @@ fn to_knot(key: Keyframe, index: Int, previous: Knot?) -> Knot fails KeyError {
   if not (key.time.abs() <= max_time) { fail :bad_time(index) }
   if previous is some(knot) and key.time - knot.time < min_time_gap { fail :out_of_order(index) }
   orientation = rotation.standardize(key.orientation) else fail :bad_orientation(index)
-  Knot { time: key.time, orientation, is_stop: key.is_stop }
+  knot = Knot { time: key.time, orientation, is_stop: key.is_stop, spin: none }
+  if key.extra_turns == 0 { return knot }
+
+  // A caller who put turns on the key that a step leaves would otherwise lose them silently.
+  from = previous else fail :turns_on_first_key
+  axis = spin_axis(key.turn_axis, rotation.shorter_turn(from.orientation, orientation), index)
+  Knot { ..knot, spin: Spin { axis, turns: F64(key.extra_turns) } }
+}
+
+fn spin_axis(turn_axis: Vec3?, arc: Vec3, index: Int) -> Vec3 fails KeyError {
+  if turn_axis is some(given) {
+    return (given / given.max_abs_component()).normalize() else fail :bad_turn_axis(index)
+  }
+
+  if arc.length() < min_angle_for_axis { fail :needs_turn_axis(index) }
+  arc / arc.length()
 }

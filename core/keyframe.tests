@@ -4,7 +4,8 @@ fn keys_at(times: [F64]) -> List<Keyframe> {
 
 test "a knot keeps its key's time, and has a standard quaternion" {
   key = Keyframe { time: -2.5, orientation: Quat { parts: [0.0, 0.0, 0.0, -3.0] } }
-  expect to_knots([key]) == [Knot { time: -2.5, orientation: Quat.identity(), is_stop: false }]
+  expect to_knots([key])
+    == [Knot { time: -2.5, orientation: Quat.identity(), is_stop: false, spin: none }]
 }
 
 expect to_knots([]) fails :no_keys

@@ -44,10 +44,10 @@ pub fn Segment.orientation_at(self, time: F64) -> Quat {
 // Returns the exact derivative of `orientation_at`, as an angular velocity in world axes.
 pub fn Segment.velocity_at(self, time: F64) -> Vec3 {
   fraction = @fraction_at(time)
-  (_, sway) = @blend(hermite(fraction))
+  (progress, sway) = @blend(hermite(fraction))
   (progress_slope, sway_slope) = @blend(hermite_slope(fraction))
   from_sway = (sway_slope + sway.cross(sway_slope)) * (2.0 / (1.0 + sway.length_squared()))
-  from_step = gibbs_rotation(sway).rotate(@step.turn() * progress_slope)
+  from_step = gibbs_rotation(sway).rotate(@step.slope_at(progress) * progress_slope)
   (from_sway + from_step) / @step.duration
 }
 

@@ -1,19 +1,26 @@
 // How far the curve has to turn from one key to the next, and in how long.
-import ./keyframe { Knot }
+import math { tau }
+import ./keyframe { Knot, Spin }
 import ./rotation { Quat, Vec3 }
 
-// The arc is the shorter turn between the two keys, as a rotation vector in world axes.
-pub data Step { duration: F64, arc: Vec3 }
+// The arc is the shorter turn between the two keys, as a rotation vector in world axes. The spin
+// happens at the same time, and carries the arc round with it.
+pub data Step { duration: F64, arc: Vec3, spin: Spin? = none }
 
 pub fn Step.between(from: Knot, to: Knot) -> Step {
   Step {
     duration: to.time - from.time,
     arc: rotation.shorter_turn(from.orientation, to.orientation),
+    spin: to.spin,
   }
 }
 
-// Returns all of the step's turning, as a rotation vector.
-pub fn Step.turn(self) -> Vec3 { @arc }
+// Returns all of the step's turning, as a rotation vector. It's also `slope_at` both keys, where
+// the spin has made whole turns.
+pub fn Step.turn(self) -> Vec3 {
+  spin = @spin else return @arc
+  spin_vector(spin) + @arc
+}
 
 pub fn Step.mean_velocity(self) -> Vec3 { @turn() / @duration }
 
@@ -27,4 +34,22 @@ pub fn Step.share_of(self, vector: Vec3) -> F64 {
 pub fn Step.sideways_part(self, vector: Vec3) -> Vec3 { vector - @turn() * @share_of(vector) }
 
 // Returns the rotation that has been made when progress, which goes from 0 to 1, has got this far.
-pub fn Step.rotation_at(self, progress: F64) -> Quat { Quat.from_rotation_vector(@arc * progress) }
+pub fn Step.rotation_at(self, progress: F64) -> Quat {
+  along_arc = Quat.from_rotation_vector(@arc * progress)
+  spin = @spin else return along_arc
+  spin_rotation(spin, progress).times(along_arc)
+}
+
+// Returns the derivative of `rotation_at`, as an angular velocity per unit of progress.
+pub fn Step.slope_at(self, progress: F64) -> Vec3 {
+  spin = @spin else return @arc
+  spin_vector(spin) + spin_rotation(spin, progress).rotate(@arc)
+}
+
+fn spin_vector(spin: Spin) -> Vec3 { spin.axis * (tau * spin.turns) }
+
+// A quaternion repeats every two turns. Leaving those out lands on the key exactly, however many
+// turns there are.
+fn spin_rotation(spin: Spin, progress: F64) -> Quat {
+  Quat.from_rotation_vector(spin.axis * (tau * (spin.turns * progress).floor_mod(2.0)))
+}

@@ -27,7 +27,9 @@ pub fn unit(q: Quat) -> Quat {
 
 // Small whole parts often give repeated orientations and exact half turns. The gaps between keys
 // go from a 256th to 256.
-pub data DrawnKey { parts: [i8; 4], gap: i8, is_stop: Bool }
+pub data DrawnKey { parts: [i8; 4], gap: i8, is_stop: Bool, turns: DrawnTurns }
+pub type DrawnTurns = no_turns | along(TurnCount) | about(TurnCount, [i8; 3])
+pub type TurnCount = Int where -3 <= it <= 3
 pub type DrawnKeys = List<DrawnKey> where 1 <= it.size <= 12
 
 pub fn keys_of(drawn: [DrawnKey]) -> List<Keyframe> {
@@ -36,8 +38,23 @@ pub fn keys_of(drawn: [DrawnKey]) -> List<Keyframe> {
     time += (F64(each_key.gap) / 16.0).exp2()
     parts = if each_key.parts == [0; 4] { [0, 0, 0, i8(1)] } else { each_key.parts }
     orientation = Quat { parts: arrays.map(parts, part => F64(part)) }
-    keys.push(Keyframe { time, orientation, is_stop: each_key.is_stop })
+    plain = Keyframe { time, orientation, is_stop: each_key.is_stop }
+    keys.push(
+      if keys.last() is some(last) { with_turns(plain, each_key.turns, last) } else { plain }
+    )
   }
 
   keys
+}
+
+// Leaves out turns that would have no axis, which are refused.
+fn with_turns(plain: Keyframe, turns: DrawnTurns, previous: Keyframe) -> Keyframe {
+  has_own_axis = angle(unit(previous.orientation), unit(plain.orientation)) > 1e-5
+  match turns {
+    :along(extra_turns) if has_own_axis => Keyframe { ..plain, extra_turns }
+    :about(extra_turns, [x, y, z]) if [x, y, z] != [0; 3] => {
+      Keyframe { ..plain, extra_turns, turn_axis: vec3(F64(x), F64(y), F64(z)) }
+    }
+    else => plain
+  }
 }

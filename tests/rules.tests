@@ -1,12 +1,12 @@
 // The curve's rules from NOTES.md, tried on generated keys.
-import math { pi }
+import math { pi, tau }
 import turnpath { Curve, Keyframe, Quat, Vec3 }
 import ./helpers { DrawnKeys, angle, is_near, keys_of, turn, unit, vector_part }
 
 // Returns the highest mean speed that the step ending at this key could have, for scaling
 // tolerances.
 fn speed_scale(keys: [Keyframe], index: Int) -> F64 {
-  pi / (keys[index].time - keys[index - 1].time)
+  (pi + tau * F64(keys[index].extra_turns.abs())) / (keys[index].time - keys[index - 1].time)
 }
 
 fn distance(a: Quat, b: Quat) -> F64 {
@@ -53,6 +53,8 @@ test "each step twists steadily the shorter way, and swings only a little" (draw
   curve = Curve.new(keys)
   for index in 1..keys.size {
     (from, to) = (keys[index - 1], keys[index])
+    if to.extra_turns != 0 { continue }  // turns.tests counts those.
+
     start = curve.orientation_at(from.time)
     shorter = angle(unit(from.orientation), unit(to.orientation))
     whole = curve.orientation_at(to.time).times(start.inverse())

@@ -1,0 +1,77 @@
+import math { pi, tau }
+import turnpath { Curve, Keyframe, Quat, Vec3 }
+import vectors { vec3 }
+import ./helpers { DrawnKeys, about_x, about_z, angle, is_near, key, keys_of, turn, unit }
+
+fn spun(time: F64, orientation: Quat, extra_turns: Int, turn_axis: Vec3? = none) -> Keyframe {
+  Keyframe { time, orientation, extra_turns, turn_axis }
+}
+
+test "extra turns go on round the step's own axis, and negative ones go the other way" {
+  turns = each(1, 2, -1, -3)
+  curve = Curve.new([key(0.0, about_z(0.0)), spun(2.0, about_z(-1.0), turns)])
+  speed = -(1.0 + tau * F64(turns)) / 2.0
+  time = each(0.0, 0.3, 1.0, 2.0)
+  expect angle(curve.at(time).orientation, about_z(speed * time)) < 1e-13
+  expect is_near(curve.at(time).angular_velocity, vec3(0.0, 0.0, speed))
+}
+
+test "a turntable comes back to where it began, about the axis that it's given" {
+  axis = vec3(0.0, 0.0, each(1.0, 1e-200, 1e200))
+  curve = Curve.new([key(0.0, about_x(1.0)), spun(4.0, about_x(1.0), 1, axis)])
+  expect angle(curve.at(1.0).orientation, about_z(pi / 2.0).times(about_x(1.0))) < 1e-14
+  expect is_near(curve.at(each(0.0, 2.0, 4.0)).angular_velocity, vec3(0.0, 0.0, pi / 2.0))
+}
+
+test "a body can tilt while it spins about another axis" {
+  curve = Curve.new([key(0.0, about_x(0.0)), spun(1.0, about_x(0.8), 2, vec3(0.0, 0.0, 1.0))])
+  time = each(0.2, 0.5, 0.9)
+  expect angle(curve.at(time).orientation, about_z(2.0 * tau * time).times(about_x(0.8 * time)))
+    < 1e-13
+}
+
+test "any number of turns arrives at its key" {
+  turns = each(1_000_000_001, Int.max_value(), Int.min_value())
+  curve =
+    Curve.new([key(0.0, about_z(0.0)), spun(1.0, about_z(1.0), turns), key(2.0, about_x(1.0))])
+  expect angle(curve.orientation_at(1.0), about_z(1.0)) < 1e-14
+  expect curve.at(0.7).angular_velocity.is_finite()
+  expect curve.orientation_at(0.7).parts.sum(part => part * part).is_near(1.0, 1e-14)
+}
+
+test "turns with no step or no axis to go by are refused" {
+  start = key(0.0, about_z(0.0))
+  expect Curve.new([spun(0.0, about_z(0.0), 1, vec3(0.0, 0.0, 1.0))]) fails :turns_on_first_key
+  expect Curve.new([start, spun(1.0, about_z(each(0.0, tau, 9e-7)), 1)]) fails :needs_turn_axis(1)
+
+  axis = vec3(0.0, each(0.0, F64.nan(), F64.infinity()), 0.0)
+  expect Curve.new([start, spun(1.0, about_z(1.0), 1, axis)]) fails :bad_turn_axis(1)
+}
+
+// This follows a pointer that's at right angles to the axis, and adds up how far round it goes. A
+// spin about a given axis is counted where its step has no arc to tip the pointer over.
+test "a step makes as many turns as it asks for, whatever its neighbors do" (drawn: DrawnKeys) {
+  keys = keys_of(drawn)
+  curve = Curve.new(keys)
+  for index in 1..keys.size {
+    (from, to) = (keys[index - 1], keys[index])
+    arc = turn(unit(from.orientation), unit(to.orientation))
+    is_tie = arc.length() > pi - 1e-9
+    is_tilting = to.turn_axis is not none and arc.length() > 1e-9
+    if to.extra_turns == 0 or is_tie or is_tilting { continue }
+
+    axis = (to.turn_axis else arc).normalize_or_zero()
+    first = axis.unit_perpendicular() else panic("the step has no axis")
+    in_body = unit(from.orientation).inverse().rotate(first)
+    var pointer = first, swept = 0.0
+    for tick in 1..=64 {
+      time = from.time + (to.time - from.time) * F64(tick) / 64.0
+      turned = curve.orientation_at(time).rotate(in_body)
+      next = turned - axis * turned.dot(axis)
+      swept += pointer.cross(next).dot(axis).atan2(pointer.dot(next))
+      pointer = next
+    }
+
+    expect swept.is_near(arc.length() + tau * F64(to.extra_turns), 1e-8)
+  }
+}
