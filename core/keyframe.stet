@@ -53,24 +53,34 @@ pub data Knot { time: F64, orientation: Quat, is_stop: Bool, spin: Spin? }
 // Extra turns, about a unit axis in the world. Their number is whole, and isn't 0.
 pub data Spin { axis: Vec3, turns: F64 }
 
-pub fn to_knots(keys: [Keyframe]) -> List<Knot> fails KeyError {
+pub fn to_knots(keys: [Keyframe]) -> List<Knot> fails KeyError { check_all(keys.map(standardize)) }
+
+// This is the only place that reads a caller's quaternion. Returns none if it isn't a rotation.
+pub fn standardize(key: Keyframe) -> Keyframe? {
+  Keyframe { ..key, orientation: try rotation.standardize(key.orientation) }
+}
+
+fn check_all(keys: [Keyframe?]) -> List<Knot> fails KeyError {
   if keys.is_empty() { fail :no_keys }
 
   var knots = List<Knot>()
-  for index, key in keys { knots.push(to_knot(key, index, knots.last())) }
+  for index, standardized in keys {
+    key = standardized else fail :bad_orientation(index)
+    knots.push(to_knot(key, index, knots.last()))
+  }
+
   knots
 }
 
 fn to_knot(key: Keyframe, index: Int, previous: Knot?) -> Knot fails KeyError {
   if not (key.time.abs() <= max_time) { fail :bad_time(index) }
   if previous is some(knot) and key.time - knot.time < min_time_gap { fail :out_of_order(index) }
-  orientation = rotation.standardize(key.orientation) else fail :bad_orientation(index)
-  knot = Knot { time: key.time, orientation, is_stop: key.is_stop, spin: none }
+  knot = Knot { time: key.time, orientation: key.orientation, is_stop: key.is_stop, spin: none }
   if key.extra_turns == 0 { return knot }
 
   // A caller who put turns on the key that a step leaves would otherwise lose them silently.
   from = previous else fail :turns_on_first_key
-  axis = spin_axis(key.turn_axis, rotation.shorter_turn(from.orientation, orientation), index)
+  axis = spin_axis(key.turn_axis, rotation.shorter_turn(from.orientation, key.orientation), index)
   Knot { ..knot, spin: Spin { axis, turns: F64(key.extra_turns) } }
 }
 

@@ -58,3 +58,12 @@ fn with_turns(plain: Keyframe, turns: DrawnTurns, previous: Keyframe) -> Keyfram
     else => plain
   }
 }
+
+// Negates the quaternions that the bits pick out.
+pub fn with_signs(keys: [Keyframe], bits: u16) -> List<Keyframe> {
+  List.filled_by(keys.size, i => {
+    sign = if ((bits >> (i % 16)) & 1) == 1 { -1.0 } else { 1.0 }
+    parts = arrays.map(keys[i].orientation.parts, part => part * sign)
+    Keyframe { ..keys[i], orientation: Quat { parts } }
+  })
+}

@@ -84,3 +84,12 @@ test "nothing is turning at a stop" (drawn: DrawnKeys) {
     if key.is_stop { expect curve.at(key.time).angular_velocity == Vec3.zero() }
   }
 }
+
+test "negating any of the quaternions changes nothing" (drawn: DrawnKeys, signs: u16, at: u8) {
+  keys = keys_of(drawn)
+  (curve, other) = (Curve.new(keys), Curve.new(helpers.with_signs(keys, signs)))
+  for index in 1..keys.size {
+    time = keys[index - 1].time + (keys[index].time - keys[index - 1].time) * F64(at) / 255.0
+    expect other.at(time) == curve.at(time)
+  }
+}

@@ -1,0 +1,42 @@
+// Laws that compare two calls. This file is only here for its proofs, and can't be imported.
+import ./core/curve { Curve }
+import ./core/keyframe { Keyframe }
+import ./core/rotation
+
+// Whether b is a, with any number of its quaternions negated.
+pub spec fn differ_only_in_signs(a: [Keyframe], b: [Keyframe]) -> Bool {
+  a.size == b.size
+    and every i in 0..a.size { identical(b[i], a[i]) or identical(b[i], negated(a[i])) }
+}
+
+spec fn negated(key: Keyframe) -> Keyframe {
+  [x, y, z, w] = key.orientation.parts
+  Keyframe { ..key, orientation: rotation.Quat { parts: [-x, -y, -z, -w] } }
+}
+
+pub proof fn signs_never_change_the_curve(a: [Keyframe], b: [Keyframe]) {
+  require differ_only_in_signs(a, b)
+
+  claim if Curve.new(a) returns curve { identical(Curve.new(b), curve) }
+  claim if Curve.new(a) fails problem { Curve.new(b) fails problem }
+
+  signs_are_standardized_away(a, b)
+}
+
+proof fn signs_are_standardized_away(a: [Keyframe], b: [Keyframe]) {
+  require differ_only_in_signs(a, b)
+
+  claim identical(a.map(keyframe.standardize), b.map(keyframe.standardize))
+
+  prove every i in 0..a.size {
+    identical(keyframe.standardize(a[i]), keyframe.standardize(b[i]))
+  } by {
+    one_sign_is_standardized_away(a[i])
+  }
+}
+
+proof fn one_sign_is_standardized_away(key: Keyframe) {
+  claim identical(keyframe.standardize(key), keyframe.standardize(negated(key)))
+
+  rotation.sign_is_standardized_away(key.orientation)
+}
