@@ -29,3 +29,4 @@
 - A step of exactly half a turn goes about the world axis whose first nonzero component is positive.
 - Extra turns without a `turn_axis` are refused on a step of less than 1e-6 radians, whose own axis
   could be rounding noise. A `turn_axis` without extra turns means nothing, and isn't checked.
+- Thinning checks the angle at the samples' times, and not between them.

@@ -5,6 +5,7 @@ pub module
 import ./core/curve
 import ./core/keyframe
 import ./core/rotation
+import ./core/thinning
 
 // A rotation, whose `parts` are x, y, z and then w, the real part. It's extra/space's type.
 pub type Quat = rotation.Quat
@@ -17,3 +18,17 @@ pub type KeyError = keyframe.KeyError
 // The smooth curve through a list of keys. Build one with `Curve.new(keys)`, and read it with `at`.
 pub type Curve = curve.Curve
 pub type Motion = curve.Motion
+
+pub type MaxAngle = thinning.MaxAngle
+
+// Returns a few of the samples, such that `Curve.new` of them passes within `max_angle` radians of
+// each sample that was dropped. It always keeps the first and the last, each stop, and both keys of
+// a step with extra turns. It refuses the same lists that `Curve.new` does.
+pub fn thin(samples: [Keyframe], max_angle: MaxAngle) -> List<Keyframe> fails KeyError {
+  thinning.pick(samples, kept_indexes(samples, max_angle))
+}
+
+// Returns the indexes of the samples that `thin` keeps, for a caller with other data beside them.
+pub fn kept_indexes(samples: [Keyframe], max_angle: MaxAngle) -> List<Int> fails KeyError {
+  thinning.kept_indexes(samples, max_angle)
+}

@@ -67,7 +67,7 @@ fn through(knots: [Knot]) -> Curve {
 }
 
 // Returns the curve from one knot to the next, which depends on no others but their two neighbors.
-fn join(before: Knot?, from: Knot, to: Knot, after: Knot?) -> Segment {
+pub fn join(before: Knot?, from: Knot, to: Knot, after: Knot?) -> Segment {
   step = Step.between(from, to)
   leaving = velocity_at(from, before.map(knot => Step.between(knot, from)), step)
   arriving = velocity_at(to, step, after.map(knot => Step.between(to, knot)))

@@ -55,7 +55,7 @@ pub data Spin { axis: Vec3, turns: F64 }
 
 pub fn to_knots(keys: [Keyframe]) -> List<Knot> fails KeyError { check_all(keys.map(standardize)) }
 
-// This is the only place that reads a caller's quaternion. Returns none if it isn't a rotation.
+// Returns none if the key's quaternion isn't a rotation.
 pub fn standardize(key: Keyframe) -> Keyframe? {
   Keyframe { ..key, orientation: try rotation.standardize(key.orientation) }
 }

@@ -1,0 +1,110 @@
+import math { pi }
+import random
+import turnpath { Curve, Keyframe, Quat, kept_indexes, thin }
+import vectors { vec3 }
+import ./helpers { DrawnKeys, about_x, about_z, angle, key, keys_of, unit }
+
+fn record(count: Size, motion: fn(F64) -> Quat) -> List<Keyframe> {
+  List.filled_by(count, i => key(F64(i) / 100.0, motion(F64(i) / 100.0)))
+}
+
+fn wave(time: F64) -> Quat {
+  about_z((1.3 * time).sin()).times(about_x(0.6 * (2.1 * time).cos()))
+}
+
+// A shaky, wandering recording at uneven times, with the odd glitch, stop and extra turn.
+fn wander(seed: u32, count: u8) -> List<Keyframe> {
+  var rng = random.new(seed), samples = List<Keyframe>()
+  var time = 0.0, orientation = Quat.identity(), velocity = vec3(0.0, 0.0, 0.0)
+  for index in 0..=Int(count) {
+    gap = 0.001 + 0.03 * rng.float()
+    time += gap
+    velocity = velocity + vec3(rng.normal(), rng.normal(), rng.normal()) * 0.3
+    orientation = Quat.from_rotation_vector(velocity * gap).times(orientation)
+    shake = about_x(rng.normal() * if rng.chance(0.01) { 1.0 } else { 0.001 })
+    samples.push(Keyframe {
+      time,
+      orientation: shake.times(orientation),
+      is_stop: rng.chance(0.01),
+      extra_turns: if index > 0 and rng.chance(0.01) { 1 } else { 0 },
+    })
+  }
+
+  samples
+}
+
+// Returns the largest angle between a dropped sample and the curve through the kept ones.
+fn worst_error(samples: [Keyframe], kept: [Int]) -> F64 {
+  curve = Curve.new(kept.map(index => samples[index]))
+  var worst = 0.0
+  for index, sample in samples {
+    if kept.has(index) { continue }
+    error = angle(curve.orientation_at(sample.time), unit(sample.orientation))
+    expect not error.is_nan()
+    worst = max(worst, error)
+  }
+
+  worst
+}
+
+fn is_required(samples: [Keyframe], index: Int) -> Bool {
+  index == 0
+    or index == samples.size - 1
+    or samples[index].is_stop
+    or samples[index..=index + 1].any(sample => sample.extra_turns != 0)
+}
+
+fn expect_sound_thinning(samples: [Keyframe], max_angle: F64) {
+  kept = kept_indexes(samples, max_angle)
+  expect thin(samples, max_angle) == kept.map(index => samples[index])
+  for i in 1..kept.size { expect kept[i - 1] < kept[i] }
+  for index in 0..samples.size { expect kept.has(index) or not is_required(samples, index) }
+  expect worst_error(samples, kept) <= max_angle + 1e-14
+  expect kept_indexes(helpers.with_signs(samples, 0x6b2d), max_angle) == kept
+}
+
+test "a shaky recording is thinned within its angle" (seed: u32, count: u8, tightness: u8) {
+  expect_sound_thinning(wander(seed, count), (-F64(tightness % 14)).exp2())
+}
+
+test "so are wild keys" (drawn: DrawnKeys, hundredths: u8) {
+  expect_sound_thinning(keys_of(drawn), F64(hundredths) / 70.0)
+}
+
+test "one or two samples are all kept" {
+  samples = record(each(1, 2), wave)
+  expect thin(samples, 1.0) == samples
+}
+
+test "a still recording needs only its ends, even with no error allowed" {
+  expect kept_indexes(record(500, _ => wave(1.0)), 0.0) == [0, 499]
+}
+
+test "a steady turn of under half a circle needs only its ends" {
+  expect kept_indexes(record(301, about_z), 1e-12) == [0, 300]
+}
+
+test "an angle of half a circle or more allows anything" {
+  expect kept_indexes(record(500, wave), each(pi, 10.0, F64.infinity())) == [0, 499]
+}
+
+test "whole turns in a recording survive, though its ends are the same" {
+  curve = Curve.new(thin(record(501, time => about_z(2.0 * pi * time)), 0.01))
+  expect curve.at(each(0.0, 1.234, 5.0)).angular_velocity.z.is_near(2.0 * pi, 1e-9)
+}
+
+test "a glitch in one sample is kept" {
+  var samples = record(300, _ => about_z(0.0))
+  samples[123].orientation = about_x(0.1)
+  expect kept_indexes(samples, 0.01).has(123)
+  expect_sound_thinning(samples, 0.01)
+}
+
+test "a bad sample is refused, even where it could have been dropped" {
+  var samples = record(9, about_z)
+  samples[4].time = 0.0
+  expect thin(samples, 1.0) fails :out_of_order(4)
+  expect thin([], 1.0) fails :no_keys
+}
+
+expect turnpath.MaxAngle.of(each(-0.1, F64.nan())) is none
