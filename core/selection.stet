@@ -7,7 +7,7 @@ import ./keyframe { Knot }
 import ./rotation
 
 // The kept samples are a doubly linked list of indexes. Its ends link to -1 and to samples.size,
-// and a dropped sample's links mean nothing. A span goes from one kept sample to the next.
+// and a dropped sample's links are left as they were. A span goes from one kept sample to the next.
 type Selection {
   samples: [Knot],
   max_angle: F64,
@@ -22,6 +22,7 @@ pub fn choose(samples: [Knot], max_angle: F64) -> List<Bool> {
 
   var selection = Selection.of_required(samples, max_angle)
   selection.refine()
+  selection.prune()
   selection.is_kept
 }
 
@@ -68,6 +69,35 @@ fn Selection.refine(edit self) {
     for changed in [@previous[from], from, split, to] { spans.push(changed) }
   }
 }
+
+// Drops keys until none can go. An early split often isn't needed once later ones are in place.
+fn Selection.prune(edit self) {
+  var candidates = Worklist.of_marked(@is_kept)
+  while candidates.pop() is some(index) {
+    if is_required(@samples, index) or not @try_to_drop(index) { continue }
+
+    // Whether a key can go depends on the three keys to each side of it.
+    var before = index, after = index
+    for _ in 0..3 {
+      if before >= 0 { before = @previous[before] }
+      if after < @samples.size { after = @next[after] }
+      candidates.push(before)
+      candidates.push(after)
+    }
+  }
+}
+
+// Drops a key if the three spans that this changes still fit, and returns whether it did.
+fn Selection.try_to_drop(edit self, index: Int) -> Bool {
+  (before, after) = (@previous[index], @next[index])
+  @is_kept[index] = false
+  @link(before, after)
+  if @fits(before) and @fits(after) and @fits(@previous[before]) { return true }
+  @keep(index, before, after)
+  false
+}
+
+fn Selection.fits(self, from: Int) -> Bool { from < 0 or @worst_miss(from) is none }
 
 // Returns the sample that's farthest from the curve in the span that starts at a kept sample, or
 // none if the span fits.

@@ -71,6 +71,25 @@ test "so are wild keys" (drawn: DrawnKeys, hundredths: u8) {
   expect_sound_thinning(keys_of(drawn), F64(hundredths) / 70.0)
 }
 
+test "no kept key could be dropped as well" (seed: u32, count: u8, tightness: u8) {
+  (samples, max_angle) = (wander(seed, count / 4), (-F64(tightness % 10)).exp2())
+  kept = kept_indexes(samples, max_angle)
+  for spare in kept {
+    if is_required(samples, spare) { continue }
+    expect worst_error(samples, kept.filter(index => index != spare)) > max_angle - 1e-14
+  }
+}
+
+test "ten seconds of smooth motion need only a few of their thousand samples" {
+  (max_angle, most_keys) = each((0.1, 18), (0.01, 36), (0.001, 70))
+  expect thin(record(1000, wave), max_angle).size <= most_keys
+}
+
+test "noise that's within the angle is left out" {
+  samples = record(1001, time => about_z(0.01 * (time * 50.0 * pi).sin()))
+  expect kept_indexes(samples, 0.011) == [0, 1000]
+}
+
 test "one or two samples are all kept" {
   samples = record(each(1, 2), wave)
   expect thin(samples, 1.0) == samples
