@@ -2,6 +2,7 @@
 import ./core/curve { Curve }
 import ./core/keyframe { Keyframe }
 import ./core/rotation
+import ./turnpath { MaxAngle, kept_indexes }
 
 // Whether b is a, with any number of its quaternions negated.
 pub spec fn differ_only_in_signs(a: [Keyframe], b: [Keyframe]) -> Bool {
@@ -19,6 +20,16 @@ pub proof fn signs_never_change_the_curve(a: [Keyframe], b: [Keyframe]) {
 
   claim if Curve.new(a) returns curve { identical(Curve.new(b), curve) }
   claim if Curve.new(a) fails problem { Curve.new(b) fails problem }
+
+  signs_are_standardized_away(a, b)
+}
+
+pub proof fn signs_never_change_what_is_kept(a: [Keyframe], b: [Keyframe], max_angle: MaxAngle) {
+  require differ_only_in_signs(a, b)
+
+  claim if kept_indexes(a, max_angle) returns kept and kept_indexes(b, max_angle) returns other {
+    other == kept
+  }
 
   signs_are_standardized_away(a, b)
 }

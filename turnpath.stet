@@ -25,10 +25,19 @@ pub type MaxAngle = thinning.MaxAngle
 // each sample that was dropped. It always keeps the first and the last, each stop, and both keys of
 // a step with extra turns. It refuses the same lists that `Curve.new` does.
 pub fn thin(samples: [Keyframe], max_angle: MaxAngle) -> List<Keyframe> fails KeyError {
+  claim succeeds == (kept_indexes(samples, max_angle) succeeds)
+  claim if succeeds {
+    kept_indexes(samples, max_angle) returns kept
+      and result.size == kept.size
+      and every i, index in kept { identical(result[i], samples[index]) }
+  }
+
   thinning.pick(samples, kept_indexes(samples, max_angle))
 }
 
 // Returns the indexes of the samples that `thin` keeps, for a caller with other data beside them.
 pub fn kept_indexes(samples: [Keyframe], max_angle: MaxAngle) -> List<Int> fails KeyError {
+  claim same as thinning.kept_indexes
+
   thinning.kept_indexes(samples, max_angle)
 }

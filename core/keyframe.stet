@@ -53,7 +53,16 @@ pub data Knot { time: F64, orientation: Quat, is_stop: Bool, spin: Spin? }
 // Extra turns, about a unit axis in the world. Their number is whole, and isn't 0.
 pub data Spin { axis: Vec3, turns: F64 }
 
-pub fn to_knots(keys: [Keyframe]) -> List<Knot> fails KeyError { check_all(keys.map(standardize)) }
+pub fn to_knots(keys: [Keyframe]) -> List<Knot> fails KeyError {
+  claim if succeeds { result.size == keys.size > 0 and result[0].spin is none }
+  claim if succeeds {
+    every i, key in keys {
+      result[i].is_stop == key.is_stop and (result[i].spin is none) == (key.extra_turns == 0)
+    }
+  }
+
+  check_all(keys.map(standardize))
+}
 
 // Returns none if the key's quaternion isn't a rotation.
 pub fn standardize(key: Keyframe) -> Keyframe? {
@@ -65,6 +74,8 @@ fn check_all(keys: [Keyframe?]) -> List<Knot> fails KeyError {
 
   var knots = List<Knot>()
   for index, standardized in keys {
+    invariant knots.size == index and (index == 0 or knots[0].spin is none)
+
     key = standardized else fail :bad_orientation(index)
     knots.push(to_knot(key, index, knots.last()))
   }

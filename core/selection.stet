@@ -20,6 +20,9 @@ type Selection {
 pub fn choose(samples: [Knot], max_angle: F64) -> List<Bool> {
   require not samples.is_empty()
 
+  claim result.size == samples.size
+  claim every i in 0..samples.size { result[i] or not is_required(samples, i) }
+
   var selection = Selection.of_required(samples, max_angle)
   selection.refine()
   selection.prune()
@@ -28,7 +31,7 @@ pub fn choose(samples: [Knot], max_angle: F64) -> List<Bool> {
 
 // The two ends have to stay, and so does what the caller asked for by hand: each stop, and both
 // keys of a step with extra turns.
-fn is_required(samples: [Knot], index: Int) -> Bool {
+pub fn is_required(samples: [Knot], index: Int) -> Bool {
   index == 0
     or index == samples.size - 1
     or samples[index].is_stop
