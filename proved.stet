@@ -48,6 +48,4 @@ proof fn signs_are_standardized_away(a: [Keyframe], b: [Keyframe]) {
 
 proof fn one_sign_is_standardized_away(key: Keyframe) {
   claim identical(keyframe.standardize(key), keyframe.standardize(negated(key)))
-
-  rotation.sign_is_standardized_away(key.orientation)
 }

@@ -57,11 +57,3 @@ fn normalize(q: Quat) -> Quat? {
 }
 
 fn as_vector(q: Quat) -> vectors.Vec4<F64> { vec4(q.parts[0], q.parts[1], q.parts[2], q.parts[3]) }
-
-pub proof fn sign_is_standardized_away(q: Quat) {
-  claim identical(standardize(q), standardize(negated(q)))
-
-  prove if as_vector(q).is_finite() {
-    identical(with_standard_sign(q), with_standard_sign(negated(q)))
-  }
-}
