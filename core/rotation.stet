@@ -1,5 +1,4 @@
 // What this package needs of quaternions, beyond what extra/space has.
-import arrays
 import vectors { vec4 }
 import extra/space
 
@@ -7,10 +6,7 @@ pub type Quat = space.Quat<F64>
 pub type Vec3 = vectors.Vec3<F64>
 
 // Returns the other quaternion for the same rotation.
-pub fn negated(q: Quat) -> Quat {
-  [x, y, z, w] = q.parts
-  Quat { parts: [-x, -y, -z, -w] }
-}
+pub fn negated(q: Quat) -> Quat { map_parts(q, part => -part) }
 
 // Returns the unit quaternion for the rotation that q stands for, with the same bits for q as for
 // its negation. Returns none if q is zero or isn't finite.
@@ -43,17 +39,23 @@ pub fn with_sign_of(q: Quat, other: Quat) -> Quat {
 fn with_standard_sign(q: Quat) -> Quat {
   [x, y, z, w] = q.parts
   leading = if w != 0.0 { w } else if x != 0.0 { x } else if y != 0.0 { y } else { z }
-  chosen = if leading < 0.0 { negated(q) } else { q }
+  without_negative_zeros(if leading < 0.0 { negated(q) } else { q })
+}
 
-  // No -0.0.
-  Quat { parts: arrays.map(chosen.parts, part => if part == 0.0 { 0.0 } else { part }) }
+fn without_negative_zeros(q: Quat) -> Quat {
+  map_parts(q, part => if part == 0.0 { 0.0 } else { part })
 }
 
 // Dividing by the largest part first keeps the squares from overflowing or vanishing.
 fn normalize(q: Quat) -> Quat? {
   largest = as_vector(q).max_abs_component()
   if largest == 0.0 { return none }
-  Quat { parts: arrays.map(q.parts, part => part / largest) }.normalize()
+  map_parts(q, part => part / largest).normalize()
+}
+
+fn map_parts(q: Quat, change: fn(F64) -> F64) -> Quat {
+  [x, y, z, w] = q.parts
+  Quat { parts: [change(x), change(y), change(z), change(w)] }
 }
 
 fn as_vector(q: Quat) -> vectors.Vec4<F64> { vec4(q.parts[0], q.parts[1], q.parts[2], q.parts[3]) }

@@ -1,4 +1,3 @@
-import arrays
 import vectors { vec3 }
 
 // Tenths, from -12.8 to 12.7 on each axis.
@@ -7,8 +6,8 @@ fn vector_of(tenths: [i8; 3]) -> Vec3 {
 }
 
 test "a segment meets both keys at the velocities that it's given" (tenths: [[i8; 3]; 4]) {
-  [start_vector, arc, start_velocity, end_velocity] = arrays.map(tenths, vector_of)
-  start = Quat.from_rotation_vector(start_vector)
+  (start, arc) = (Quat.from_rotation_vector(vector_of(tenths[0])), vector_of(tenths[1]))
+  (start_velocity, end_velocity) = (vector_of(tenths[2]), vector_of(tenths[3]))
   segment = Segment(3.0, start, Step { duration: 0.5, arc }, start_velocity, end_velocity)
 
   expect segment.orientation_at(3.0) == start
@@ -19,7 +18,8 @@ test "a segment meets both keys at the velocities that it's given" (tenths: [[i8
 }
 
 test "its velocity is the rate at which its orientation changes" (tenths: [[i8; 3]; 3], at: u8) {
-  [arc, start_velocity, end_velocity] = arrays.map(tenths, vector_of)
+  arc = vector_of(tenths[0])
+  (start_velocity, end_velocity) = (vector_of(tenths[1]), vector_of(tenths[2]))
   segment = Segment(0.0, Quat.identity(), Step { duration: 2.0, arc }, start_velocity, end_velocity)
   time = F64(at) / 128.0
 

@@ -1,5 +1,4 @@
 // What the tests share. It measures rotations with extra/space, and not with the package's code.
-import arrays
 import turnpath { Keyframe, Quat, Vec3 }
 import vectors { vec3 }
 
@@ -36,8 +35,8 @@ pub fn keys_of(drawn: [DrawnKey]) -> List<Keyframe> {
   var keys = List<Keyframe>(), time = -1.0
   for each_key in drawn {
     time += (F64(each_key.gap) / 16.0).exp2()
-    parts = if each_key.parts == [0; 4] { [0, 0, 0, i8(1)] } else { each_key.parts }
-    orientation = Quat { parts: arrays.map(parts, part => F64(part)) }
+    [x, y, z, w] = if each_key.parts == [0; 4] { [0, 0, 0, i8(1)] } else { each_key.parts }
+    orientation = Quat { parts: [F64(x), F64(y), F64(z), F64(w)] }
     plain = Keyframe { time, orientation, is_stop: each_key.is_stop }
     keys.push(
       if keys.last() is some(last) { with_turns(plain, each_key.turns, last) } else { plain }
@@ -63,7 +62,7 @@ fn with_turns(plain: Keyframe, turns: DrawnTurns, previous: Keyframe) -> Keyfram
 pub fn with_signs(keys: [Keyframe], bits: u16) -> List<Keyframe> {
   List.filled_by(keys.size, i => {
     sign = if ((bits >> (i % 16)) & 1) == 1 { -1.0 } else { 1.0 }
-    parts = arrays.map(keys[i].orientation.parts, part => part * sign)
-    Keyframe { ..keys[i], orientation: Quat { parts } }
+    [x, y, z, w] = keys[i].orientation.parts
+    Keyframe { ..keys[i], orientation: Quat { parts: [x * sign, y * sign, z * sign, w * sign] } }
   })
 }
