@@ -1,0 +1,45 @@
+// Thins a million samples, which is nearly three hours at 100 a second, and plays them back.
+import turnpath { Curve, Keyframe, Quat }
+import vectors { vec3 }
+
+const sample_count = 1_000_000
+const max_angle = 0.001
+
+fn wave(frame: Int) -> Quat {
+  time = F64(frame) / 100.0
+  Quat.from_euler(:zxy, (1.3 * time).sin(), 0.6 * (2.1 * time).cos(), 0.2 * time)
+}
+
+// No sample can go, and the worst is always at one end, which makes a naive search quadratic.
+fn zigzag(frame: Int) -> Quat {
+  Quat.from_rotation_vector(vec3(0.0, 0.0, if frame % 2 == 0 { 0.01 } else { -0.01 }))
+}
+
+fn check(name: Str, most_keys: Int, motion: fn(Int) -> Quat) {
+  samples = List.filled_by(sample_count, frame => {
+    Keyframe { time: F64(frame) / 100.0, orientation: motion(frame) }
+  })
+
+  started = Clock.monotonic()
+  keys = turnpath.thin(samples, max_angle)
+  thinned = Clock.monotonic()
+  if keys.size > most_keys { panic("too many keys were kept") }
+
+  curve = Curve.new(keys)
+  built = Clock.monotonic()
+  for sample in samples {
+    miss = curve.at(sample.time).orientation.times(sample.orientation.inverse())
+    if not (miss.to_rotation_vector().length() <= max_angle + 1e-14) {
+      panic("a sample was missed")
+    }
+  }
+
+  played = Clock.monotonic()
+  Console.print("{name}: thinned to {keys.size} keys in {thinned - started}")
+  Console.print("{name}: built in {built - thinned}, and played back in {played - built}")
+}
+
+fn main() {
+  check("wave", sample_count / 10, wave)
+  check("zigzag", sample_count, zigzag)
+}
