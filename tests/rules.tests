@@ -93,3 +93,19 @@ test "negating any of the quaternions changes nothing" (drawn: DrawnKeys, signs:
     expect other.at(time) == curve.at(time)
   }
 }
+
+test "a key affects only the two steps on each side of it" (drawn: DrawnKeys, pick: u8) {
+  keys = keys_of(drawn)
+  changed = Int(pick) % keys.size
+  var others = copy keys
+  others[changed].is_stop = not keys[changed].is_stop
+  others[changed].orientation = helpers.about_x(0.123).times(unit(keys[changed].orientation))
+
+  (curve, other) = (Curve.new(keys), Curve.new(others))
+  for index in 1..keys.size {
+    if changed - 1 <= index <= changed + 2 { continue }
+    middle = (keys[index - 1].time + keys[index].time) / 2.0
+    expect other.at(middle).angular_velocity == curve.at(middle).angular_velocity
+    expect angle(other.orientation_at(middle), curve.orientation_at(middle)) < 1e-14
+  }
+}

@@ -1,0 +1,13 @@
+import vectors { vec3 }
+
+test "the final check rejects a sample that's too far away, or isn't a rotation" {
+  curve = Curve.new([Keyframe { time: 0.0, orientation: rotation.Quat.identity() }])
+  turned = rotation.Quat.from_rotation_vector(vec3(0.0, 0.2, 0.0))
+  sample = Keyframe { time: 0.0, orientation: each(turned, rotation.negated(turned)) }
+  expect is_within(curve, sample, 0.2001) and not is_within(curve, sample, 0.1999)
+  expect not is_within(
+    curve,
+    Keyframe { ..sample, orientation: rotation.Quat { parts: [0.0; 4] } },
+    4.0,
+  )
+}
