@@ -1,2 +1,82 @@
 # turnpath
-Smooth paths through timed 3D orientations, as a Stet package.
+A Stet package that joins timed 3D orientations into one smooth turn, with no jerk in speed at the
+keys. It also thins a dense recording to a few keys whose curve stays within an angle of it.
+
+Add it to a project with `stet add PATH_TO_THIS_FOLDER local/turnpath`.
+
+```stet
+import local/turnpath { Curve, Keyframe, Quat }
+import vectors { vec3 }
+
+fn main() {
+  ahead = Quat.identity()
+  left = Quat { parts: [0.0, 0.0, 0.7071, 0.7071] }  // x, y, z, w
+  curve = Curve.new([
+    Keyframe { time: 0.0, orientation: ahead, is_stop: true },
+    Keyframe { time: 1.5, orientation: left },
+    Keyframe { time: 5.0, orientation: left, extra_turns: 1, turn_axis: vec3(0.0, 0.0, 1.0) },
+  ])
+
+  motion = curve.at(1.0)
+  Console.print("{motion.angular_velocity.z.to_fixed(2)} radians a second")
+
+  recording = List.filled_by(501, frame => {
+    time = F64(frame) / 100.0
+    Keyframe { time, orientation: curve.orientation_at(time) }
+  })
+
+  keys = turnpath.thin(recording, 0.5.to_radians())
+  Console.print("{keys.size} keys are enough")  // Play them back with Curve.new(keys).
+}
+```
+demo/main.stet is a longer example.
+
+| Call | What it does |
+|-|-|
+| `Curve.new(keys)` | Builds the curve, or fails with a `KeyError` that says which key is at fault. |
+| `curve.at(time)` | Returns the `orientation`, and the `angular_velocity` in world axes. `body_angular_velocity()` gives it in the body's axes. The time mustn't be NaN. |
+| `curve.orientation_at(time)` | Returns just the orientation. |
+| `curve.start_time()`, `curve.end_time()` | Return the first and last keys' times. Outside them, the curve holds still. |
+| `thin(samples, max_angle)` | Returns the samples to keep. The angle is in radians, and at least 0. |
+| `kept_indexes(samples, max_angle)` | Returns those samples' indexes. |
+
+| A `Keyframe`'s field | What it means |
+|-|-|
+| `time` | In any unit, and later than the key before. |
+| `orientation` | extra/space's `Quat<F64>`, which turns the body's axes to the world's. It may have either sign, and any length but zero. |
+| `is_stop` | The curve comes to rest at this key. |
+| `extra_turns` | Full turns to add to the step that arrives at this key. They're about the step's own axis, so 1 goes on round once more, and -1 takes the longer way. |
+| `turn_axis` | A world axis for those turns instead. It's needed if the step ends where it began. |
+
+## How it moves
+- A step without extra turns goes the shorter way, and never overshoots or turns back about its own
+  axis. To meet its neighbors smoothly it may lean to the side, by at most 45 degrees, and at most
+  three quarters of its own angle. Two keys with the same orientation make a pause.
+- Orientation and angular velocity are continuous from the first key to the last. Acceleration may
+  jump at a key. To start and end at rest, make the ends stops.
+- The quaternions that come out have unit length and never flip sign, so they can be blended.
+- A key affects only the two steps on each side of it.
+- Thinning keeps both ends, each stop, and both keys of a step with extra turns. Of the other keys
+  that it keeps, none could be dropped by itself, though a smaller set may exist.
+
+On one core, a million keys take about 0.3 s to build, a million lookups in order 0.2 s, and
+thinning a million samples 3 s.
+
+## What's proved, checked and tested
+**Proved,** for calls that return:
+- Negating any of the quaternions gives the same curve, bit for bit, or the same refusal. It doesn't
+  change which samples thinning keeps, either.
+- Thinned keys are the caller's own, unchanged and in order. They include both ends, each stop, and
+  both keys of a step with extra turns.
+- Thinning refuses just the lists that `Curve.new` refuses.
+
+**Checked on every call:** the thinned keys make a curve, and each dropped sample is within the angle
+of it. Thinning builds that curve and measures before it returns, and would panic if its search had
+gone wrong. It's proved that no answer skips the check. That the check passes, and that it measures
+angles correctly, are only tested.
+
+**Only tested,** to within rounding, on examples and generated keys: the curve passes through its
+keys, is continuous, reports its true velocity, rests at stops, and takes the shorter way or the
+turns that were asked for. Turns are counted only where they share an axis with their step, or the
+step ends where it began, and other cases have examples. Which keys are refused, and that thinning
+leaves no spare key, are also only tested.
