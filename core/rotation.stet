@@ -1,4 +1,5 @@
 // What this package needs of quaternions, beyond what extra/space has.
+import math { pi }
 import vectors { vec4 }
 import extra/space
 
@@ -26,8 +27,10 @@ pub fn shorter_turn(from: Quat, to: Quat) -> Vec3 {
 // Returns the angle of the shorter turn between two unit quaternions, from 0 to pi. It goes by the
 // chord between them, since the usual arccosine of their dot product can't tell 1e-8 from 0.
 pub fn angle_between(a: Quat, b: Quat) -> F64 {
-  chord = as_vector(a) - as_vector(with_sign_of(b, a))
-  4.0 * (chord.length() / 2.0).asin()
+  // At half a turn, b is as near to a as to its negation, but the two chords round differently.
+  standard = with_standard_sign(a)
+  chord = as_vector(standard) - as_vector(with_sign_of(b, standard))
+  min(4.0 * (chord.length() / 2.0).asin(), pi)
 }
 
 // Of q and its negation, returns the one that's nearer to the other quaternion.

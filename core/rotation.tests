@@ -36,3 +36,11 @@ test "an angle is measured to nearly full precision, however small it is" {
   expect angle_between(Quat.identity(), about_z(angle)).is_near(angle, angle * 1e-15)
   expect angle_between(Quat.identity(), negated(about_z(angle))).is_near(angle, angle * 1e-15)
 }
+
+test "half a turn measures the same for either sign, and never more than pi" (parts: [i8; 4]) {
+  [x, y, z, w] = [F64(parts[0]), F64(parts[1]), F64(parts[2]), F64(parts[3])]
+  a = standardize(Quat { parts: [x, y, z, w] }) else return
+  b = standardize(Quat { parts: [3.0 * y, -3.0 * x, w, -z] }) else return
+  expect pi - 1e-14 <= angle_between(a, b) <= pi
+  expect angle_between(negated(a), b) == angle_between(a, b)
+}

@@ -107,6 +107,25 @@ test "an angle of half a circle or more allows anything" {
   expect kept_indexes(record(500, wave), each(pi, 10.0, F64.infinity())) == [0, 499]
 }
 
+test "half a circle allows a sample that's exactly that far away" {
+  held = Quat { parts: [0.0, 1.0, 0.0, 0.0] }
+  samples = [key(0.0, held), key(1.0, Quat { parts: [0.0, 0.0, 1.0, 0.0] }), key(2.0, held)]
+  expect kept_indexes(samples, pi) == [0, 2]
+}
+
+// The curve negates the second step's quaternions, and the search doesn't. This used to panic.
+test "a sample half a turn away measures the same in the search as on the curve" {
+  held = Quat { parts: [0.0, 2.0, 0.0, -3.0] }
+  samples = [
+    key(-1.0, Quat { parts: [0.0, 1.0, 0.0, 0.0] }),
+    helpers.stop(0.0, held),
+    key(1.0, Quat { parts: [1.0, 2.0, 0.0, 0.0] }.times(held)),
+    key(2.0, held),
+  ]
+  expect kept_indexes(samples, pi) == [0, 1, 3]
+  expect_sound_thinning(samples, pi.nextafter(0.0))
+}
+
 test "whole turns in a recording survive, though its ends are the same" {
   curve = Curve.new(thin(record(501, time => about_z(2.0 * pi * time)), 0.01))
   expect curve.at(each(0.0, 1.234, 5.0)).angular_velocity.z.is_near(2.0 * pi, 1e-9)
