@@ -21,7 +21,30 @@ pub fn standardize(q: Quat) -> Quat? {
 pub fn shorter_turn(from: Quat, to: Quat) -> Vec3 {
   // The product below can be off by a rounding error, and a pause should be perfectly still.
   if from == to { return Vec3.zero() }
-  with_standard_sign(to.times(from.inverse())).to_rotation_vector()
+  with_standard_sign(turn_between(from, to)).to_rotation_vector()
+}
+
+// Returns to * from.inverse(). In a half turn, it clears the parts that are only rounding errors,
+// or they would choose which way it goes.
+fn turn_between(from: Quat, to: Quat) -> Quat {
+  turn = to.times(from.inverse())
+  [x, y, z, w] = from.parts
+  if without_noise(turn.parts[3], to, vec4(x, y, z, w)) != 0.0 { return turn }
+
+  Quat {
+    parts: [
+      without_noise(turn.parts[0], to, vec4(w, z, y, x)),
+      without_noise(turn.parts[1], to, vec4(z, w, x, y)),
+      without_noise(turn.parts[2], to, vec4(y, x, w, z)),
+      0.0,
+    ],
+  }
+}
+
+// The sum is of q's parts times these factors, with any signs. Returns 0 if it's within what
+// normalizing and multiplying could have added, which is eight roundings of each product.
+fn without_noise(sum: F64, q: Quat, factors: vectors.Vec4<F64>) -> F64 {
+  if sum.abs() <= 4.0 * F64.epsilon() * as_vector(q).abs().dot(factors.abs()) { 0.0 } else { sum }
 }
 
 // Returns the angle of the shorter turn between two unit quaternions, from 0 to pi. It goes by the
