@@ -1,4 +1,5 @@
 // What the tests share. It measures rotations with extra/space, and not with the package's code.
+import math { pi }
 import turnpath { Keyframe, Quat, Vec3 }
 import vectors { vec3 }
 
@@ -26,17 +27,33 @@ pub fn unit(q: Quat) -> Quat {
 
 // Small whole parts often give repeated orientations and exact half turns. The gaps between keys
 // go from a 256th to 256.
-pub data DrawnKey { parts: [i8; 4], gap: i8, is_stop: Bool, turns: DrawnTurns }
+pub data DrawnKey { parts: [i8; 4], gap: i8, is_stop: Bool, turns: DrawnTurns, step: DrawnStep }
 pub type DrawnTurns = no_turns | along(TurnCount) | about(TurnCount, [i8; 3])
 pub type TurnCount = Int where -3 <= it <= 3
 pub type DrawnKeys = List<DrawnKey> where 1 <= it.size <= 12
 
+// The steps of a real recording, which whole parts never give. Each number stands for a `hair`.
+pub type DrawnStep = to_parts | tiny(u8) | under_half(u8) | over_half(u8)
+
+// From 0.1 radians down to 1e-18, which is lost in rounding.
+fn hair(drawn: u8) -> F64 { 0.1.powi(1 + Int(drawn) % 18) }
+
+// In seconds since 1970. Floats are a quarter of a microsecond apart here.
+pub const clock_time = 1.8e9
+
+// A test that calls this runs four times: with whole parts or the drawn steps, and with times near
+// 0 or from a clock.
 pub fn keys_of(drawn: [DrawnKey]) -> List<Keyframe> {
-  var keys = List<Keyframe>(), time = -1.0
+  has_drawn_steps = each(false, true)
+  var keys = List<Keyframe>(), time = each(-1.0, clock_time)
   for each_key in drawn {
     time += (F64(each_key.gap) / 16.0).exp2()
     [x, y, z, w] = if each_key.parts == [0; 4] { [0, 0, 0, i8(1)] } else { each_key.parts }
-    orientation = Quat { parts: [F64(x), F64(y), F64(z), F64(w)] }
+    var orientation = Quat { parts: [F64(x), F64(y), F64(z), F64(w)] }
+    if has_drawn_steps and keys.last() is some(last) {
+      orientation = after_step(last.orientation, each_key.step, orientation)
+    }
+
     plain = Keyframe { time, orientation, is_stop: each_key.is_stop }
     keys.push(
       if keys.last() is some(last) { with_turns(plain, each_key.turns, last) } else { plain }
@@ -44,6 +61,19 @@ pub fn keys_of(drawn: [DrawnKey]) -> List<Keyframe> {
   }
 
   keys
+}
+
+// A step that has an angle takes just its axis from the drawn quaternion.
+fn after_step(from: Quat, step: DrawnStep, drawn: Quat) -> Quat {
+  turned = match step {
+    :to_parts => return drawn
+    :tiny(size) => hair(size)
+    :under_half(size) => pi - hair(size)
+    :over_half(size) => pi + hair(size)
+  }
+
+  axis = vector_part(drawn).normalize() else vec3(0.0, 0.0, 1.0)
+  Quat.from_rotation_vector(axis * turned).times(from)
 }
 
 // Leaves out turns that would have no axis, which are refused.

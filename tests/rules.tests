@@ -3,10 +3,20 @@ import math { pi, tau }
 import turnpath { Curve, Keyframe, Quat, Vec3 }
 import ./helpers { DrawnKeys, angle, is_near, keys_of, turn, unit, vector_part }
 
+// In radians. It's all that a test allows for rounding, so that a tiny step can't hide in it.
+const rounding = 1e-14
+
 // Returns the highest mean speed that the step ending at this key could have, for scaling
 // tolerances.
 fn speed_scale(keys: [Keyframe], index: Int) -> F64 {
   (pi + tau * F64(keys[index].extra_turns.abs())) / (keys[index].time - keys[index - 1].time)
+}
+
+// Returns that step's real mean speed.
+fn mean_speed(keys: [Keyframe], index: Int) -> F64 {
+  (from, to) = (keys[index - 1], keys[index])
+  arc = max(angle(unit(from.orientation), unit(to.orientation)), rounding)
+  (arc + tau * F64(to.extra_turns.abs())) / (to.time - from.time)
 }
 
 fn distance(a: Quat, b: Quat) -> F64 {
@@ -26,10 +36,16 @@ test "neither the quaternion nor the velocity jumps at a key" (drawn: DrawnKeys)
   curve = Curve.new(keys)
   for index in 1..keys.size {
     time = keys[index].time
-    (just_before, at_key) = (curve.at(time.nextafter(-1e9)), curve.at(time))
-    speed = speed_scale(keys, index)
-    expect distance(just_before.orientation, at_key.orientation) < 1e-11 * (1.0 + speed)
-    expect is_near(just_before.angular_velocity, at_key.angular_velocity, 1e-8 * speed)
+    instant = time - time.nextafter(-1e9)
+    (just_before, at_key) = (curve.at(time - instant), curve.at(time))
+
+    // The curve has only the gap between two floats in which to change.
+    speed = mean_speed(keys, index)
+    fraction = instant / (time - keys[index - 1].time)
+    most_turned = 10.0 * rounding + 5.0 * speed * instant
+    most_gained = speed * (rounding + 80.0 * fraction)
+    expect distance(just_before.orientation, at_key.orientation) < most_turned
+    expect is_near(just_before.angular_velocity, at_key.angular_velocity, most_gained)
   }
 }
 
@@ -40,9 +56,13 @@ test "the velocity is the rate at which the orientation turns" (drawn: DrawnKeys
     duration = keys[index].time - keys[index - 1].time
     time = keys[index - 1].time + duration * (F64(at) + 1.0) / 257.0
     speed = speed_scale(keys, index)
-    (early, late) = (time - 1e-4 / speed, time + 1e-4 / speed)
+    reach = max(1e-4 / speed, time.nextafter(F64.infinity()) - time)
+    (early, late) = (time - reach, time + reach)
     measured = turn(curve.orientation_at(early), curve.orientation_at(late)) / (late - early)
-    expect is_near(curve.at(time).angular_velocity, measured, 1e-6 * speed)
+
+    // A central difference is off by the square of its reach, or else by rounding.
+    tolerance = max(100.0 * (reach * speed).powi(2) * mean_speed(keys, index), rounding / reach)
+    expect is_near(curve.at(time).angular_velocity, measured, tolerance)
   }
 }
 
@@ -66,14 +86,14 @@ test "each step twists steadily the shorter way, and swings only a little" (draw
       so_far = curve.orientation_at(time).times(start.inverse())
       along = vector_part(so_far).dot(axis)
       next_twist = 2.0 * along.atan2(so_far.parts[3])
-      expect twist - 1e-9 <= next_twist <= shorter + 1e-9
+      expect twist - rounding <= next_twist <= shorter + rounding
       twist = next_twist
 
       swing = 2.0 * (vector_part(so_far) - axis * along).length().asin()
-      expect swing <= min(0.75 * shorter, pi / 4.0) + 1e-9
+      expect swing <= min(0.75 * shorter, pi / 4.0) + rounding
     }
 
-    expect twist.is_near(shorter, 1e-9)
+    expect twist.is_near(shorter, rounding)
   }
 }
 
@@ -107,5 +127,20 @@ test "a key affects only the two steps on each side of it" (drawn: DrawnKeys, pi
     middle = (keys[index - 1].time + keys[index].time) / 2.0
     expect other.at(middle).angular_velocity == curve.at(middle).angular_velocity
     expect angle(other.orientation_at(middle), curve.orientation_at(middle)) < 1e-14
+  }
+}
+
+test "only the gaps between times matter, and not where the clock began" (
+  drawn: DrawnKeys,
+  at: u8,
+) {
+  // These times are so near each other that subtracting them is exact.
+  keys = keys_of(drawn).map(key => Keyframe { ..key, time: key.time + helpers.clock_time })
+  start = keys[0].time
+  curve = Curve.new(keys)
+  from_zero = Curve.new(keys.map(key => Keyframe { ..key, time: key.time - start }))
+  for index in 1..keys.size {
+    time = keys[index - 1].time + (keys[index].time - keys[index - 1].time) * F64(at) / 255.0
+    expect curve.at(time) == from_zero.at(time - start)
   }
 }

@@ -15,7 +15,8 @@ fn wave(time: F64) -> Quat {
 // A shaky, wandering recording at uneven times, with the odd glitch, stop and extra turn.
 fn wander(seed: u32, count: u8) -> List<Keyframe> {
   var rng = random.new(seed), samples = List<Keyframe>()
-  var time = 0.0, orientation = Quat.identity(), velocity = vec3(0.0, 0.0, 0.0)
+  var time = each(0.0, helpers.clock_time)
+  var orientation = Quat.identity(), velocity = vec3(0.0, 0.0, 0.0)
   for index in 0..=Int(count) {
     gap = 0.001 + 0.03 * rng.float()
     time += gap
@@ -69,6 +70,10 @@ test "a shaky recording is thinned within its angle" (seed: u32, count: u8, tigh
 
 test "so are wild keys" (drawn: DrawnKeys, hundredths: u8) {
   expect_sound_thinning(keys_of(drawn), F64(hundredths) / 70.0)
+}
+
+test "and at an angle as tight as their smallest steps" (drawn: DrawnKeys, tightness: u8) {
+  expect_sound_thinning(keys_of(drawn), each(0.0, 0.1.powi(Int(tightness) % 18)))
 }
 
 test "no kept key could be dropped as well" (seed: u32, count: u8, tightness: u8) {
