@@ -48,17 +48,25 @@ test "turns with no step or no axis to go by are refused" {
   expect Curve.new([start, spun(1.0, about_z(1.0), 1, axis)]) fails :bad_turn_axis(1)
 }
 
+// Returns the shorter turn of a step. At half a turn both ways are as short, and extra turns have
+// to follow the one that's taken without them, which curve.tests checks.
+fn arc_of(from: Keyframe, to: Keyframe) -> Vec3 {
+  arc = turn(unit(from.orientation), unit(to.orientation))
+  if arc.length() < pi - 1e-14 { return arc }
+  plain = Curve.new([key(0.0, from.orientation), key(1.0, to.orientation)])
+  arc * if plain.at(0.5).angular_velocity.dot(arc) > 0.0 { 1.0 } else { -1.0 }
+}
+
 // This follows a pointer that's at right angles to the axis, and adds up how far round it goes. A
-// spin about a given axis is counted where its step has no arc to tip the pointer over.
+// step that tilts while it spins can tip the pointer over, so the next test counts those.
 test "a step makes as many turns as it asks for, whatever its neighbors do" (drawn: DrawnKeys) {
   keys = keys_of(drawn)
   curve = Curve.new(keys)
   for index in 1..keys.size {
     (from, to) = (keys[index - 1], keys[index])
-    arc = turn(unit(from.orientation), unit(to.orientation))
-    is_tie = arc.length() > pi - 1e-9
+    arc = arc_of(from, to)
     is_tilting = to.turn_axis is not none and arc.length() > 1e-9
-    if to.extra_turns == 0 or is_tie or is_tilting { continue }
+    if to.extra_turns == 0 or is_tilting { continue }
 
     axis = (to.turn_axis else arc).normalize_or_zero()
     first = axis.unit_perpendicular() else panic("the step has no axis")
@@ -74,4 +82,50 @@ test "a step makes as many turns as it asks for, whatever its neighbors do" (dra
 
     expect swept.is_near(arc.length() + tau * F64(to.extra_turns), 1e-8)
   }
+}
+
+test "every step goes the whole route that it asks for, even if it tilts" (drawn: DrawnKeys) {
+  keys = keys_of(drawn)
+  curve = Curve.new(keys)
+  for index in 1..keys.size { expect follows_route(curve, keys[index - 1], keys[index]) }
+}
+
+test "a route with a turn more or less, or the other way round, isn't followed" {
+  (tilt, axis) = (about_x(each(0.0, 0.8, pi)), vec3(each(0.0, 1.0, -9.0), 0.0, 1.0))
+  (from, turns) = (key(0.0, Quat.identity()), each(-2, -1, 1, 3))
+  curve = Curve.new([from, spun(1.0, tilt, turns, axis)])
+  expect follows_route(curve, from, spun(1.0, tilt, turns, axis))
+  expect not follows_route(curve, from, spun(1.0, tilt, each(turns - 1, turns + 1, -turns), axis))
+}
+
+// Returns points along the plain route of a step, which has no neighbors to lean toward. They're at
+// most 0.2 radians apart.
+fn route_of(from: Keyframe, to: Keyframe) -> List<Quat> {
+  arc = arc_of(from, to)
+  spin = (to.turn_axis else arc).normalize_or_zero() * (tau * F64(to.extra_turns))
+  last = 16 + 32 * to.extra_turns.abs()
+  List.filled_by(last + 1, point => {
+    fraction = F64(point) / F64(last)
+    tilted = Quat.from_rotation_vector(arc * fraction).times(unit(from.orientation))
+    Quat.from_rotation_vector(spin * fraction).times(tilted)
+  })
+}
+
+// A marker slides along the route, a point at a time, to stay near the curve. It can't skip a turn,
+// so it only stays near and reaches the end if the curve makes each of them, and no more.
+fn follows_route(curve: Curve, from: Keyframe, to: Keyframe) -> Bool {
+  route = route_of(from, to)
+  var marker = 0
+  for tick in 1..=route.size {
+    here = curve.orientation_at(from.time + (to.time - from.time) * F64(tick) / F64(route.size))
+    while route.get(marker + 1) is some(next)
+        and angle(next, here) <= angle(route[marker], here) + 1e-14 {
+      marker += 1
+    }
+
+    // The curve may lean 45 degrees, and may be halfway between two points.
+    if not (angle(route[marker], here) <= pi / 4.0 + 0.1) { return false }
+  }
+
+  marker == route.size - 1
 }
