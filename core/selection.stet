@@ -14,12 +14,40 @@ type Selection {
   is_kept: List<Bool>,
   previous: List<Int>,
   next: List<Int>,
+} where samples.size == is_kept.size == previous.size == next.size
+
+// Whether nothing is kept between two samples that are. The places just past the ends count as
+// kept.
+pub spec fn are_neighbors(is_kept: [Bool], first: Int, second: Int) -> Bool {
+  -1 <= first < second <= is_kept.size
+    and (first == -1 or is_kept[first])
+    and (second == is_kept.size or is_kept[second])
+    and every i in first + 1..second { not is_kept[i] }
+}
+
+spec fn Selection.has(self, index: Int) -> Bool { 0 <= index < @samples.size and @is_kept[index] }
+
+spec fn Selection.is_linked(self) -> Bool {
+  every i in 0..@samples.size {
+    if @is_kept[i] {
+      are_neighbors(@is_kept, @previous[i], i) and are_neighbors(@is_kept, i, @next[i])
+    }
+  }
+}
+
+spec fn Selection.is_valid(self) -> Bool {
+  @is_linked()
+    and @has(0)
+    and @has(@samples.size - 1)
+    and every i in 0..@samples.size { @is_kept[i] or not is_required(@samples, i) }
 }
 
 // Returns whether to keep each sample.
 pub fn choose(samples: [Knot], max_angle: F64) -> List<Bool> {
   require not samples.is_empty()
 
+  claim never panics
+  claim terminates
   claim result.size == samples.size
   claim every i in 0..samples.size { result[i] or not is_required(samples, i) }
 
@@ -32,6 +60,8 @@ pub fn choose(samples: [Knot], max_angle: F64) -> List<Bool> {
 // The two ends have to stay, and so does what the caller asked for by hand: each stop, and both
 // keys of a step with extra turns.
 pub fn is_required(samples: [Knot], index: Int) -> Bool {
+  require 0 <= index < samples.size
+
   index == 0
     or index == samples.size - 1
     or samples[index].is_stop
@@ -40,6 +70,11 @@ pub fn is_required(samples: [Knot], index: Int) -> Bool {
 }
 
 fn Selection.of_required(samples: [Knot], max_angle: F64) -> Selection {
+  require not samples.is_empty()
+
+  claim result.is_valid()
+  claim identical(result.samples, samples) and identical(result.max_angle, max_angle)
+
   var selection = Selection {
     samples,
     max_angle,
@@ -50,6 +85,10 @@ fn Selection.of_required(samples: [Knot], max_angle: F64) -> Selection {
 
   var last = -1
   for index in 0..samples.size {
+    invariant last < index and are_neighbors(selection.is_kept, last, samples.size)
+    invariant selection.is_linked()
+    invariant every i in 0..index { selection.is_kept[i] or not is_required(samples, i) }
+
     if not is_required(samples, index) { continue }
     selection.keep(index, last, samples.size)
     last = index
@@ -60,8 +99,14 @@ fn Selection.of_required(samples: [Knot], max_angle: F64) -> Selection {
 
 // Splits spans until all of them fit.
 fn Selection.refine(edit self) {
+  proved require @is_valid()
+  claim @is_valid()
+
   var spans = Worklist.of_marked(@is_kept)
   while spans.pop() is some(from) {
+    invariant @is_valid() and spans.is_among(@is_kept)
+    decreases (@is_kept.count(kept => not kept), spans.queue.size)
+
     to = @next[from]
     worst = @worst_miss(from) else continue
 
@@ -69,29 +114,47 @@ fn Selection.refine(edit self) {
     margin = (to - from) / 4
     split = worst.clamp(from + margin, to - margin)
     @keep(split, from, to)
-    for changed in [@previous[from], from, split, to] { spans.push(changed) }
+    spans.push(@previous[from])
+    spans.push(from)
+    spans.push(split)
+    spans.push(to)
   }
 }
 
 // Drops keys until none can go. An early split often isn't needed once later ones are in place.
 fn Selection.prune(edit self) {
+  proved require @is_valid()
+  claim @is_valid()
+
   var candidates = Worklist.of_marked(@is_kept)
   while candidates.pop() is some(index) {
+    invariant @is_valid() and candidates.is_among(@is_kept)
+    decreases (@is_kept.count(kept => kept), candidates.queue.size)
+
     if is_required(@samples, index) or not @try_to_drop(index) { continue }
 
     // Whether a key can go depends on the three keys to each side of it.
-    var before = index, after = index
+    var before = @previous[index], after = @next[index]
     for _ in 0..3 {
-      if before >= 0 { before = @previous[before] }
-      if after < @samples.size { after = @next[after] }
+      invariant candidates.is_among(@is_kept)
+      invariant (before == -1 or @has(before)) and (after == @samples.size or @has(after))
+
       candidates.push(before)
       candidates.push(after)
+      if before >= 0 { before = @previous[before] }
+      if after < @samples.size { after = @next[after] }
     }
   }
 }
 
 // Drops a key if the three spans that this changes still fit, and returns whether it did.
 fn Selection.try_to_drop(edit self, index: Int) -> Bool {
+  require 0 <= index < @samples.size
+  proved require @is_valid() and @is_kept[index] and not is_required(@samples, index)
+  claim @is_valid()
+  claim @is_kept == (old @is_kept).with_item_at(index, not result)
+  claim @has(@previous[index]) and @has(@next[index])
+
   (before, after) = (@previous[index], @next[index])
   @is_kept[index] = false
   @link(before, after)
@@ -100,11 +163,20 @@ fn Selection.try_to_drop(edit self, index: Int) -> Bool {
   false
 }
 
-fn Selection.fits(self, from: Int) -> Bool { from < 0 or @worst_miss(from) is none }
+fn Selection.fits(self, from: Int) -> Bool {
+  require from < @samples.size
+  proved require @is_valid() and (from < 0 or @is_kept[from])
+
+  from < 0 or @worst_miss(from) is none
+}
 
 // Returns the sample that's farthest from the curve in the span that starts at a kept sample, or
 // none if the span fits.
 fn Selection.worst_miss(self, from: Int) -> Int? {
+  require 0 <= from < @samples.size
+  proved require @is_valid() and @is_kept[from]
+  claim if result is some(worst) { from < worst < @next[from] < @samples.size }
+
   to = @next[from]
   if to == from + 1 { return none }
 
@@ -112,6 +184,8 @@ fn Selection.worst_miss(self, from: Int) -> Int? {
   segment = curve.join(before, @samples[from], @samples[to], after)
   var worst: Int? = none, worst_angle = @max_angle
   for index in from + 1..to {
+    invariant if worst is some(found) { from < found < to }
+
     sample = @samples[index]
     angle = rotation.angle_between(segment.orientation_at(sample.time), sample.orientation)
     if angle > worst_angle {
@@ -124,22 +198,39 @@ fn Selection.worst_miss(self, from: Int) -> Int? {
 }
 
 fn Selection.keep(edit self, index: Int, before: Int, after: Int) {
+  require -1 <= before < index < after <= @samples.size
+
   @is_kept[index] = true
   @link(before, index)
   @link(index, after)
 }
 
 fn Selection.link(edit self, first: Int, second: Int) {
+  require -1 <= first < second <= @samples.size
+
   if first >= 0 { @next[first] = second }
   if second < @samples.size { @previous[second] = first }
 }
 
 // A queue of samples to look at again, which holds each at most once.
 type Worklist { queue: Deque<Int>, is_queued: List<Bool> }
+  claim every index in @queue.items() { 0 <= index < @is_queued.size }
+  claim every index in 0..@is_queued.size {
+    @queue.items().count_of(index) == Int(@is_queued[index])
+  }
+
+spec fn Worklist.is_among(self, marks: [Bool]) -> Bool {
+  @is_queued.size == marks.size and every i in 0..marks.size { marks[i] or not @is_queued[i] }
+}
 
 fn Worklist.of_marked(marks: [Bool]) -> Worklist {
+  claim result.is_queued == marks
+
   var worklist = Worklist { queue: Deque(), is_queued: List.filled(marks.size, false) }
   for index, is_marked in marks {
+    invariant worklist.is_queued.size == marks.size
+    invariant every i in 0..marks.size { worklist.is_queued[i] == (i < index and marks[i]) }
+
     if is_marked { worklist.push(index) }
   }
 
@@ -148,12 +239,24 @@ fn Worklist.of_marked(marks: [Bool]) -> Worklist {
 
 // Ignores a link that leads past either end.
 fn Worklist.push(edit self, index: Int) {
+  claim @is_queued.size == old @is_queued.size
+  claim every i in 0..@is_queued.size { @is_queued[i] == (i == index or (old @is_queued)[i]) }
+
   if @is_queued.get(index) != false { return }
   @is_queued[index] = true
   @queue.push_back(index)
 }
 
 fn Worklist.pop(edit self) -> Int? {
+  claim if result is some(index) {
+    0 <= index < old @is_queued.size
+      and (old @is_queued)[index]
+      and @is_queued == (old @is_queued).with_item_at(index, false)
+      and @queue.size < old @queue.size
+  } else {
+    @is_queued == old @is_queued and every is_queued in @is_queued { not is_queued }
+  }
+
   index = try @queue.pop_front()
   @is_queued[index] = false
   index
