@@ -68,6 +68,9 @@ fn through(knots: [Knot]) -> Curve {
 
 // Returns the curve from one knot to the next, which depends on no others but their two neighbors.
 pub fn join(before: Knot?, from: Knot, to: Knot, after: Knot?) -> Segment {
+  claim never panics
+  claim terminates
+
   step = Step.between(from, to)
   leaving = velocity_at(from, before.map(knot => Step.between(knot, from)), step)
   arriving = velocity_at(to, step, after.map(knot => Step.between(to, knot)))

@@ -5,6 +5,7 @@
 import ./curve
 import ./keyframe { Knot }
 import ./rotation
+import ./segment { Segment }
 
 // The kept samples are a doubly linked list of indexes. Its ends link to -1 and to samples.size,
 // and a dropped sample's links are left as they were. A span goes from one kept sample to the next.
@@ -42,6 +43,54 @@ spec fn Selection.is_valid(self) -> Bool {
     and every i in 0..@samples.size { @is_kept[i] or not is_required(@samples, i) }
 }
 
+// Whether each sample between `from` and `to` is near the segment that joins them, when those keys
+// have these neighbors.
+pub spec fn span_fits(
+  samples: [Knot],
+  max_angle: F64,
+  before: Int,
+  from: Int,
+  to: Int,
+  after: Int,
+) -> Bool {
+  opaque
+
+  0 <= from < to < samples.size and every i in from + 1..to {
+    miss(
+      curve.join(samples.get(before), samples[from], samples[to], samples.get(after)),
+      samples[i],
+    ) <= max_angle
+  }
+}
+
+// Whether the span that starts at a kept sample fits. The last sample starts none.
+spec fn Selection.is_settled(self, from: Int) -> Bool {
+  require 0 <= from < @samples.size
+
+  after = @next.get(@next[from]) else return true
+  span_fits(@samples, @max_angle, @previous[from], from, @next[from], after)
+}
+
+spec fn Selection.is_all_settled(self) -> Bool {
+  every i in 0..@samples.size { not @is_kept[i] or @is_settled(i) }
+}
+
+pub spec fn all_spans_fit(samples: [Knot], max_angle: F64, is_kept: [Bool]) -> Bool {
+  every before in -1..samples.size {
+    every from in 0..samples.size {
+      every to in 0..samples.size {
+        every after in 0..=samples.size {
+          if are_neighbors(is_kept, before, from)
+              and are_neighbors(is_kept, from, to)
+              and are_neighbors(is_kept, to, after) {
+            span_fits(samples, max_angle, before, from, to, after)
+          }
+        }
+      }
+    }
+  }
+}
+
 // Returns whether to keep each sample.
 pub fn choose(samples: [Knot], max_angle: F64) -> List<Bool> {
   require not samples.is_empty()
@@ -50,6 +99,7 @@ pub fn choose(samples: [Knot], max_angle: F64) -> List<Bool> {
   claim terminates
   claim result.size == samples.size
   claim every i in 0..samples.size { result[i] or not is_required(samples, i) }
+  claim all_spans_fit(samples, max_angle, result)
 
   var selection = Selection.of_required(samples, max_angle)
   selection.refine()
@@ -100,11 +150,15 @@ fn Selection.of_required(samples: [Knot], max_angle: F64) -> Selection {
 // Splits spans until all of them fit.
 fn Selection.refine(edit self) {
   proved require @is_valid()
-  claim @is_valid()
+  claim @is_valid() and @is_all_settled()
 
   var spans = Worklist.of_marked(@is_kept)
   while spans.pop() is some(from) {
     invariant @is_valid() and spans.is_among(@is_kept)
+    invariant every i in 0..@samples.size {
+      not @is_kept[i] or spans.is_queued[i] or @is_settled(i)
+    }
+
     decreases (@is_kept.count(kept => not kept), spans.queue.size)
 
     to = @next[from]
@@ -123,12 +177,12 @@ fn Selection.refine(edit self) {
 
 // Drops keys until none can go. An early split often isn't needed once later ones are in place.
 fn Selection.prune(edit self) {
-  proved require @is_valid()
-  claim @is_valid()
+  proved require @is_valid() and @is_all_settled()
+  claim @is_valid() and @is_all_settled()
 
   var candidates = Worklist.of_marked(@is_kept)
   while candidates.pop() is some(index) {
-    invariant @is_valid() and candidates.is_among(@is_kept)
+    invariant @is_valid() and @is_all_settled() and candidates.is_among(@is_kept)
     decreases (@is_kept.count(kept => kept), candidates.queue.size)
 
     if is_required(@samples, index) or not @try_to_drop(index) { continue }
@@ -151,7 +205,8 @@ fn Selection.prune(edit self) {
 fn Selection.try_to_drop(edit self, index: Int) -> Bool {
   require 0 <= index < @samples.size
   proved require @is_valid() and @is_kept[index] and not is_required(@samples, index)
-  claim @is_valid()
+  proved require @is_all_settled()
+  claim @is_valid() and @is_all_settled()
   claim @is_kept == (old @is_kept).with_item_at(index, not result)
   claim @has(@previous[index]) and @has(@next[index])
 
@@ -166,6 +221,7 @@ fn Selection.try_to_drop(edit self, index: Int) -> Bool {
 fn Selection.fits(self, from: Int) -> Bool {
   require from < @samples.size
   proved require @is_valid() and (from < 0 or @is_kept[from])
+  claim result == (from < 0 or @is_settled(from))
 
   from < 0 or @worst_miss(from) is none
 }
@@ -175,6 +231,7 @@ fn Selection.fits(self, from: Int) -> Bool {
 fn Selection.worst_miss(self, from: Int) -> Int? {
   require 0 <= from < @samples.size
   proved require @is_valid() and @is_kept[from]
+  claim (result is none) == @is_settled(from)
   claim if result is some(worst) { from < worst < @next[from] < @samples.size }
 
   to = @next[from]
@@ -184,17 +241,29 @@ fn Selection.worst_miss(self, from: Int) -> Int? {
   segment = curve.join(before, @samples[from], @samples[to], after)
   var worst: Int? = none, worst_angle = @max_angle
   for index in from + 1..to {
-    invariant if worst is some(found) { from < found < to }
+    invariant if worst is some(found) {
+      from < found < to and not @is_settled(from)
+    } else {
+      identical(worst_angle, @max_angle)
+        and every i in from + 1..index { miss(segment, @samples[i]) <= @max_angle }
+    }
 
-    sample = @samples[index]
-    angle = rotation.angle_between(segment.orientation_at(sample.time), sample.orientation)
-    if angle > worst_angle {
+    // Put this way, a NaN would be a miss too.
+    angle = miss(segment, @samples[index])
+    if not (angle <= worst_angle) {
       worst = index
       worst_angle = angle
     }
   }
 
   worst
+}
+
+pub fn miss(segment: Segment, sample: Knot) -> F64 {
+  claim never panics
+  claim terminates
+
+  rotation.angle_between(segment.orientation_at(sample.time), sample.orientation)
 }
 
 fn Selection.keep(edit self, index: Int, before: Int, after: Int) {
