@@ -53,12 +53,53 @@ pub data Knot { time: F64, orientation: Quat, is_stop: Bool, spin: Spin? }
 // Extra turns, about a unit axis in the world. Their number is whole, and isn't 0.
 pub data Spin { axis: Vec3, turns: F64 }
 
+// The knot that a key stands for, or none if the key has to be refused.
+pub spec fn knot_at(keys: [Keyframe], index: Int) -> Knot? {
+  require 0 <= index < keys.size
+
+  knot_of(keys.map(standardize), index)
+}
+
+// The limits are written out as NOTES.md gives them, so that a changed constant breaks the proof.
+spec fn knot_of(standardized: [Keyframe?], index: Int) -> Knot? {
+  require 0 <= index < standardized.size
+
+  key = try standardized[index]
+  previous = if index == 0 { none } else { standardized[index - 1] }
+  if not (key.time.abs() <= 1e100) { return none }
+  if previous is some(earlier) and key.time - earlier.time < 1e-100 { return none }
+  knot = Knot { time: key.time, orientation: key.orientation, is_stop: key.is_stop, spin: none }
+  if key.extra_turns == 0 { return knot }
+
+  arc = rotation.shorter_turn((try previous).orientation, key.orientation)
+  Knot { ..knot, spin: Spin { axis: try axis_of(key.turn_axis, arc), turns: F64(key.extra_turns) } }
+}
+
+spec fn axis_of(turn_axis: Vec3?, arc: Vec3) -> Vec3? {
+  if turn_axis is some(given) { return (given / given.max_abs_component()).normalize() }
+  if arc.length() < 1e-6 { none } else { arc / arc.length() }
+}
+
+pub spec fn are_in_order(knots: [Knot]) -> Bool {
+  (every knot in knots { knot.time.abs() <= 1e100 }) and every j in 0..knots.size {
+    every i in 0..j { knots[i].time < knots[j].time }
+  }
+}
+
 pub fn to_knots(keys: [Keyframe]) -> List<Knot> fails KeyError {
+  claim never panics
+  claim terminates
+  claim succeeds == (keys.size > 0 and every i in 0..keys.size { knot_at(keys, i) is not none })
+  claim if succeeds { are_in_order(result) }
   claim if succeeds { result.size == keys.size > 0 and result[0].spin is none }
   claim if succeeds {
     every i, key in keys {
       result[i].is_stop == key.is_stop and (result[i].spin is none) == (key.extra_turns == 0)
     }
+  }
+
+  claim if succeeds {
+    every i in 0..keys.size { identical(knot_at(keys, i), result[i]) }
   }
 
   check_all(keys.map(standardize))
@@ -70,11 +111,20 @@ pub fn standardize(key: Keyframe) -> Keyframe? {
 }
 
 fn check_all(keys: [Keyframe?]) -> List<Knot> fails KeyError {
+  claim succeeds == (keys.size > 0 and every i in 0..keys.size { knot_of(keys, i) is not none })
+
+  claim if succeeds {
+    result.size == keys.size
+      and are_in_order(result)
+      and every i in 0..keys.size { identical(knot_of(keys, i), result[i]) }
+  }
+
   if keys.is_empty() { fail :no_keys }
 
   var knots = List<Knot>()
   for index, standardized in keys {
-    invariant knots.size == index and (index == 0 or knots[0].spin is none)
+    invariant knots.size == index and are_in_order(knots)
+    invariant every i in 0..index { identical(knot_of(keys, i), knots[i]) }
 
     key = standardized else fail :bad_orientation(index)
     knots.push(to_knot(key, index, knots.last()))
