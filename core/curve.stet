@@ -9,6 +9,7 @@ import ./velocity
 // so that the curve's quaternion never jumps to its negation.
 pub type Curve { times: List<F64>, orientations: List<Quat>, segments: List<Segment> }
   where times.size == orientations.size == segments.size + 1
+  claim not @times[0].is_nan()
 
 // The angular velocity is in world axes. It points along the axis of turning, by the right-hand
 // rule, and its length is in radians per unit of time.
@@ -20,7 +21,49 @@ pub fn Motion.body_angular_velocity(self) -> Vec3 {
 }
 
 // Builds the curve through one or more keys, which have to be in order of time.
-pub fn Curve.new(keys: [Keyframe]) -> Curve fails KeyError { through(keyframe.to_knots(keys)) }
+pub fn Curve.new(keys: [Keyframe]) -> Curve fails KeyError {
+  claim never panics
+  claim terminates
+  claim succeeds == (keyframe.to_knots(keys) succeeds)
+  claim if succeeds { joins(result, keyframe.to_knots(keys)) }
+
+  through(keyframe.to_knots(keys))
+}
+
+// Whether the curve has these knots' times, and from each knot to the next is their `join`.
+pub spec fn joins(curve: Curve, knots: [Knot]) -> Bool {
+  curve.times.size == knots.size
+    and keyframe.are_in_order(knots)
+    and (every i in 0..knots.size { identical(curve.times[i], knots[i].time) })
+    and every i in 0..curve.segments.size {
+      identical(curve.segments[i].without_sign(), segment_from(knots, i))
+    }
+}
+
+pub spec fn segment_from(knots: [Knot], index: Int) -> Segment {
+  require 0 <= index < knots.size - 1
+
+  join(knots.get(index - 1), knots[index], knots[index + 1], knots.get(index + 2))
+}
+
+pub proof fn follows_its_segment(curve: Curve, knots: [Knot], index: Int, time: F64) {
+  require joins(curve, knots), 0 <= index < knots.size - 1
+  require knots[index].time < time < knots[index + 1].time
+
+  claim rotation.are_same_but_for_sign(
+    curve.orientation_at(time),
+    segment_from(knots, index).orientation_at(time),
+  )
+
+  finds_its_segment(curve, knots, index, time)
+}
+
+proof fn finds_its_segment(curve: Curve, knots: [Knot], index: Int, time: F64) {
+  require joins(curve, knots), 0 <= index < knots.size - 1
+  require knots[index].time <= time, time < knots[index + 1].time or index == knots.size - 2
+
+  claim identical(curve.segment_at(time), curve.segments[index])
+}
 
 pub fn Curve.start_time(self) -> F64 { @times[0] }
 pub fn Curve.end_time(self) -> F64 { @times[@times.size - 1] }
@@ -53,9 +96,16 @@ fn Curve.segment_at(self, time: F64) -> read Segment {
 
 fn through(knots: [Knot]) -> Curve {
   require not knots.is_empty()
+  proved require keyframe.are_in_order(knots)
+  claim joins(result, knots)
 
   var orientations: List<Quat> = [knots[0].orientation], segments = List<Segment>()
   for index in 1..knots.size {
+    invariant orientations.size == index and segments.size == index - 1
+    invariant every i in 0..segments.size {
+      identical(segments[i].without_sign(), segment_from(knots, i))
+    }
+
     (from, to) = (knots[index - 1], knots[index])
     joined = join(knots.get(index - 2), from, to, knots.get(index + 1))
     settled = joined.with_sign_of(orientations[index - 1])

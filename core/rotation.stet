@@ -58,7 +58,17 @@ pub fn angle_between(a: Quat, b: Quat) -> F64 {
 
 // Of q and its negation, returns the one that's nearer to the other quaternion.
 pub fn with_sign_of(q: Quat, other: Quat) -> Quat {
-  if as_vector(q).dot(as_vector(other)) < 0.0 { negated(q) } else { q }
+  if are_opposed(q, other) { negated(q) } else { q }
+}
+
+pub fn are_opposed(a: Quat, b: Quat) -> Bool { as_vector(a).dot(as_vector(b)) < 0.0 }
+
+pub spec fn are_same_but_for_sign(a: Quat, b: Quat) -> Bool {
+  identical(a, b) or identical(a, negated(b))
+}
+
+pub proof fn angle_ignores_sign(a: Quat, b: Quat, limit: F64) {
+  claim (angle_between(negated(a), b) <= limit) == (angle_between(a, b) <= limit)
 }
 
 // Of q and its negation, returns the one whose first nonzero part is positive, taking w first.
