@@ -2,6 +2,9 @@
 
 pub module
 
+must not panic
+must be proved
+
 import ./core/curve
 import ./core/keyframe
 import ./core/rotation

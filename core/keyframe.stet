@@ -153,3 +153,23 @@ fn spin_axis(turn_axis: Vec3?, arc: Vec3, index: Int) -> Vec3 fails KeyError {
   if arc.length() < min_angle_for_axis { fail :needs_turn_axis(index) }
   arc / arc.length()
 }
+
+// A key makes the same knot after an earlier key, unless it has extra turns.
+pub proof fn knot_survives_a_wider_gap(keys: [Keyframe], i: Int, fewer: [Keyframe], j: Int) {
+  require 0 < i < keys.size, 0 < j < fewer.size, identical(fewer[j], keys[i])
+  require knot_at(keys, i) is not none,
+    standardize(keys[i - 1]) is not none,
+    standardize(fewer[j - 1]) is not none
+  require -1e100 <= fewer[j - 1].time <= keys[i - 1].time <= 1e100
+  require keys[i].extra_turns == 0 or identical(fewer[j - 1], keys[i - 1])
+
+  claim identical(knot_at(fewer, j), knot_at(keys, i))
+
+  gap_only_widens(fewer[j - 1].time, keys[i - 1].time, keys[i].time)
+}
+
+proof fn gap_only_widens(first: F64, second: F64, third: F64) {
+  require -1e100 <= first <= second <= 1e100, third.abs() <= 1e100
+
+  claim if third - first < min_time_gap { third - second < min_time_gap }
+}

@@ -1,7 +1,8 @@
-// Removes keys from a dense recording. A search proposes the keys, and then the curve that a caller
-// would build from them is checked against every sample that was dropped.
+// Removes keys from a dense recording.
+part thinning_lemmas
+
 import ./curve { Curve }
-import ./keyframe { KeyError, Keyframe }
+import ./keyframe { KeyError, Keyframe, Knot }
 import ./rotation
 import ./selection
 
@@ -24,20 +25,22 @@ pub fn kept_indexes(samples: [Keyframe], max_angle: MaxAngle) -> List<Int> fails
     result == marked_indexes(selection.choose(keyframe.to_knots(samples), max_angle))
   }
 
-  // This one holds because of the check below, which panics if the search was wrong.
   claim if succeeds {
     Curve.new(pick(samples, result)) returns curve
       and every i in 0..samples.size { result.has(i) or is_within(curve, samples[i], max_angle) }
   }
 
-  is_kept = selection.choose(keyframe.to_knots(samples), max_angle)
+  knots = keyframe.to_knots(samples)
+  is_kept = selection.choose(knots, max_angle)
   kept = marked_indexes(is_kept)
-
-  curve = Curve.new(pick(samples, kept)) catch _ { panic("thinning kept keys that make no curve") }
-  for index, sample in samples {
-    if not (is_kept[index] or is_within(curve, sample, max_angle)) {
-      panic("thinning dropped a sample that it needed")
-    }
+  proof kept_keys_make_the_same_knots(samples, knots, is_kept, kept)
+  prove Curve.new(pick(samples, kept)) succeeds
+  spec thinned = Curve.new(pick(samples, kept))
+  spec kept_knots = keyframe.to_knots(pick(samples, kept))
+  prove are_picked(kept_knots, knots, kept)
+  prove every i in 0..samples.size { is_kept[i] or is_within(thinned, samples[i], max_angle) } by {
+    dropped_knot_is_near(knots, max_angle, is_kept, kept, kept_knots, thinned, i)
+    prove identical(keyframe.knot_at(samples, i), knots[i])
   }
 
   kept
@@ -53,24 +56,36 @@ pub spec fn is_subsequence_with_ends(indexes: [Int], count: Int) -> Bool {
 }
 
 pub fn pick(samples: [Keyframe], indexes: [Int]) -> List<Keyframe> {
+  proved require every index in indexes { 0 <= index < samples.size }
+
   indexes.map(index => samples[index])
 }
 
+// Only claims call this. It's ordinary code so that it can be tested.
 pub fn is_within(curve: Curve, sample: Keyframe, max_angle: F64) -> Bool {
-  rotation.standardize(sample.orientation) is some(orientation)
+  claim never panics
+  claim terminates
+
+  not sample.time.is_nan()
+    and rotation.standardize(sample.orientation) is some(orientation)
     and rotation.angle_between(curve.orientation_at(sample.time), orientation) <= max_angle
 }
 
 fn marked_indexes(marks: [Bool]) -> List<Int> {
-  claim every index in result { 0 <= index < marks.size }
-  claim every i in 1..result.size { result[i - 1] < result[i] }
   claim every i in 0..marks.size { result.has(i) == marks[i] }
-  claim if marks.size > 0 and marks[0] and marks[marks.size - 1] {
-    is_subsequence_with_ends(result, marks.size)
-  }
+  claim if marks.size > 0 and marks[0] and marks[marks.size - 1] { lists_the_marks(result, marks) }
 
   var indexes = List<Int>()
   for index, is_marked in marks {
+    invariant every marked in indexes { 0 <= marked < index and marks[marked] }
+    invariant every i in 0..marks.size { indexes.has(i) == (i < index and marks[i]) }
+    invariant every i in 1..indexes.size {
+      selection.are_neighbors(marks, indexes[i - 1], indexes[i])
+    }
+
+    invariant every i in (indexes.last() else -1) + 1..index { not marks[i] }
+    invariant if index > 0 and marks[0] { indexes.first() == 0 }
+
     if is_marked { indexes.push(index) }
   }
 

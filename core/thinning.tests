@@ -1,6 +1,6 @@
 import vectors { vec3 }
 
-test "the final check rejects a sample that's too far away, or isn't a rotation" {
+test "the claim's measure rejects a sample that's too far away, or isn't a rotation" {
   curve = Curve.new([Keyframe { time: 0.0, orientation: rotation.Quat.identity() }])
   turned = rotation.Quat.from_rotation_vector(vec3(0.0, 0.2, 0.0))
   sample = Keyframe { time: 0.0, orientation: each(turned, rotation.negated(turned)) }

@@ -1,0 +1,85 @@
+// Shows that the spans which the search measured are the curve that a caller builds from its keys.
+part of thinning
+
+spec fn lists_the_marks(indexes: [Int], marks: [Bool]) -> Bool {
+  is_subsequence_with_ends(indexes, marks.size)
+    and marks[0]
+    and every i in 1..indexes.size { selection.are_neighbors(marks, indexes[i - 1], indexes[i]) }
+}
+
+spec fn are_picked(picked: [Knot], knots: [Knot], indexes: [Int]) -> Bool {
+  picked.size == indexes.size and every i, index in indexes {
+    0 <= index < knots.size and identical(picked[i], knots[index])
+  }
+}
+
+// Dropping keys only widens the gaps in time, and a key with extra turns keeps the one before it.
+proof fn kept_keys_make_the_same_knots(
+  samples: [Keyframe],
+  knots: [Knot],
+  is_kept: [Bool],
+  kept: [Int],
+) {
+  require samples.size == knots.size == is_kept.size, keyframe.are_in_order(knots)
+  require every i in 0..samples.size { identical(keyframe.knot_at(samples, i), knots[i]) }
+  require every i in 0..knots.size { is_kept[i] or not selection.is_required(knots, i) }
+  require lists_the_marks(kept, is_kept)
+
+  claim every i in 0..kept.size {
+    identical(keyframe.knot_at(pick(samples, kept), i), knots[kept[i]])
+  } by {
+    if i > 0 {
+      prove selection.are_neighbors(is_kept, kept[i - 1], kept[i])
+      prove identical(keyframe.knot_at(samples, kept[i - 1]), knots[kept[i - 1]])
+      prove identical(keyframe.knot_at(samples, kept[i] - 1), knots[kept[i] - 1])
+      prove identical(keyframe.knot_at(samples, kept[i]), knots[kept[i]])
+      prove knots[kept[i - 1]].time <= knots[kept[i] - 1].time
+      prove kept[i - 1] == kept[i] - 1 or not selection.is_required(knots, kept[i] - 1)
+      keyframe.knot_survives_a_wider_gap(samples, kept[i], pick(samples, kept), i)
+    }
+  }
+}
+
+proof fn dropped_knot_is_near(
+  knots: [Knot],
+  max_angle: F64,
+  is_kept: [Bool],
+  kept: [Int],
+  kept_knots: [Knot],
+  thinned: Curve,
+  index: Int,
+) {
+  require knots.size == is_kept.size, keyframe.are_in_order(knots), 0 <= index < knots.size
+  require selection.all_spans_fit(knots, max_angle, is_kept), lists_the_marks(kept, is_kept)
+  require are_picked(kept_knots, knots, kept), curve.joins(thinned, kept_knots)
+
+  claim is_kept[index]
+    or rotation.angle_between(thinned.orientation_at(knots[index].time), knots[index].orientation)
+      <= max_angle
+
+  if is_kept[index] { return }
+  span = (kept.find_where(each_kept => each_kept > index) else 0) - 1
+  prove 0 <= span < kept.size - 1
+  (from, to) = (kept[span], kept[span + 1])
+  (before, after) = (kept.get(span - 1) else -1, kept.get(span + 2) else knots.size)
+  prove selection.are_neighbors(is_kept, from, to)
+  prove selection.are_neighbors(is_kept, before, from)
+  prove selection.are_neighbors(is_kept, to, after)
+  prove from < index < to
+  prove selection.span_fits(knots, max_angle, before, from, to, after)
+
+  segment = curve.segment_from(kept_knots, span)
+  prove identical(kept_knots.get(span - 1), knots.get(before))
+  prove identical(kept_knots.get(span + 2), knots.get(after))
+  prove identical(segment, curve.join(knots.get(before), knots[from], knots[to], knots.get(after)))
+  prove selection.miss(segment, knots[index]) <= max_angle by {
+    unfold selection.span_fits(knots, max_angle, before, from, to, after)
+  }
+
+  curve.follows_its_segment(thinned, kept_knots, span, knots[index].time)
+  rotation.angle_ignores_sign(
+    segment.orientation_at(knots[index].time),
+    knots[index].orientation,
+    max_angle,
+  )
+}
