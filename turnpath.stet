@@ -3,6 +3,7 @@
 pub module
 
 must not panic
+must terminate
 must be proved
 
 import ./core/curve

@@ -75,6 +75,11 @@ spec fn Selection.is_all_settled(self) -> Bool {
   every i in 0..@samples.size { not @is_kept[i] or @is_settled(i) }
 }
 
+spec fn Selection.is_settled_but_for(self, spans: Worklist) -> Bool {
+  spans.is_among(@is_kept)
+    and every i in 0..@samples.size { not @is_kept[i] or spans.is_queued[i] or @is_settled(i) }
+}
+
 pub spec fn all_spans_fit(samples: [Knot], max_angle: F64, is_kept: [Bool]) -> Bool {
   every before in -1..samples.size {
     every from in 0..samples.size {
@@ -153,16 +158,12 @@ fn Selection.refine(edit self) {
   claim @is_valid() and @is_all_settled()
 
   var spans = Worklist.of_marked(@is_kept)
-  while spans.pop() is some(from) {
-    invariant @is_valid() and spans.is_among(@is_kept)
-    invariant every i in 0..@samples.size {
-      not @is_kept[i] or spans.is_queued[i] or @is_settled(i)
-    }
+  for splits in 0..@samples.size {
+    invariant @is_valid() and @is_settled_but_for(spans)
+    invariant @is_kept.count(kept => not kept) < @samples.size - splits
 
-    decreases (@is_kept.count(kept => not kept), spans.queue.size)
-
+    (from, worst) = @next_miss(edit spans) else return
     to = @next[from]
-    worst = @worst_miss(from) else continue
 
     // Staying in the middle half takes n log n steps, even where the worst is always near an end.
     margin = (to - from) / 4
@@ -173,6 +174,30 @@ fn Selection.refine(edit self) {
     spans.push(split)
     spans.push(to)
   }
+
+  never  // Each split keeps one more sample.
+}
+
+// Takes spans off the list until one doesn't fit, and returns its start and its worst sample.
+fn Selection.next_miss(self, edit spans: Worklist) -> (Int, Int)? {
+  proved require @is_valid() and @is_settled_but_for(spans)
+  claim spans.is_among(@is_kept)
+  claim if result is some((from, worst)) {
+    @has(from) and from < worst < @next[from] < @samples.size and every i in 0..@samples.size {
+      i == from or not @is_kept[i] or spans.is_queued[i] or @is_settled(i)
+    }
+  } else {
+    @is_all_settled()
+  }
+
+  while spans.pop() is some(from) {
+    invariant @is_settled_but_for(spans)
+    decreases spans.queue.size
+
+    if @worst_miss(from) is some(worst) { return (from, worst) }
+  }
+
+  none
 }
 
 // Drops keys until none can go. An early split often isn't needed once later ones are in place.
@@ -181,11 +206,11 @@ fn Selection.prune(edit self) {
   claim @is_valid() and @is_all_settled()
 
   var candidates = Worklist.of_marked(@is_kept)
-  while candidates.pop() is some(index) {
+  for drops in 0..@samples.size + 1 {
     invariant @is_valid() and @is_all_settled() and candidates.is_among(@is_kept)
-    decreases (@is_kept.count(kept => kept), candidates.queue.size)
+    invariant @is_kept.count(kept => kept) <= @samples.size - drops
 
-    if is_required(@samples, index) or not @try_to_drop(index) { continue }
+    index = @drop_one(edit candidates) else return
 
     // Whether a key can go depends on the three keys to each side of it.
     var before = @previous[index], after = @next[index]
@@ -199,6 +224,30 @@ fn Selection.prune(edit self) {
       if after < @samples.size { after = @next[after] }
     }
   }
+
+  never  // No more keys can go than there are samples.
+}
+
+// Takes keys off the list until one can be dropped, and returns it.
+fn Selection.drop_one(edit self, edit candidates: Worklist) -> Int? {
+  proved require @is_valid() and @is_all_settled() and candidates.is_among(@is_kept)
+  claim @is_valid() and @is_all_settled() and candidates.is_among(@is_kept)
+  claim if result is some(index) {
+    0 <= index < @samples.size
+      and @has(@previous[index])
+      and @has(@next[index])
+      and @is_kept.count(kept => kept) < (old @is_kept).count(kept => kept)
+  }
+
+  while candidates.pop() is some(index) {
+    invariant @is_valid() and @is_all_settled() and candidates.is_among(@is_kept)
+    invariant @is_kept == old @is_kept
+    decreases candidates.queue.size
+
+    if not is_required(@samples, index) and @try_to_drop(index) { return index }
+  }
+
+  none
 }
 
 // Drops a key if the three spans that this changes still fit, and returns whether it did.
@@ -317,11 +366,11 @@ fn Worklist.push(edit self, index: Int) {
 }
 
 fn Worklist.pop(edit self) -> Int? {
+  claim result is none or @queue.size < old @queue.size
   claim if result is some(index) {
     0 <= index < old @is_queued.size
       and (old @is_queued)[index]
       and @is_queued == (old @is_queued).with_item_at(index, false)
-      and @queue.size < old @queue.size
   } else {
     @is_queued == old @is_queued and every is_queued in @is_queued { not is_queued }
   }
