@@ -1,7 +1,9 @@
-// Laws that compare two calls. This file is only here for its proofs, and can't be imported.
+// Laws that take more than one call to state. This file is only here for its proofs, and can't be
+// imported.
 import ./core/curve { Curve }
 import ./core/keyframe { Keyframe }
 import ./core/rotation
+import ./core/zeros { is_zero_or_nan }
 import ./turnpath { MaxAngle, kept_indexes }
 
 // Whether b is a, with any number of its quaternions negated.
@@ -48,4 +50,19 @@ proof fn signs_are_standardized_away(a: [Keyframe], b: [Keyframe]) {
 
 proof fn one_sign_is_standardized_away(key: Keyframe) {
   claim identical(keyframe.standardize(key), keyframe.standardize(negated(key)))
+}
+
+// Rule 5. At a key, `at` reads the step that leaves it, so the one that arrives has its own claim.
+pub proof fn nothing_turns_at_a_stop(keys: [Keyframe], index: Int) {
+  require Curve.new(keys) succeeds, 0 <= index < keys.size, keys[index].is_stop
+
+  spec built = Curve.new(keys)
+  spec time = keys[index].time
+  claim is_zero_or_nan(built.at(time).angular_velocity)
+  claim if index > 0 {
+    is_zero_or_nan(curve.segments_of(built)[index - 1].velocity_at(time))
+  }
+
+  prove identical(keyframe.to_knots(keys)[index].time, time)
+  curve.rests_at_a_stop(built, keyframe.to_knots(keys), index)
 }

@@ -1,9 +1,12 @@
 // The smooth curve through a list of keys.
+part curve_lemmas
+
 import ./keyframe { KeyError, Keyframe, Knot }
 import ./rotation { Quat, Vec3 }
 import ./segment { Segment }
 import ./step { Step }
 import ./velocity
+import ./zeros { is_zero_or_nan }
 
 // Segment i goes from times[i] to times[i + 1]. The orientations are the keys', with signs settled
 // so that the curve's quaternion never jumps to its negation.
@@ -44,25 +47,6 @@ pub spec fn segment_from(knots: [Knot], index: Int) -> Segment {
   require 0 <= index < knots.size - 1
 
   join(knots.get(index - 1), knots[index], knots[index + 1], knots.get(index + 2))
-}
-
-pub proof fn follows_its_segment(curve: Curve, knots: [Knot], index: Int, time: F64) {
-  require joins(curve, knots), 0 <= index < knots.size - 1
-  require knots[index].time < time < knots[index + 1].time
-
-  claim rotation.are_same_but_for_sign(
-    curve.orientation_at(time),
-    segment_from(knots, index).orientation_at(time),
-  )
-
-  finds_its_segment(curve, knots, index, time)
-}
-
-proof fn finds_its_segment(curve: Curve, knots: [Knot], index: Int, time: F64) {
-  require joins(curve, knots), 0 <= index < knots.size - 1
-  require knots[index].time <= time, time < knots[index + 1].time or index == knots.size - 2
-
-  claim identical(curve.segment_at(time), curve.segments[index])
 }
 
 pub fn Curve.start_time(self) -> F64 { @times[0] }

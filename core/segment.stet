@@ -5,8 +5,11 @@
 // and lets the curve arrive and leave in other directions. Both are cubics in time, and each end's
 // velocity is split between their slopes. Unlike a cubic in rotation vectors, this has no
 // singularity at a full turn.
+part segment_lemmas
+
 import ./rotation { Quat, Vec3 }
 import ./step { Step }
+import ./zeros { is_or_nan, is_zero_or_nan }
 
 // The sign is applied last, so that it provably can't change how anything rounds.
 pub type Segment {

@@ -1,0 +1,75 @@
+// What a segment does at its two ends.
+part of segment
+
+pub spec fn Segment.leaves_at(self, velocity: Vec3) -> Bool {
+  identical(@leaving, slope_for(@step, velocity))
+}
+
+pub spec fn Segment.arrives_at(self, velocity: Vec3) -> Bool {
+  identical(@arriving, slope_for(@step, velocity))
+}
+
+pub spec fn Segment.lasts(self, from: F64, to: F64) -> Bool {
+  identical(@start_time, from) and identical(@step.duration, to - from)
+}
+
+proof fn fraction_goes_from_0_to_1(segment: Segment, from: F64, to: F64) {
+  require segment.lasts(from, to)
+
+  claim is_or_nan(segment.fraction_at(from), 0.0)
+  claim is_or_nan(segment.fraction_at(to), 1.0)
+}
+
+pub proof fn leaves_from_rest(segment: Segment, from: F64, to: F64) {
+  require segment.lasts(from, to), segment.leaves_at(Vec3.zero())
+
+  claim is_zero_or_nan(segment.velocity_at(from))
+
+  fraction_goes_from_0_to_1(segment, from, to)
+  rest_has_no_slope(segment.step)
+  no_slope_is_rest(segment, from)
+}
+
+pub proof fn arrives_at_rest(segment: Segment, from: F64, to: F64) {
+  require segment.lasts(from, to), segment.arrives_at(Vec3.zero())
+
+  claim is_zero_or_nan(segment.velocity_at(to))
+
+  fraction_goes_from_0_to_1(segment, from, to)
+  rest_has_no_slope(segment.step)
+  no_slope_is_rest(segment, to)
+}
+
+proof fn rest_has_no_slope(step: Step) {
+  claim is_or_nan(slope_for(step, Vec3.zero()).progress, 0.0)
+  claim is_zero_or_nan(slope_for(step, Vec3.zero()).sway)
+
+  turn = Vec3.zero() * step.duration
+  zeros.scaled(Vec3.zero(), step.duration)
+  zeros.multiplied(turn, step.turn())
+  zeros.as_factor(step.turn(), step.share_of(turn))
+  zeros.added(turn, step.turn() * step.share_of(turn))
+  zeros.scaled(step.sideways_part(turn), 2.0)
+}
+
+proof fn no_slope_is_rest(segment: Segment, time: F64) {
+  spec slopes = segment.blend(hermite_slope(segment.fraction_at(time)))
+
+  require is_or_nan(slopes.0, 0.0), is_zero_or_nan(slopes.1)
+
+  claim is_zero_or_nan(segment.velocity_at(time))
+
+  (progress, sway) = segment.blend(hermite(segment.fraction_at(time)))
+  (swaying, factor) = (slopes.1 + sway.cross(slopes.1), 2.0 / (1.0 + sway.length_squared()))
+  zeros.multiplied(slopes.1, sway)
+  zeros.added(slopes.1, sway.cross(slopes.1))
+  zeros.scaled(swaying, factor)
+
+  stepping = segment.step.slope_at(progress) * slopes.0
+  from_step = gibbs_rotation(sway).rotate(stepping)
+  zeros.as_factor(segment.step.slope_at(progress), slopes.0)
+  zeros.rotated(stepping, gibbs_rotation(sway))
+
+  zeros.added(swaying * factor, from_step)
+  zeros.scaled(swaying * factor + from_step, segment.step.duration)
+}
