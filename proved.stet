@@ -3,6 +3,7 @@
 import ./core/curve { Curve }
 import ./core/keyframe { Keyframe }
 import ./core/rotation
+import ./core/segment
 import ./core/zeros { is_zero_or_nan }
 import ./turnpath { MaxAngle, kept_indexes }
 
@@ -65,4 +66,59 @@ pub proof fn nothing_turns_at_a_stop(keys: [Keyframe], index: Int) {
 
   prove identical(keyframe.to_knots(keys)[index].time, time)
   curve.rests_at_a_stop(built, keyframe.to_knots(keys), index)
+}
+
+// Rule 4, for the step that arrives at a key.
+pub proof fn a_step_turns_as_it_was_asked(keys: [Keyframe], index: Int) {
+  require Curve.new(keys) succeeds, 0 < index < keys.size
+
+  spec from = keys[index - 1]
+  spec to = keys[index]
+  spec piece = curve.segments_of(Curve.new(keys))[index - 1]
+  spec step = piece.its_step()
+
+  claim rotation.standardize(from.orientation) is some(start)
+    and rotation.standardize(to.orientation) is some(end)
+    and rotation.is_shorter_turn(step.arc, start, end)
+  claim if step.spin is some(spin) {
+    to.extra_turns != 0 and identical(spin.turns, F64(to.extra_turns))
+  } else {
+    to.extra_turns == 0
+  }
+
+  claim piece.is_at(from.time, 0.0) and piece.is_at(to.time, 1.0)
+
+  knots = keyframe.to_knots(keys)
+  prove identical(keyframe.knot_at(keys, index - 1), knots[index - 1])
+  prove identical(keyframe.knot_at(keys, index), knots[index])
+  prove identical(piece.without_sign(), curve.segment_from(knots, index - 1))
+  segment.makes_its_step_once(piece, from.time, to.time)
+}
+
+// This ties the laws about a step to what a caller reads.
+pub proof fn the_curve_plays_each_step(keys: [Keyframe], index: Int, time: F64) {
+  require Curve.new(keys) succeeds, 0 < index < keys.size
+  require keys[index - 1].time < time < keys[index].time
+
+  spec built = Curve.new(keys)
+  spec piece = curve.segments_of(built)[index - 1]
+  claim identical(built.at(time).orientation, piece.orientation_at(time))
+  claim identical(built.at(time).angular_velocity, piece.velocity_at(time))
+
+  knots = keyframe.to_knots(keys)
+  prove identical(keyframe.knot_at(keys, index - 1), knots[index - 1])
+  prove identical(keyframe.knot_at(keys, index), knots[index])
+  curve.finds_its_segment(built, knots, index - 1, time)
+}
+
+// Part of rule 2: the two steps that meet at a key are given the same velocity there.
+pub proof fn steps_meet_at_one_velocity(keys: [Keyframe], index: Int) {
+  require Curve.new(keys) succeeds, 0 < index < keys.size - 1
+
+  spec pieces = curve.segments_of(Curve.new(keys))
+  claim any velocity: rotation.Vec3 {
+    pieces[index - 1].arrives_at(velocity) and pieces[index].leaves_at(velocity)
+  }
+
+  curve.shares_a_velocity(Curve.new(keys), keyframe.to_knots(keys), index)
 }

@@ -13,7 +13,7 @@ pub proof fn follows_its_segment(curve: Curve, knots: [Knot], index: Int, time: 
   finds_its_segment(curve, knots, index, time)
 }
 
-proof fn finds_its_segment(curve: Curve, knots: [Knot], index: Int, time: F64) {
+pub proof fn finds_its_segment(curve: Curve, knots: [Knot], index: Int, time: F64) {
   require joins(curve, knots), 0 <= index < knots.size - 1
   require knots[index].time <= time, time < knots[index + 1].time or index == knots.size - 2
 
@@ -43,4 +43,17 @@ pub proof fn rests_at_a_stop(curve: Curve, knots: [Knot], index: Int) {
   } else if index > 0 {
     finds_its_segment(curve, knots, index - 1, time)
   }
+}
+
+pub proof fn shares_a_velocity(curve: Curve, knots: [Knot], index: Int) {
+  require joins(curve, knots), 0 < index < knots.size - 1
+
+  spec before = Step.between(knots[index - 1], knots[index])
+  spec after = Step.between(knots[index], knots[index + 1])
+  claim velocity_at(knots[index], before, after) is some(chosen)
+    and curve.segments[index - 1].arrives_at(chosen)
+    and curve.segments[index].leaves_at(chosen)
+
+  prove identical(curve.segments[index - 1].without_sign(), segment_from(knots, index - 1))
+  prove identical(curve.segments[index].without_sign(), segment_from(knots, index))
 }

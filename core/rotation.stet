@@ -19,9 +19,29 @@ pub fn standardize(q: Quat) -> Quat? {
 // Returns the rotation vector, in world axes, that turns one unit quaternion to another by the
 // shorter way. An exact half turn goes about the axis whose first nonzero component is positive.
 pub fn shorter_turn(from: Quat, to: Quat) -> Vec3 {
+  claim is_shorter_turn(result, from, to)
+
   // The product below can be off by a rounding error, and a pause should be perfectly still.
   if from == to { return Vec3.zero() }
-  with_standard_sign(turn_between(from, to)).to_rotation_vector()
+  turn = with_standard_sign(turn_between(from, to))
+  prove is_shorter_way(turn, from, to)
+  turn.to_rotation_vector()
+}
+
+pub spec fn is_shorter_turn(arc: Vec3, from: Quat, to: Quat) -> Bool {
+  if from == to { return arc == Vec3.zero() }
+  any turn: Quat {
+    is_shorter_way(turn, from, to) and identical(arc, turn.to_rotation_vector())
+  }
+}
+
+// A quaternion's real part is the cosine of half its angle, so it's negative for the longer way. At
+// half a turn, where both ways are as short, this leaves the axis to the tests.
+spec fn is_shorter_way(turn: Quat, from: Quat, to: Quat) -> Bool {
+  product = to.times(from.inverse())
+  turn.parts[3] == 0.0
+    or not as_vector(product).is_finite()
+    or (turn.parts[3] > 0.0 and (turn == product or turn == negated(product)))
 }
 
 // Returns to * from.inverse(). In a half turn, it clears the parts that are only rounding errors,

@@ -89,6 +89,9 @@ fn hermite_slope(u: F64) -> Weights {
 }
 
 fn gibbs_rotation(gibbs: Vec3) -> Quat {
+  // The sway never passes half a turn, so it can't add a turn to its step.
+  claim not (result.parts[3] < 0.0)
+
   w = 1.0 / (1.0 + gibbs.length_squared()).sqrt()
   Quat { parts: [gibbs.x * w, gibbs.y * w, gibbs.z * w, w] }
 }

@@ -73,3 +73,34 @@ proof fn no_slope_is_rest(segment: Segment, time: F64) {
   zeros.added(swaying * factor, from_step)
   zeros.scaled(swaying * factor + from_step, segment.step.duration)
 }
+
+pub spec fn Segment.its_step(self) -> Step { @step }
+
+// Whether the segment has come this far along its step, and isn't swaying.
+pub spec fn Segment.is_at(self, time: F64, expected: F64) -> Bool {
+  (progress, sway) = @blend(hermite(@fraction_at(time)))
+  is_or_nan(progress, expected) and is_zero_or_nan(sway)
+}
+
+// Whatever its neighbors make of its slopes, a segment goes along its step just once.
+pub proof fn makes_its_step_once(segment: Segment, from: F64, to: F64) {
+  require segment.lasts(from, to)
+
+  claim segment.is_at(from, 0.0) and segment.is_at(to, 1.0)
+
+  fraction_goes_from_0_to_1(segment, from, to)
+  slopes_have_no_weight(segment, segment.fraction_at(from), 0.0)
+  slopes_have_no_weight(segment, segment.fraction_at(to), 1.0)
+}
+
+proof fn slopes_have_no_weight(segment: Segment, fraction: F64, end: F64) {
+  require end == 0.0 or end == 1.0, is_or_nan(fraction, end)
+
+  spec weights = hermite(fraction)
+  claim is_or_nan(segment.blend(weights).0, end) and is_zero_or_nan(segment.blend(weights).1)
+
+  prove is_or_nan(weights.end, end)
+  zeros.as_factor(segment.leaving.sway, weights.leaving)
+  zeros.as_factor(segment.arriving.sway, weights.arriving)
+  zeros.added(segment.leaving.sway * weights.leaving, segment.arriving.sway * weights.arriving)
+}
