@@ -98,6 +98,7 @@ test "half a turn goes about the axis that starts positive" (parts: [i8; 4], axi
 
 test "rounding doesn't choose the way of an exact half turn" {
   expect_half_turn_by_the_rule([0, 1, 0, 3], [1, 2, 0])
+  expect_half_turn_by_the_rule([3, 19, 30, 4], [0, 0, 1])
 }
 
 test "the least hair under half a turn still goes the shorter way" {

@@ -76,13 +76,22 @@ test "and at an angle as tight as their smallest steps" (drawn: DrawnKeys, tight
   expect_sound_thinning(keys_of(drawn), each(0.0, 0.1.powi(Int(tightness) % 18)))
 }
 
-test "no kept key could be dropped as well" (seed: u32, count: u8, tightness: u8) {
+fn expect_no_spare_key(seed: u32, count: u8, tightness: u8) {
   (samples, max_angle) = (wander(seed, count / 4), (-F64(tightness % 10)).exp2())
   kept = kept_indexes(samples, max_angle)
   for spare in kept {
     if is_required(samples, spare) { continue }
     expect worst_error(samples, kept.filter(index => index != spare)) > max_angle - 1e-14
   }
+}
+
+test "no kept key could be dropped as well" (seed: u32, count: u8, tightness: u8) {
+  expect_no_spare_key(seed, count, tightness)
+}
+
+// Generated recordings seldom have such a key.
+test "a key is tried again when the third key from it has gone" {
+  expect_no_spare_key(1998465297, 136, 248)
 }
 
 test "ten seconds of smooth motion need only a few of their thousand samples" {

@@ -48,6 +48,17 @@ test "turns with no step or no axis to go by are refused" {
   expect Curve.new([start, spun(1.0, about_z(1.0), 1, axis)]) fails :bad_turn_axis(1)
 }
 
+test "a step just large enough to have an axis takes turns about it" {
+  curve = Curve.new([key(0.0, about_z(0.0)), spun(1.0, about_z(1.1e-6), 1)])
+  expect is_near(curve.at(0.5).angular_velocity, vec3(0.0, 0.0, tau + 1.1e-6))
+}
+
+test "an axis with no turns means nothing, even a bad one" {
+  axis = vec3(each(0.0, 1.0, F64.nan()), 0.0, 0.0)
+  curve = Curve.new([key(0.0, about_z(0.0)), spun(1.0, about_z(1.0), 0, axis)])
+  expect is_near(curve.at(0.5).angular_velocity, vec3(0.0, 0.0, 1.0))
+}
+
 // Returns the shorter turn of a step. At half a turn both ways are as short, and extra turns have
 // to follow the one that's taken without them, which curve.tests checks.
 fn arc_of(from: Keyframe, to: Keyframe) -> Vec3 {
