@@ -80,6 +80,20 @@ spec fn axis_of(turn_axis: Vec3?, arc: Vec3) -> Vec3? {
   if arc.length() < 1e-6 { none } else { arc / arc.length() }
 }
 
+// Whether a refusal names the first key that has no knot.
+spec fn blames_first_fault(problem: KeyError, standardized: [Keyframe?]) -> Bool {
+  blamed = match problem {
+    :no_keys => return standardized.is_empty()
+    :turns_on_first_key => 0
+    :bad_time(index) | :out_of_order(index) | :bad_orientation(index) => index
+    :needs_turn_axis(index) | :bad_turn_axis(index) => index
+  }
+
+  0 <= blamed < standardized.size
+    and knot_of(standardized, blamed) is none
+    and every i in 0..blamed { knot_of(standardized, i) is not none }
+}
+
 pub spec fn are_in_order(knots: [Knot]) -> Bool {
   (every knot in knots { knot.time.abs() <= 1e100 }) and every j in 0..knots.size {
     every i in 0..j { knots[i].time < knots[j].time }
@@ -90,6 +104,7 @@ pub fn to_knots(keys: [Keyframe]) -> List<Knot> fails KeyError {
   claim never panics
   claim terminates
   claim succeeds == (keys.size > 0 and every i in 0..keys.size { knot_at(keys, i) is not none })
+  claim if fails problem { blames_first_fault(problem, keys.map(standardize)) }
   claim if succeeds { are_in_order(result) }
   claim if succeeds { result.size == keys.size > 0 and result[0].spin is none }
   claim if succeeds {
@@ -118,6 +133,8 @@ fn check_all(keys: [Keyframe?]) -> List<Knot> fails KeyError {
       and are_in_order(result)
       and every i in 0..keys.size { identical(knot_of(keys, i), result[i]) }
   }
+
+  claim if fails problem { blames_first_fault(problem, keys) }
 
   if keys.is_empty() { fail :no_keys }
 
