@@ -32,12 +32,10 @@ pub proof fn rests_at_a_stop(curve: Curve, knots: [Knot], index: Int) {
   }
 
   if index > 0 {
-    prove identical(curve.segments[index - 1].without_sign(), segment_from(knots, index - 1))
     segment.arrives_at_rest(curve.segments[index - 1], knots[index - 1].time, time)
   }
 
   if index < knots.size - 1 {
-    prove identical(curve.segments[index].without_sign(), segment_from(knots, index))
     segment.leaves_from_rest(curve.segments[index], time, knots[index + 1].time)
     finds_its_segment(curve, knots, index, time)
   } else if index > 0 {
@@ -53,7 +51,4 @@ pub proof fn shares_a_velocity(curve: Curve, knots: [Knot], index: Int) {
   claim velocity_at(knots[index], before, after) is some(chosen)
     and curve.segments[index - 1].arrives_at(chosen)
     and curve.segments[index].leaves_at(chosen)
-
-  prove identical(curve.segments[index - 1].without_sign(), segment_from(knots, index - 1))
-  prove identical(curve.segments[index].without_sign(), segment_from(knots, index))
 }

@@ -23,9 +23,7 @@ pub fn shorter_turn(from: Quat, to: Quat) -> Vec3 {
 
   // The product below can be off by a rounding error, and a pause should be perfectly still.
   if from == to { return Vec3.zero() }
-  turn = with_standard_sign(turn_between(from, to))
-  prove is_shorter_way(turn, from, to)
-  turn.to_rotation_vector()
+  with_standard_sign(turn_between(from, to)).to_rotation_vector()
 }
 
 pub spec fn is_shorter_turn(arc: Vec3, from: Quat, to: Quat) -> Bool {

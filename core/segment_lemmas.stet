@@ -45,8 +45,6 @@ proof fn rest_has_no_slope(step: Step) {
   claim is_zero_or_nan(slope_for(step, Vec3.zero()).sway)
 
   turn = Vec3.zero() * step.duration
-  zeros.scaled(Vec3.zero(), step.duration)
-  zeros.multiplied(turn, step.turn())
   zeros.as_factor(step.turn(), step.share_of(turn))
   zeros.added(turn, step.turn() * step.share_of(turn))
   zeros.scaled(step.sideways_part(turn), 2.0)
@@ -67,7 +65,6 @@ proof fn no_slope_is_rest(segment: Segment, time: F64) {
 
   stepping = segment.step.slope_at(progress) * slopes.0
   from_step = gibbs_rotation(sway).rotate(stepping)
-  zeros.as_factor(segment.step.slope_at(progress), slopes.0)
   zeros.rotated(stepping, gibbs_rotation(sway))
 
   zeros.added(swaying * factor, from_step)
@@ -102,5 +99,4 @@ proof fn slopes_have_no_weight(segment: Segment, fraction: F64, end: F64) {
   prove is_or_nan(weights.end, end)
   zeros.as_factor(segment.leaving.sway, weights.leaving)
   zeros.as_factor(segment.arriving.sway, weights.arriving)
-  zeros.added(segment.leaving.sway * weights.leaving, segment.arriving.sway * weights.arriving)
 }

@@ -141,8 +141,6 @@ fn Selection.of_required(samples: [Knot], max_angle: F64) -> Selection {
   var last = -1
   for index in 0..samples.size {
     invariant last < index and are_neighbors(selection.is_kept, last, samples.size)
-    invariant selection.is_linked()
-    invariant every i in 0..index { selection.is_kept[i] or not is_required(samples, i) }
 
     if not is_required(samples, index) { continue }
     selection.keep(index, last, samples.size)
@@ -191,7 +189,6 @@ fn Selection.next_miss(self, edit spans: Worklist) -> (Int, Int)? {
   }
 
   while spans.pop() is some(from) {
-    invariant @is_settled_but_for(spans)
     decreases spans.queue.size
 
     if @worst_miss(from) is some(worst) { return (from, worst) }
@@ -241,7 +238,6 @@ fn Selection.drop_one(edit self, edit candidates: Worklist) -> Int? {
 
   while candidates.pop() is some(index) {
     invariant @is_valid() and @is_all_settled() and candidates.is_among(@is_kept)
-    invariant @is_kept == old @is_kept
     decreases candidates.queue.size
 
     if not is_required(@samples, index) and @try_to_drop(index) { return index }

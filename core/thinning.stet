@@ -33,14 +33,12 @@ pub fn kept_indexes(samples: [Keyframe], max_angle: MaxAngle) -> List<Int> fails
   knots = keyframe.to_knots(samples)
   is_kept = selection.choose(knots, max_angle)
   kept = marked_indexes(is_kept)
+
   proof kept_keys_make_the_same_knots(samples, knots, is_kept, kept)
-  prove Curve.new(pick(samples, kept)) succeeds
   spec thinned = Curve.new(pick(samples, kept))
   spec kept_knots = keyframe.to_knots(pick(samples, kept))
-  prove are_picked(kept_knots, knots, kept)
   prove every i in 0..samples.size { is_kept[i] or is_within(thinned, samples[i], max_angle) } by {
     dropped_knot_is_near(knots, max_angle, is_kept, kept, kept_knots, thinned, i)
-    prove identical(keyframe.knot_at(samples, i), knots[i])
   }
 
   kept
@@ -77,7 +75,6 @@ fn marked_indexes(marks: [Bool]) -> List<Int> {
 
   var indexes = List<Int>()
   for index, is_marked in marks {
-    invariant every marked in indexes { 0 <= marked < index and marks[marked] }
     invariant every i in 0..marks.size { indexes.has(i) == (i < index and marks[i]) }
     invariant every i in 1..indexes.size {
       selection.are_neighbors(marks, indexes[i - 1], indexes[i])

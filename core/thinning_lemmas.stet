@@ -59,22 +59,18 @@ proof fn dropped_knot_is_near(
 
   if is_kept[index] { return }
   span = (kept.find_where(each_kept => each_kept > index) else 0) - 1
-  prove 0 <= span < kept.size - 1
   (from, to) = (kept[span], kept[span + 1])
   (before, after) = (kept.get(span - 1) else -1, kept.get(span + 2) else knots.size)
-  prove selection.are_neighbors(is_kept, from, to)
+
+  // The dropped sample is inside a span that the search measured with these same four keys.
+  prove from < index < to and selection.are_neighbors(is_kept, from, to)
   prove selection.are_neighbors(is_kept, before, from)
   prove selection.are_neighbors(is_kept, to, after)
-  prove from < index < to
   prove selection.span_fits(knots, max_angle, before, from, to, after)
 
   segment = curve.segment_from(kept_knots, span)
-  prove identical(kept_knots.get(span - 1), knots.get(before))
-  prove identical(kept_knots.get(span + 2), knots.get(after))
   prove identical(segment, curve.join(knots.get(before), knots[from], knots[to], knots.get(after)))
-  prove selection.miss(segment, knots[index]) <= max_angle by {
-    unfold selection.span_fits(knots, max_angle, before, from, to, after)
-  }
+  prove selection.miss(segment, knots[index]) <= max_angle
 
   curve.follows_its_segment(thinned, kept_knots, span, knots[index].time)
   rotation.angle_ignores_sign(
