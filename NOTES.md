@@ -21,12 +21,14 @@
 5. At a stop, nothing is turning.
 6. Thinned keys are some of my own keys, in their order, with the first and the last among them.
 7. Every sample that thinning drops is within my angle of the curve through the keys that it kept.
+8. No list of keys crashes or hangs my program. It's either accepted or refused.
 
 ## Other rules
 - Keys aren't sorted or merged. Two at the same time are refused, as are keys out of order.
 - A time has to be within 1e100 of 0, and at least 1e-100 after the one before, so that no speed
   overflows.
 - A step of exactly half a turn goes about the world axis whose first nonzero component is positive.
+  So does one that's too near it for rounding to tell which way is shorter, about 2e-15 radians.
 - Extra turns without a `turn_axis` are refused on a step of less than 1e-6 radians, whose own axis
   could be rounding noise. A `turn_axis` without extra turns means nothing, and isn't checked.
 - Thinning checks the angle at the samples' times, and not between them.

@@ -63,20 +63,40 @@ On one core, a million keys take about 0.3 s to build, a million lookups in orde
 thinning a million samples 3 s.
 
 ## What's proved, checked and tested
-**Proved,** for calls that return:
-- Negating any of the quaternions gives the same curve, bit for bit, or the same refusal. It doesn't
-  change which samples thinning keeps, either.
+**Proved,** for every input:
+- No call panics, and every call ends, so long as the time that you ask for isn't NaN, `max_angle`
+  is at least 0, and there's enough memory.
+- The thinned keys make a curve, and each dropped sample is within the angle of it. That's by the
+  package's own measure of an angle, whose accuracy is only tested.
 - Thinned keys are the caller's own, unchanged and in order. They include both ends, each stop, and
   both keys of a step with extra turns.
-- Thinning refuses just the lists that `Curve.new` refuses.
+- Negating any of the quaternions gives the same curve, bit for bit, or the same refusal. It doesn't
+  change which samples thinning keeps, either.
+- A list is accepted exactly when it has a key, its times and turns keep to NOTES.md's limits, its
+  first key has no extra turns, and its quaternions and the axes that it uses can be normalized. A
+  refusal names the first key at fault. Thinning refuses just the lists that `Curve.new` refuses.
+  Which values can be normalized, and which kind of error you get, are only tested.
 
-**Checked on every call:** the thinned keys make a curve, and each dropped sample is within the angle
-of it. Thinning builds that curve and measures before it returns, and would panic if its search had
-gone wrong. It's proved that no answer skips the check. That the check passes, and that it measures
-angles correctly, are only tested.
+**Proved in part.** The prover can't follow sines and cosines here, so these three allow that a
+number might be NaN. That none is, is only tested, over the whole range of times and sizes.
+- *Stops.* The velocity at a stop is exactly zero, both as the curve arrives and as it leaves.
+- *The shorter way, and extra turns.* Each step is built from the shorter of the two turns between
+  its keys, and from the number of extra turns that was asked for (as a float, so exact up to 2^53).
+  Whatever its neighbors do, its progress is exactly 0 at one key and 1 at the next, with no lean at
+  either. That it never overshoots or turns back in between, the axis of a half turn or of extra
+  turns, and the trigonometry that makes an orientation of all this, are only tested.
+- *No jerk at a key.* The two steps that meet there are given the same velocity. That they really
+  have it is only tested.
 
-**Only tested,** to within rounding, on examples and generated keys: the curve passes through its
-keys, is continuous, reports its true velocity, rests at stops, and takes the shorter way or the
-turns that were asked for. Turns are counted only where they share an axis with their step, or the
-step ends where it began, and other cases have examples. Which keys are refused, and that thinning
-leaves no spare key, are also only tested.
+**Only tested,** to within rounding: the curve passes through its keys, is continuous, reports its
+true velocity, leans no more than is said above, and really goes the shorter way or makes the turns
+that were asked for. Turns are counted on every kind of step, including half turns and those that
+tilt. The generated keys have steps down to 1e-18 radians, steps that near to half a turn, and times
+near 0 and near 1.8e9. That a key's effect is local, that the quaternions that come out have unit
+length and never flip, and that thinning leaves no spare key, are also only tested.
+
+**Checked on every call:** only that your time isn't NaN, and that your `max_angle` is at least 0.
+Either mistake panics.
+
+A program that uses the package proves again that it can't panic, which adds about 15 s to its first
+`stet prove` or release.

@@ -80,6 +80,7 @@ spec fn Selection.is_settled_but_for(self, spans: Worklist) -> Bool {
     and every i in 0..@samples.size { not @is_kept[i] or spans.is_queued[i] or @is_settled(i) }
 }
 
+// Whether the span between each two kept samples fits, given the kept samples on either side of it.
 pub spec fn all_spans_fit(samples: [Knot], max_angle: F64, is_kept: [Bool]) -> Bool {
   every before in -1..samples.size {
     every from in 0..samples.size {
@@ -150,7 +151,8 @@ fn Selection.of_required(samples: [Knot], max_angle: F64) -> Selection {
   selection
 }
 
-// Splits spans until all of them fit.
+// Splits spans until all of them fit. This loop and prune's are counted so that `stet add`, which
+// doesn't use our claims, can see that they end.
 fn Selection.refine(edit self) {
   proved require @is_valid()
   claim @is_valid() and @is_all_settled()
@@ -304,6 +306,7 @@ fn Selection.worst_miss(self, from: Int) -> Int? {
   worst
 }
 
+// Returns the angle between a sample and the segment at its time.
 pub fn miss(segment: Segment, sample: Knot) -> F64 {
   claim never panics
   claim terminates
