@@ -1,0 +1,43 @@
+// Checks that awkward recordings thin about as fast as a smooth one of the same size. That one sets
+// the limit, so that the machine's speed doesn't matter.
+import random
+import turnpath { Keyframe, MaxAngle, Quat, Vec3 }
+import vectors { vec3 }
+
+// At this size, a search that's quadratic is about a hundred times slower.
+const sample_count = 200_000
+const max_slowdown = 15
+
+// The motion gives each frame's rotation vector.
+fn record(motion: fn(Int) -> Vec3) -> List<Keyframe> {
+  List.filled_by(sample_count, frame => {
+    Keyframe { time: F64(frame) / 100.0, orientation: Quat.from_rotation_vector(motion(frame)) }
+  })
+}
+
+fn wave() -> List<Keyframe> {
+  record(frame => vec3((0.013 * F64(frame)).sin(), 0.6 * (0.021 * F64(frame)).cos(), 0.0))
+}
+
+// A sensor settles, rests with its last digit flickering, and is then moved.
+fn flicker() -> List<Keyframe> {
+  var rng = random.new(1)
+  record(frame => {
+    if frame == 0 { return vec3(0.0, 0.0, 0.005) }
+    if frame == sample_count - 1 { return vec3(0.0, 0.0, 1.0) }
+    vec3(0.0, 0.0, if rng.chance(0.1) { 0.01 } else { 0.0 })
+  })
+}
+
+fn time_to_thin(samples: [Keyframe], max_angle: MaxAngle) -> Duration {
+  started = Clock.monotonic()
+  keys = turnpath.thin(samples, max_angle)
+  took = Clock.monotonic() - started
+  Console.print("thinned to {keys.size} keys in {took}")
+  took
+}
+
+fn main() {
+  limit = time_to_thin(wave(), 0.01) * max_slowdown
+  if time_to_thin(flicker(), 0.01) > limit { panic("a flickering sensor was slow to thin") }
+}
