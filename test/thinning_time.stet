@@ -29,6 +29,33 @@ fn flicker() -> List<Keyframe> {
   })
 }
 
+// Draws a rest whose readings are just over the angle apart. Nearly every span between two of them
+// misses, so the search first keeps a great many. But a span from one of the few samples in between
+// fits, so they can be dropped again, though only in order, going outward from that sample.
+fn borderline_rest(seed: Int, max_angle: F64) -> List<Keyframe> {
+  var rng = random.new(u64(seed))
+  axis = vec3(rng.normal(), rng.normal(), rng.normal()).normalize_or_zero()
+  digit = axis * (max_angle + 1e-14)
+  rate = 0.03 + 0.3 * rng.float()
+  last = sample_count - 1
+  in_between: List<Int> = match seed % 4 {
+    0 => [0]
+    1 => [last]
+    2 => [rng.below(sample_count)]
+    else => [0, rng.below(sample_count), last]
+  }
+
+  jolt = if seed % 4 == 1 { 0 } else { last - 1 }
+  var samples = record(frame => {
+    if in_between.has(frame) { return digit / 2.0 }
+    if frame == jolt { return axis }
+    if rng.chance(rate) { digit } else { Vec3.zero() }
+  })
+
+  for frame in in_between { samples[frame].is_stop = true }
+  samples
+}
+
 fn time_to_thin(samples: [Keyframe], max_angle: MaxAngle) -> Duration {
   started = Clock.monotonic()
   keys = turnpath.thin(samples, max_angle)
@@ -40,4 +67,11 @@ fn time_to_thin(samples: [Keyframe], max_angle: MaxAngle) -> Duration {
 fn main() {
   limit = time_to_thin(wave(), 0.01) * max_slowdown
   if time_to_thin(flicker(), 0.01) > limit { panic("a flickering sensor was slow to thin") }
+
+  for seed in 0..12 {
+    max_angle = 0.1.powi(1 + seed % 3)
+    if time_to_thin(borderline_rest(seed, max_angle), max_angle) > limit {
+      panic("a drawn recording was slow to thin")
+    }
+  }
 }
