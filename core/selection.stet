@@ -17,6 +17,11 @@ type Selection {
   next: List<Int>,
 } where samples.size == is_kept.size == previous.size == next.size
 
+// The span that two kept samples would make, if the keys between them were dropped.
+data Shortcut { from: Int, to: Int }
+
+type Side = earlier | later
+
 // Whether nothing is kept between two samples that are. The places just past the ends count as
 // kept.
 pub spec fn are_neighbors(is_kept: [Bool], first: Int, second: Int) -> Bool {
@@ -78,6 +83,26 @@ spec fn Selection.is_all_settled(self) -> Bool {
 spec fn Selection.is_settled_but_for(self, spans: Worklist) -> Bool {
   spans.is_among(@is_kept)
     and every i in 0..@samples.size { not @is_kept[i] or spans.is_queued[i] or @is_settled(i) }
+}
+
+// Whether a shortcut passes at least one key, and none that has to stay.
+spec fn Selection.allows(self, shortcut: Shortcut) -> Bool {
+  Shortcut { from, to } = shortcut
+  @has(from)
+    and @has(to)
+    and from < @next[from] < to
+    and every i in from + 1..to { not is_required(@samples, i) }
+}
+
+// Whether the three spans that a shortcut changes would fit.
+spec fn Selection.would_fit(self, shortcut: Shortcut) -> Bool {
+  require @is_linked(), @has(shortcut.from), @has(shortcut.to)
+
+  Shortcut { from, to } = shortcut
+  (before, after) = (@previous[from], @next[to])
+  span_fits(@samples, @max_angle, before, from, to, after)
+    and (after == @samples.size or span_fits(@samples, @max_angle, from, to, after, @next[after]))
+    and (before == -1 or span_fits(@samples, @max_angle, @previous[before], before, from, to))
 }
 
 // Whether the span between each two kept samples fits, given the kept samples on either side of it.
@@ -193,7 +218,9 @@ fn Selection.next_miss(self, edit spans: Worklist) -> (Int, Int)? {
   while spans.pop() is some(from) {
     decreases spans.queue.size
 
-    if @worst_miss(from) is some(worst) { return (from, worst) }
+    to = @next[from]
+    after = @next.get(to) else continue  // The last sample starts no span.
+    if @worst_miss(@previous[from], from, to, after) is some(worst) { return (from, worst) }
   }
 
   none
@@ -206,15 +233,17 @@ fn Selection.prune(edit self) {
 
   var candidates = Worklist.of_marked(@is_kept)
   for drops in 0..@samples.size + 1 {
-    invariant @is_valid() and @is_all_settled() and candidates.is_among(@is_kept)
+    invariant @is_valid() and @is_all_settled() and candidates.is_queued.size == @samples.size
     invariant @is_kept.count(kept => kept) <= @samples.size - drops
 
-    index = @drop_one(edit candidates) else return
+    narrow = @next_shortcut(edit candidates) else return
+    shortcut = @widened(@widened(narrow, :later), :earlier)
+    @drop_keys_inside(shortcut)
 
     // Whether a key can go depends on the three keys to each side of it.
-    var before = @previous[index], after = @next[index]
+    var before = shortcut.from, after = shortcut.to
     for _ in 0..3 {
-      invariant candidates.is_among(@is_kept)
+      invariant candidates.is_queued.size == @samples.size
       invariant (before == -1 or @has(before)) and (after == @samples.size or @has(after))
 
       candidates.push(before)
@@ -227,69 +256,107 @@ fn Selection.prune(edit self) {
   never  // No more keys can go than there are samples.
 }
 
-// Takes keys off the list until one can be dropped, and returns it.
-fn Selection.drop_one(edit self, edit candidates: Worklist) -> Int? {
-  proved require @is_valid() and @is_all_settled() and candidates.is_among(@is_kept)
-  claim @is_valid() and @is_all_settled() and candidates.is_among(@is_kept)
-  claim if result is some(index) {
-    0 <= index < @samples.size
-      and @has(@previous[index])
-      and @has(@next[index])
-      and @is_kept.count(kept => kept) < (old @is_kept).count(kept => kept)
-  }
+// Takes keys off the list until one can be dropped, and returns the shortcut past it.
+fn Selection.next_shortcut(self, edit candidates: Worklist) -> Shortcut? {
+  proved require @is_valid() and candidates.is_queued.size == @samples.size
+  claim candidates.is_queued.size == @samples.size
+  claim if result is some(shortcut) { @allows(shortcut) and @would_fit(shortcut) }
 
   while candidates.pop() is some(index) {
-    invariant @is_valid() and @is_all_settled() and candidates.is_among(@is_kept)
+    invariant candidates.is_queued.size == @samples.size
     decreases candidates.queue.size
 
-    if not is_required(@samples, index) and @try_to_drop(index) { return index }
+    if not @is_kept[index] or is_required(@samples, index) { continue }
+    shortcut = Shortcut { from: @previous[index], to: @next[index] }
+    if @can_take(shortcut) { return shortcut }
   }
 
   none
 }
 
-// Drops a key if the three spans that this changes still fit, and returns whether it did.
-fn Selection.try_to_drop(edit self, index: Int) -> Bool {
-  require 0 <= index < @samples.size
-  proved require @is_valid() and @is_kept[index] and not is_required(@samples, index)
-  proved require @is_all_settled()
-  claim @is_valid() and @is_all_settled()
-  claim @is_kept == (old @is_kept).with_item_at(index, not result)
-  claim @has(@previous[index]) and @has(@next[index])
+// Stretches a shortcut past 1, 2, 4 and so on more keys, for as long as it fits. Each try measures
+// the whole shortcut, so passing one key at a time would take quadratic time on a long run.
+fn Selection.widened(self, shortcut: Shortcut, side: Side) -> Shortcut {
+  proved require @is_valid() and @allows(shortcut) and @would_fit(shortcut)
+  claim @allows(result) and @would_fit(result)
 
-  (before, after) = (@previous[index], @next[index])
-  @is_kept[index] = false
-  @link(before, after)
-  if @fits(before) and @fits(after) and @fits(@previous[before]) { return true }
-  @keep(index, before, after)
-  false
+  var widest = shortcut
+  for doublings in 0..56 {
+    invariant @allows(widest) and @would_fit(widest)
+
+    wider = @stretched(widest, side, 1 << doublings)
+    if wider == widest or not @can_take(wider) { break }
+    widest = wider
+  }
+
+  widest
 }
 
-fn Selection.fits(self, from: Int) -> Bool {
-  require from < @samples.size
-  proved require @is_valid() and (from < 0 or @is_kept[from])
-  claim result == (from < 0 or @is_settled(from))
+// Moves one end of a shortcut outward by this many keys, or until it meets one that has to stay.
+fn Selection.stretched(self, shortcut: Shortcut, side: Side, keys: Int) -> Shortcut {
+  proved require @is_valid() and @allows(shortcut)
+  claim @allows(result)
 
-  from < 0 or @worst_miss(from) is none
+  var wider = shortcut
+  for _ in 0..keys {
+    invariant @allows(wider)
+
+    match side {
+      :earlier if not is_required(@samples, wider.from) => wider.from = @previous[wider.from]
+      :later if not is_required(@samples, wider.to) => wider.to = @next[wider.to]
+      else => break
+    }
+  }
+
+  wider
 }
 
-// Returns the sample that's farthest from the curve in the span that starts at a kept sample, or
-// none if the span fits.
-fn Selection.worst_miss(self, from: Int) -> Int? {
-  require 0 <= from < @samples.size
-  proved require @is_valid() and @is_kept[from]
-  claim (result is none) == @is_settled(from)
-  claim if result is some(worst) { from < worst < @next[from] < @samples.size }
+fn Selection.can_take(self, shortcut: Shortcut) -> Bool {
+  proved require @is_valid() and @allows(shortcut)
+  claim result == @would_fit(shortcut)
 
-  to = @next[from]
+  Shortcut { from, to } = shortcut
+  (before, after) = (@previous[from], @next[to])
+  @worst_miss(before, from, to, after) is none
+    and (after == @samples.size or @worst_miss(from, to, after, @next[after]) is none)
+    and (before == -1 or @worst_miss(@previous[before], before, from, to) is none)
+}
+
+fn Selection.drop_keys_inside(edit self, shortcut: Shortcut) {
+  proved require @is_valid() and @is_all_settled() and @allows(shortcut) and @would_fit(shortcut)
+  claim @is_valid() and @is_all_settled() and @has(shortcut.from) and @has(shortcut.to)
+  claim @is_kept.count(kept => kept) < (old @is_kept).count(kept => kept)
+
+  Shortcut { from, to } = shortcut
+  for index in from + 1..to {
+    invariant @is_kept.size == @samples.size
+    invariant every i in 0..@samples.size {
+      @is_kept[i] == ((old @is_kept)[i] and not (from < i < index))
+    }
+
+    invariant @is_kept.count(kept => kept) + Int(index > @next[from])
+      <= (old @is_kept).count(kept => kept)
+
+    @is_kept[index] = false
+  }
+
+  @link(from, to)
+}
+
+// Returns the sample between `from` and `to` that's farthest from the segment that joins them, when
+// those keys have these neighbors. Returns none if the span fits.
+fn Selection.worst_miss(self, before: Int, from: Int, to: Int, after: Int) -> Int? {
+  proved require 0 <= from < to < @samples.size
+  claim (result is none) == span_fits(@samples, @max_angle, before, from, to, after)
+  claim if result is some(worst) { from < worst < to }
+
   if to == from + 1 { return none }
 
-  (before, after) = (@samples.get(@previous[from]), @samples.get(@next[to]))
-  segment = curve.join(before, @samples[from], @samples[to], after)
+  segment = curve.join(@samples.get(before), @samples[from], @samples[to], @samples.get(after))
   var worst: Int? = none, worst_angle = @max_angle
   for index in from + 1..to {
     invariant if worst is some(found) {
-      from < found < to and not @is_settled(from)
+      from < found < to and not span_fits(@samples, @max_angle, before, from, to, after)
     } else {
       identical(worst_angle, @max_angle)
         and every i in from + 1..index { miss(segment, @samples[i]) <= @max_angle }
