@@ -104,6 +104,12 @@ test "noise that's within the angle is left out" {
   expect kept_indexes(samples, 0.011) == [0, 1000]
 }
 
+test "a vibration that's within the angle is left out of a pan" {
+  samples = record(2006, time => about_z((time / 20.0).powi(2) + 0.007 * (47.0 * time).sin()))
+  expect worst_error(samples, [0, 127, 996, 1878, 2005]) <= 0.01
+  expect thin(samples, 0.01).size <= 20
+}
+
 test "one or two samples are all kept" {
   samples = record(each(1, 2), wave)
   expect thin(samples, 1.0) == samples
