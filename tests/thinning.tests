@@ -1,6 +1,6 @@
 import math { pi }
 import random
-import turnpath { Curve, Keyframe, Quat, kept_indexes, thin }
+import turnpath { Curve, Keyframe, Quat, Vec3, kept_indexes, thin }
 import vectors { vec3 }
 import ./helpers { DrawnKeys, about_x, about_z, angle, key, keys_of, unit }
 
@@ -108,6 +108,51 @@ test "a vibration that's within the angle is left out of a pan" {
   samples = record(2006, time => about_z((time / 20.0).powi(2) + 0.007 * (47.0 * time).sin()))
   expect worst_error(samples, [0, 127, 996, 1878, 2005]) <= 0.01
   expect thin(samples, 0.01).size <= 20
+}
+
+type Shake = hum | hiss_on_one_axis | hiss
+
+fn direction(edit rng: random.Rng) -> Vec3 {
+  vec3(rng.normal(), rng.normal(), rng.normal()).normalize_or_zero()
+}
+
+// Returns a shaky pan, and a few keys that are enough for an angle of 0.01. They're the smooth
+// pan's keys for 0.003, and the shake moves only the other samples, by at most 0.007.
+fn shaky_pan(shake: Shake, edit rng: random.Rng) -> (List<Keyframe>, List<Int>) {
+  (sweep, drift, axis) = (direction(edit rng), direction(edit rng), direction(edit rng))
+  (pace, pitch) = (0.05 + 0.15 * rng.float(), 30.0 + 70.0 * rng.float())
+  var samples = record(2000, time => {
+    Quat.from_rotation_vector(sweep * (pace * time).sin() + drift * (0.02 * time))
+  })
+
+  enough = kept_indexes(samples, 0.003)
+  for index, edit sample in samples {
+    if enough.has(index) { continue }
+    offset = match shake {
+      :hum => axis * (pitch * sample.time).sin()
+      :hiss_on_one_axis => axis * (2.0 * rng.float() - 1.0)
+      :hiss => direction(edit rng) * rng.float()
+    }
+
+    sample.orientation = Quat.from_rotation_vector(offset * 0.007).times(sample.orientation)
+  }
+
+  (samples, enough)
+}
+
+// The search can be unlucky with one recording, so this adds up the keys of several.
+test "a shake that's within the angle costs few keys" (seed: u32) {
+  var rng = random.new(seed), needed = 0, kept = 0
+  for shake in Shake.all {
+    for _ in 0..2 {
+      (samples, enough) = shaky_pan(shake, edit rng)
+      expect worst_error(samples, enough) <= 0.01
+      needed += enough.size
+      kept += thin(samples, 0.01).size
+    }
+  }
+
+  expect kept <= 5 * needed
 }
 
 test "one or two samples are all kept" {
