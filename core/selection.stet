@@ -6,6 +6,7 @@ import ./curve
 import ./keyframe { Knot }
 import ./rotation
 import ./segment { Segment }
+import ./split
 
 // The kept samples are a doubly linked list of indexes. Its ends link to -1 and to samples.size,
 // and a dropped sample's links are left as they were. A span goes from one kept sample to the next.
@@ -189,14 +190,14 @@ fn Selection.refine(edit self) {
 
     (from, worst) = @next_miss(edit spans) else return
     to = @next[from]
+    (before, after) = (@samples.get(@previous[from]), @samples.get(@next[to]))
+    segment = curve.join(before, @samples[from], @samples[to], after)
+    middle = from + split.choose(@samples[from..=to], segment, worst - from, @max_angle)
 
-    // Staying in the middle half takes n log n steps, even where the worst is always near an end.
-    margin = (to - from) / 4
-    split = worst.clamp(from + margin, to - margin)
-    @keep(split, from, to)
+    @keep(middle, from, to)
     spans.push(@previous[from])
     spans.push(from)
-    spans.push(split)
+    spans.push(middle)
     spans.push(to)
   }
 

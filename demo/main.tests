@@ -8,5 +8,5 @@ test "the camera rests at both ends, and a few keys stand in for its recording" 
   printed = stdout.out.utf8_lossy()
   expect printed.contains("0 s      0.0     0.0     0.0\n")
   expect printed.contains("9 s    150.0     0.0     0.0\n")
-  expect printed.contains("13 of 1081 samples stay within 1 deg\n")
+  expect printed.contains("12 of 1081 samples stay within 1 deg\n")
 }
