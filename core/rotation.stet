@@ -1,4 +1,6 @@
 // What this package needs of quaternions, beyond what extra/space has.
+part rotation_lemmas
+
 import math { pi }
 import vectors { vec4 }
 import extra/space
@@ -12,6 +14,8 @@ pub fn negated(q: Quat) -> Quat { map_parts(q, part => -part) }
 // Returns the unit quaternion for the rotation that q stands for, with the same bits for q as for
 // its negation. Returns none if q is zero or isn't finite.
 pub fn standardize(q: Quat) -> Quat? {
+  claim if result is some(unit) { is_bounded(as_vector(unit)) }
+
   if not as_vector(q).is_finite() { return none }
   normalize(with_standard_sign(q))
 }
@@ -19,11 +23,20 @@ pub fn standardize(q: Quat) -> Quat? {
 // Returns the rotation vector, in world axes, that turns one unit quaternion to another by the
 // shorter way. An exact half turn goes about the axis whose first nonzero component is positive.
 pub fn shorter_turn(from: Quat, to: Quat) -> Vec3 {
-  claim is_shorter_turn(result, from, to)
+  claim if is_bounded(as_vector(from)) and is_bounded(as_vector(to)) {
+    is_shorter_turn(result, from, to)
+  }
 
   // The product below can be off by a rounding error, and a pause should be perfectly still.
   if from == to { return Vec3.zero() }
-  with_standard_sign(turn_between(from, to)).to_rotation_vector()
+  turn = with_standard_sign(turn_between(from, to))
+  prove if is_bounded(as_vector(from)) and is_bounded(as_vector(to)) {
+    is_shorter_way(turn, from, to)
+  } by {
+    product_is_finite(to, from)
+  }
+
+  turn.to_rotation_vector()
 }
 
 pub spec fn is_shorter_turn(arc: Vec3, from: Quat, to: Quat) -> Bool {
@@ -34,12 +47,22 @@ pub spec fn is_shorter_turn(arc: Vec3, from: Quat, to: Quat) -> Bool {
 }
 
 // A quaternion's real part is the cosine of half its angle, so it's negative for the longer way. At
-// half a turn, where both ways are as short, this leaves the axis to the tests.
+// half a turn, where both ways are as short, this leaves the choice between them to the tests.
 spec fn is_shorter_way(turn: Quat, from: Quat, to: Quat) -> Bool {
   product = to.times(from.inverse())
-  turn.parts[3] == 0.0
-    or not as_vector(product).is_finite()
-    or (turn.parts[3] > 0.0 and (turn == product or turn == negated(product)))
+  if turn.parts[3] == 0.0 {
+    return is_near(turn, product) or is_near(turn, negated(product))
+  }
+
+  turn.parts[3] > 0.0 and (turn == product or turn == negated(product))
+}
+
+spec fn is_near(a: Quat, b: Quat) -> Bool {
+  every i in 0..4 { is_same_but_for_noise(a.parts[i], b.parts[i]) }
+}
+
+spec fn is_same_but_for_noise(cleared: F64, part: F64) -> Bool {
+  cleared == part or (cleared == 0.0 and part.abs() <= 1e-14)
 }
 
 // Returns to * from.inverse(). In a half turn, it clears the parts that are only rounding errors,
@@ -62,6 +85,11 @@ fn turn_between(from: Quat, to: Quat) -> Quat {
 // The sum is of q's parts times these factors, with any signs. Returns 0 if it's within what
 // normalizing and multiplying could have added, which is eight roundings of each product.
 fn without_noise(sum: F64, q: Quat, factors: vectors.Vec4<F64>) -> F64 {
+  claim if is_bounded(as_vector(q)) and is_bounded(factors) and not sum.is_nan() {
+    is_same_but_for_noise(result, sum)
+  }
+
+  proof noise_is_small(as_vector(q).abs(), factors.abs())
   if sum.abs() <= 4.0 * F64.epsilon() * as_vector(q).abs().dot(factors.abs()) { 0.0 } else { sum }
 }
 
@@ -102,9 +130,19 @@ fn without_negative_zeros(q: Quat) -> Quat {
 
 // Dividing by the largest part first keeps the squares from overflowing or vanishing.
 fn normalize(q: Quat) -> Quat? {
+  proved require as_vector(q).is_finite()
+  claim if result is some(unit) { is_bounded(as_vector(unit)) }
+
   largest = as_vector(q).max_abs_component()
   if largest == 0.0 { return none }
-  map_parts(q, part => part / largest).normalize()
+  scaled = map_parts(q, part => part / largest)
+
+  proof share_of_largest(q.parts[0], largest)
+  proof share_of_largest(q.parts[1], largest)
+  proof share_of_largest(q.parts[2], largest)
+  proof share_of_largest(q.parts[3], largest)
+  proof normalizes(scaled)
+  scaled.normalize()
 }
 
 fn map_parts(q: Quat, change: fn(F64) -> F64) -> Quat {
