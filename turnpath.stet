@@ -30,6 +30,7 @@ pub type MaxAngle = thinning.MaxAngle
 // a step with extra turns. It refuses the same lists that `Curve.new` does.
 pub fn thin(samples: [Keyframe], max_angle: MaxAngle) -> List<Keyframe> fails KeyError {
   claim succeeds == (kept_indexes(samples, max_angle) succeeds)
+  claim if fails problem { kept_indexes(samples, max_angle) fails problem }
   claim if succeeds {
     kept_indexes(samples, max_angle) returns kept
       and result.size == kept.size

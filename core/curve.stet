@@ -28,6 +28,7 @@ pub fn Curve.new(keys: [Keyframe]) -> Curve fails KeyError {
   claim never panics
   claim terminates
   claim succeeds == (keyframe.to_knots(keys) succeeds)
+  claim if fails problem { keyframe.to_knots(keys) fails problem }
   claim if succeeds { joins(result, keyframe.to_knots(keys)) }
 
   through(keyframe.to_knots(keys))

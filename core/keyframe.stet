@@ -122,6 +122,12 @@ pub fn to_knots(keys: [Keyframe]) -> List<Knot> fails KeyError {
 
 // Returns none if the key's quaternion isn't a rotation.
 pub fn standardize(key: Keyframe) -> Keyframe? {
+  // The claims about which keys are accepted call this too, so they can't see a slip in it.
+  claim (result is none) == (rotation.standardize(key.orientation) is none)
+  claim if result is some(standard) {
+    identical(Keyframe { ..standard, orientation: key.orientation }, key)
+  }
+
   Keyframe { ..key, orientation: try rotation.standardize(key.orientation) }
 }
 

@@ -14,6 +14,8 @@ pub fn negated(q: Quat) -> Quat { map_parts(q, part => -part) }
 // Returns the unit quaternion for the rotation that q stands for, with the same bits for q as for
 // its negation. Returns none if q is zero or isn't finite.
 pub fn standardize(q: Quat) -> Quat? {
+  claim (result is not none)
+    == ((every part in q.parts { part.is_finite() }) and q.parts != [0.0; 4])
   claim if result is some(unit) { is_bounded(as_vector(unit)) }
 
   if not as_vector(q).is_finite() { return none }
@@ -131,6 +133,7 @@ fn without_negative_zeros(q: Quat) -> Quat {
 // Dividing by the largest part first keeps the squares from overflowing or vanishing.
 fn normalize(q: Quat) -> Quat? {
   proved require as_vector(q).is_finite()
+  claim (result is none) == (q.parts == [0.0; 4])
   claim if result is some(unit) { is_bounded(as_vector(unit)) }
 
   largest = as_vector(q).max_abs_component()

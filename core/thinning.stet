@@ -12,6 +12,7 @@ pub type MaxAngle = F64 where it >= 0.0
 // Returns the indexes of the samples to keep, in order.
 pub fn kept_indexes(samples: [Keyframe], max_angle: MaxAngle) -> List<Int> fails KeyError {
   claim succeeds == (Curve.new(samples) succeeds)
+  claim if fails problem { Curve.new(samples) fails problem }
   claim if succeeds { is_subsequence_with_ends(result, samples.size) }
   claim if succeeds {
     every i, sample in samples {
