@@ -79,6 +79,7 @@ pub proof fn a_step_turns_as_it_was_asked(keys: [Keyframe], index: Int) {
 
   claim rotation.standardize(from.orientation) is some(start)
     and rotation.standardize(to.orientation) is some(end)
+    and identical(piece.its_start(), start)
     and rotation.is_shorter_turn(step.arc, start, end)
   claim if step.spin is some(spin) {
     to.extra_turns != 0 and identical(spin.turns, F64(to.extra_turns))

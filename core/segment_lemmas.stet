@@ -71,6 +71,7 @@ proof fn no_slope_is_rest(segment: Segment, time: F64) {
   zeros.scaled(swaying * factor + from_step, segment.step.duration)
 }
 
+pub spec fn Segment.its_start(self) -> Quat { @start }
 pub spec fn Segment.its_step(self) -> Step { @step }
 
 // Whether the segment has come this far along its step, and isn't swaying.
