@@ -9,7 +9,13 @@
 - **What's a dropped sample compared with?** The smooth curve through the thinned keys, which is
   what the user will play back.
 - **How few keys is "the few keys needed"?** So few that no one of them can be dropped. That isn't
-  always the smallest set.
+  always the smallest set: a shaky recording can keep several times as many, and more as the shake
+  nears the angle. Finding the smallest would take a far slower search.
+- **Should thinning also stay within the angle between samples?** It checks only at their times, as
+  the spec says. So across a dropout, the thinned curve can be several angles from the curve through
+  all the samples. Checking there too would keep more keys.
+- **Should a `turn_axis` choose the way of an exact half turn?** It doesn't, and the rule below does.
+  So half a turn about z with one extra turn makes 540 degrees if the axis is +z, but 180 if it's -z.
 
 ## Rules that must always hold
 1. The curve is at each key's orientation at that key's time.
@@ -31,4 +37,3 @@
   So does one that's too near it for rounding to tell which way is shorter, about 2e-15 radians.
 - Extra turns without a `turn_axis` are refused on a step of less than 1e-6 radians, whose own axis
   could be rounding noise. A `turn_axis` without extra turns means nothing, and isn't checked.
-- Thinning checks the angle at the samples' times, and not between them.

@@ -58,33 +58,38 @@ demo/main.stet is a longer example.
 - A key affects only the two steps on each side of it.
 - Thinning keeps both ends, each stop, and both keys of a step with extra turns. Of the other keys
   that it keeps, none could be dropped by itself, though a smaller set may exist.
+- A fast shake that's well within the angle usually costs few keys, so long as some samples fall near
+  its middle. For a noisy recording, choose an angle above the noise's peaks.
 
 On one core, a million keys take about 0.3 s to build, a million lookups in order 0.2 s, and
-thinning a million samples 3 s.
+thinning a million samples 3 s. Thinning can take three times that if the noise is right at the angle.
 
 ## What's proved, checked and tested
 **Proved,** for every input:
 - No call panics, and every call ends, so long as the time that you ask for isn't NaN, `max_angle`
   is at least 0, and there's enough memory.
 - The thinned keys make a curve, and each dropped sample is within the angle of it. That's by the
-  package's own measure of an angle, whose accuracy is only tested.
+  package's own measure of an angle, whose accuracy is only tested, to about 1e-14 radians.
 - Thinned keys are the caller's own, unchanged and in order. They include both ends, each stop, and
   both keys of a step with extra turns.
 - Negating any of the quaternions gives the same curve, bit for bit, or the same refusal. It doesn't
   change which samples thinning keeps, either.
 - A list is accepted exactly when it has a key, its times and turns keep to NOTES.md's limits, its
-  first key has no extra turns, and its quaternions and the axes that it uses can be normalized. A
-  refusal names the first key at fault. Thinning refuses just the lists that `Curve.new` refuses.
-  Which values can be normalized, and which kind of error you get, are only tested.
+  first key has no extra turns, its quaternions are finite and not zero, and the axes that it uses
+  can be normalized. A refusal names the first key at fault. Thinning refuses just the lists that
+  `Curve.new` refuses, with the same error. Which axes can be normalized, and which kind of error
+  you get, are only tested.
 
 **Proved in part.** The prover can't follow sines and cosines here, so these three allow that a
 number might be NaN. That none is, is only tested, over the whole range of times and sizes.
 - *Stops.* The velocity at a stop is exactly zero, both as the curve arrives and as it leaves.
-- *The shorter way, and extra turns.* Each step is built from the shorter of the two turns between
-  its keys, and from the number of extra turns that was asked for (as a float, so exact up to 2^53).
-  Whatever its neighbors do, its progress is exactly 0 at one key and 1 at the next, with no lean at
-  either. That it never overshoots or turns back in between, the axis of a half turn or of extra
-  turns, and the trigonometry that makes an orientation of all this, are only tested.
+- *The shorter way, and extra turns.* Each step is built from its first key, from the shorter of the
+  two turns to the next, and from the number of extra turns that was asked for (as a float, so exact
+  up to 2^53). Within 2e-14 radians of half a turn, the proof allows either way. Whatever its
+  neighbors do, a step's progress is exactly 0 at one key and 1 at the next, with no lean at either.
+  That it never overshoots or turns back in between, which way a half turn goes, the axis of extra
+  turns, and the arithmetic that scales your quaternions and makes an orientation of all this, are
+  only tested.
 - *No jerk at a key.* The two steps that meet there are given the same velocity. That they really
   have it is only tested.
 
@@ -93,7 +98,8 @@ true velocity, leans no more than is said above, and really goes the shorter way
 that were asked for. Turns are counted on every kind of step, including half turns and those that
 tilt. The generated keys have steps down to 1e-18 radians, steps that near to half a turn, and times
 near 0 and near 1.8e9. That a key's effect is local, that the quaternions that come out have unit
-length and never flip, and that thinning leaves no spare key, are also only tested.
+length and never flip, and that the curve holds still outside its keys, are also only tested. So are
+thinning's speed, and that it leaves few keys and no spare one: the proofs would let it keep them all.
 
 **Checked on every call:** only that your time isn't NaN, and that your `max_angle` is at least 0.
 Either mistake panics.
