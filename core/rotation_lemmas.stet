@@ -15,8 +15,6 @@ proof fn product_is_finite(a: Quat, b: Quat) {
 
 proof fn noise_is_small(a: vectors.Vec4<F64>, b: vectors.Vec4<F64>) {
   claim if is_bounded(a) and is_bounded(b) { 4.0 * F64.epsilon() * a.dot(b) <= 1e-14 }
-
-  if is_bounded(a) and is_bounded(b) { prove a.dot(b).abs() <= 5.0 }
 }
 
 proof fn share_of_largest(part: F64, largest: F64) {
@@ -27,7 +25,6 @@ proof fn share_of_largest(part: F64, largest: F64) {
   claim if part == -largest { part / largest == -1.0 }
 
   prove largest / largest == 1.0
-  prove -largest / largest == -(largest / largest)
 }
 
 proof fn normalizes(q: Quat) {
@@ -39,5 +36,4 @@ proof fn normalizes(q: Quat) {
   claim q.normalize() is some(unit) and is_bounded(as_vector(unit))
 
   prove 0.9999 <= v.length_squared() <= 4.1
-  prove 0.9999 <= v.length() <= 2.1
 }

@@ -234,7 +234,8 @@ fn Selection.prune(edit self) {
 
   var candidates = Worklist.of_marked(@is_kept)
   for drops in 0..@samples.size + 1 {
-    invariant @is_valid() and @is_all_settled() and candidates.is_queued.size == @samples.size
+    // Every span still fits after each shortcut, and each drops at least one key.
+    invariant @is_valid() and @is_all_settled()
     invariant @is_kept.count(kept => kept) <= @samples.size - drops
 
     narrow = @next_shortcut(edit candidates) else return
@@ -244,7 +245,6 @@ fn Selection.prune(edit self) {
     // Whether a key can go depends on the three keys to each side of it.
     var before = shortcut.from, after = shortcut.to
     for _ in 0..3 {
-      invariant candidates.is_queued.size == @samples.size
       invariant (before == -1 or @has(before)) and (after == @samples.size or @has(after))
 
       candidates.push(before)
@@ -264,7 +264,6 @@ fn Selection.next_shortcut(self, edit candidates: Worklist) -> Shortcut? {
   claim if result is some(shortcut) { @allows(shortcut) and @would_fit(shortcut) }
 
   while candidates.pop() is some(index) {
-    invariant candidates.is_queued.size == @samples.size
     decreases candidates.queue.size
 
     if not @is_kept[index] or is_required(@samples, index) { continue }
@@ -283,8 +282,6 @@ fn Selection.widened(self, shortcut: Shortcut, side: Side) -> Shortcut {
 
   var widest = shortcut
   for doublings in 0..56 {
-    invariant @allows(widest) and @would_fit(widest)
-
     wider = @stretched(widest, side, 1 << doublings)
     if wider == widest or not @can_take(wider) { break }
     widest = wider
@@ -330,7 +327,6 @@ fn Selection.drop_keys_inside(edit self, shortcut: Shortcut) {
 
   Shortcut { from, to } = shortcut
   for index in from + 1..to {
-    invariant @is_kept.size == @samples.size
     invariant every i in 0..@samples.size {
       @is_kept[i] == ((old @is_kept)[i] and not (from < i < index))
     }
