@@ -14,8 +14,9 @@
 - **Should thinning also stay within the angle between samples?** It checks only at their times, as
   the spec says. So across a dropout, the thinned curve can be several angles from the curve through
   all the samples. Checking there too would keep more keys.
-- **Should a `turn_axis` choose the way of an exact half turn?** It doesn't, and the rule below does.
-  So half a turn about z with one extra turn makes 540 degrees if the axis is +z, but 180 if it's -z.
+- **Should a `turn_axis` choose the way of an exact half turn?** It doesn't, and the rule below
+  does. So half a turn about z with one extra turn makes 540 degrees if the axis is +z, but 180 if
+  it's -z.
 
 ## Rules that must always hold
 1. The curve is at each key's orientation at that key's time.

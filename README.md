@@ -58,11 +58,12 @@ demo/main.stet is a longer example.
 - A key affects only the two steps on each side of it.
 - Thinning keeps both ends, each stop, and both keys of a step with extra turns. Of the other keys
   that it keeps, none could be dropped by itself, though a smaller set may exist.
-- A fast shake that's well within the angle usually costs few keys, so long as some samples fall near
-  its middle. For a noisy recording, choose an angle above the noise's peaks.
+- A fast shake that's well within the angle usually costs few keys, so long as some samples fall
+  near its middle. For a noisy recording, choose an angle above the noise's peaks.
 
 On one core, a million keys take about 0.3 s to build, a million lookups in order 0.2 s, and
-thinning a million samples 3 s. Thinning can take three times that if the noise is right at the angle.
+thinning a million samples 3 s. Thinning can take three times that if the noise is right at the
+angle.
 
 ## What's proved, checked and tested
 **Proved,** for every input:
@@ -99,7 +100,8 @@ that were asked for. Turns are counted on every kind of step, including half tur
 tilt. The generated keys have steps down to 1e-18 radians, steps that near to half a turn, and times
 near 0 and near 1.8e9. That a key's effect is local, that the quaternions that come out have unit
 length and never flip, and that the curve holds still outside its keys, are also only tested. So are
-thinning's speed, and that it leaves few keys and no spare one: the proofs would let it keep them all.
+thinning's speed, and that it leaves few keys and no spare one: the proofs would let it keep them
+all.
 
 **Checked on every call:** only that your time isn't NaN, and that your `max_angle` is at least 0.
 Either mistake panics.
