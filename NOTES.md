@@ -1,22 +1,9 @@
 # Notes
 
 ## Open questions about the spec
-- **What happens before the first key and after the last?** The curve holds that key's orientation
-  and reports no velocity, since a camera that spun on for ever would be a worse surprise. So the
-  speed jumps at an end, unless that end is a stop.
-- **Does a stop last?** It's an instant at rest. To stay put for a while, give two keys the same
-  orientation.
-- **What's a dropped sample compared with?** The smooth curve through the thinned keys, which is
-  what the user will play back.
-- **How few keys is "the few keys needed"?** So few that no one of them can be dropped. That isn't
-  always the smallest set: a shaky recording can keep several times as many, and more as the shake
-  nears the angle. Finding the smallest would take a far slower search.
-- **Should thinning also stay within the angle between samples?** It checks only at their times, as
-  the spec says. So across a dropout, the thinned curve can be several angles from the curve through
-  all the samples. Checking there too would keep more keys.
-- **Should a `turn_axis` choose the way of an exact half turn?** It doesn't, and the rule below
-  does. So half a turn about z with one extra turn makes 540 degrees if the axis is +z, but 180 if
-  it's -z.
+- **Should a key that a horizon refuses give a `KeyError`?** New cases would stop any program that
+  matches on all of that type's from compiling. So the three new reasons are a `GimbalError`, and
+  only the calls that take a horizon can fail with it.
 
 ## Rules that must always hold
 1. The curve is at each key's orientation at that key's time.
@@ -24,17 +11,31 @@
    the velocity that I'm told is the one at which the orientation really turns.
 3. Negating any of my quaternions never changes the motion.
 4. Each step takes the shorter way, however uneven my times are, unless I ask for extra turns. Then
-   I get exactly that many.
+   I get exactly that many. With a horizon, it's the shorter way that a gimbal can take.
 5. At a stop, nothing is turning.
 6. Thinned keys are some of my own keys, in their order, with the first and the last among them.
 7. Every sample that thinning drops is within my angle of the curve through the keys that it kept.
-8. No list of keys crashes or hangs my program. It's either accepted or refused.
+   If I thin with a horizon, that's the curve that I play back with that horizon.
+8. No horizon or list of keys crashes or hangs my program. It's either accepted or refused.
+9. With a horizon, the bank during a step never leaves the range between its two keys' banks, beyond
+   rounding. So between level keys, my camera is level at every instant.
 
 ## Other rules
 - Keys aren't sorted or merged. Two at the same time are refused, as are keys out of order.
 - A time has to be within 1e100 of 0, and at least 1e-100 after the one before, so that no speed
   overflows.
-- A step of exactly half a turn goes about the world axis whose first nonzero component is positive.
-  So does one that's too near it for rounding to tell which way is shorter, about 2e-15 radians.
-- Extra turns without a `turn_axis` are refused on a step of less than 1e-6 radians, whose own axis
-  could be rounding noise. A `turn_axis` without extra turns means nothing, and isn't checked.
+- Thinning checks only at the samples' times. Across a dropout, the thinned curve can be several
+  angles from the curve through all the samples.
+- Without a horizon, a step of exactly half a turn goes about the world axis whose first nonzero
+  component is positive. So does one that's too near it for rounding to tell which way is shorter,
+  about 2e-15 radians.
+- Without a horizon, extra turns without a `turn_axis` are refused on a step of less than 1e-6
+  radians, whose own axis could be rounding noise.
+- A `turn_axis` without extra turns means nothing, and isn't checked.
+- With a horizon, "to within rounding" is 1e-13 radians between level keys. Heading and pitch get
+  harder to tell apart as the bank grows, so it grows too, to 6e-12 at 89 degrees. It settles half
+  turns, which change is the larger, and whether a step would go the longer way round.
+- A horizon's limits of 89 degrees and 1e-6 radians allow 1e-13 radians for rounding, so a key
+  that's meant to be right at one is accepted.
+- With a horizon, a step that's so brief that an angle's change is lost in rounding is a pause for
+  that angle, even in a steady turn.
