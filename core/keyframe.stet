@@ -170,7 +170,7 @@ fn to_knot(key: Keyframe, index: Int, previous: Knot?) -> Knot fails KeyError {
 
 fn spin_axis(turn_axis: Vec3?, arc: Vec3, index: Int) -> Vec3 fails KeyError {
   if turn_axis is some(given) {
-    return (given / given.max_abs_component()).normalize() else fail :bad_turn_axis(index)
+    return rotation.direction_of(given) else fail :bad_turn_axis(index)
   }
 
   if arc.length() < min_angle_for_axis { fail :needs_turn_axis(index) }

@@ -22,6 +22,9 @@ pub fn standardize(q: Quat) -> Quat? {
   normalize(with_standard_sign(q))
 }
 
+// Returns the unit vector along one of any length, or none if it's zero or isn't finite.
+pub fn direction_of(v: Vec3) -> Vec3? { (v / v.max_abs_component()).normalize() }
+
 // Returns the rotation vector, in world axes, that turns one unit quaternion to another by the
 // shorter way. An exact half turn goes about the axis whose first nonzero component is positive.
 pub fn shorter_turn(from: Quat, to: Quat) -> Vec3 {
