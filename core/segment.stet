@@ -7,6 +7,7 @@
 // singularity at a full turn.
 part segment_lemmas
 
+import ./cubic { Weights, hermite, hermite_slope }
 import ./rotation { Quat, Vec3 }
 import ./step { Step }
 import ./zeros { is_or_nan, is_zero_or_nan }
@@ -73,19 +74,6 @@ fn Segment.blend(self, weights: Weights) -> (F64, Vec3) {
     weights.end + @leaving.progress * weights.leaving + @arriving.progress * weights.arriving,
     @leaving.sway * weights.leaving + @arriving.sway * weights.arriving,
   )
-}
-
-// The weights that a cubic Hermite curve from 0 gives to its end value and its two slopes.
-data Weights { end: F64, leaving: F64, arriving: F64 }
-
-fn hermite(u: F64) -> Weights {
-  rest = 1.0 - u
-  Weights { end: u * u * (3.0 - 2.0 * u), leaving: u * rest * rest, arriving: -u * u * rest }
-}
-
-fn hermite_slope(u: F64) -> Weights {
-  rest = 1.0 - u
-  Weights { end: 6.0 * u * rest, leaving: rest * (1.0 - 3.0 * u), arriving: u * (3.0 * u - 2.0) }
 }
 
 fn gibbs_rotation(gibbs: Vec3) -> Quat {

@@ -3,11 +3,9 @@
 // It's what keeps a step to its own way round. Left alone, a quick flick beside a long, slow step
 // would send the slow one whirling through many turns and back.
 import math { pi }
+import ./cubic { max_speed_ratio }
 import ./rotation { Vec3 }
 import ./step { Step }
-
-// A cubic from 0 to 1 never turns back if both its end slopes are from 0 to 3.
-const max_speed_ratio = 3.0
 
 // Limits a key's sideways speed times the step's duration, which keeps the sway under 45 degrees.
 const max_sideways_turn = pi
