@@ -31,6 +31,11 @@ internal fn Horizon.gimbal_at(self, orientation: Quat) -> Gimbal {
   Gimbal { up: @up, side: orientation.rotate(@side) }
 }
 
+// Returns 1 for an axis that points upward, and -1 for one that points downward.
+internal fn Horizon.sign_of(self, axis: Vec3) -> F64 {
+  if axis.dot(@up) < 0.0 { -1.0 } else { 1.0 }
+}
+
 // Returns how the angles change in a step between two unit quaternions, before any extra turns.
 internal fn Horizon.change_between(self, from: Quat, to: Quat) -> Angles {
   (start, end) = (@gimbal_at(from), @gimbal_at(to))
