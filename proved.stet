@@ -64,8 +64,8 @@ pub proof fn nothing_turns_at_a_stop(keys: [Keyframe], index: Int) {
     is_zero_or_nan(curve.segments_of(built)[index - 1].velocity_at(time))
   }
 
-  prove identical(keyframe.to_knots(keys)[index].time, time)
-  curve.rests_at_a_stop(built, keyframe.to_knots(keys), index)
+  prove identical(keyframe.to_knots(keys, none)[index].time, time)
+  curve.rests_at_a_stop(built, keyframe.to_knots(keys, none), index)
 }
 
 // Rule 4, for the step that arrives at a key.
@@ -89,9 +89,9 @@ pub proof fn a_step_turns_as_it_was_asked(keys: [Keyframe], index: Int) {
 
   claim piece.is_at(from.time, 0.0) and piece.is_at(to.time, 1.0)
 
-  knots = keyframe.to_knots(keys)
-  prove identical(keyframe.knot_at(keys, index - 1), knots[index - 1])
-  prove identical(keyframe.knot_at(keys, index), knots[index])
+  knots = keyframe.to_knots(keys, none)
+  prove identical(keyframe.knot_at(keys, none, index - 1), knots[index - 1])
+  prove identical(keyframe.knot_at(keys, none, index), knots[index])
   prove identical(piece.without_sign(), curve.segment_from(knots, index - 1))
   segment.makes_its_step_once(piece, from.time, to.time)
 }
@@ -106,9 +106,9 @@ pub proof fn the_curve_plays_each_step(keys: [Keyframe], index: Int, time: F64) 
   claim identical(built.at(time).orientation, piece.orientation_at(time))
   claim identical(built.at(time).angular_velocity, piece.velocity_at(time))
 
-  knots = keyframe.to_knots(keys)
-  prove identical(keyframe.knot_at(keys, index - 1), knots[index - 1])
-  prove identical(keyframe.knot_at(keys, index), knots[index])
+  knots = keyframe.to_knots(keys, none)
+  prove identical(keyframe.knot_at(keys, none, index - 1), knots[index - 1])
+  prove identical(keyframe.knot_at(keys, none, index), knots[index])
   curve.finds_its_segment(built, knots, index - 1, time)
 }
 
@@ -121,5 +121,5 @@ pub proof fn steps_meet_at_one_velocity(keys: [Keyframe], index: Int) {
     pieces[index - 1].arrives_at(velocity) and pieces[index].leaves_at(velocity)
   }
 
-  curve.shares_a_velocity(Curve.new(keys), keyframe.to_knots(keys), index)
+  curve.shares_a_velocity(Curve.new(keys), keyframe.to_knots(keys, none), index)
 }

@@ -1,7 +1,7 @@
 // The smooth curve through a list of keys.
 part curve_lemmas
 
-import ./keyframe { KeyError, Keyframe, Knot }
+import ./keyframe { GimbalError, KeyError, Keyframe, Knot }
 import ./rotation { Quat, Vec3 }
 import ./segment { Segment }
 import ./step { Step }
@@ -27,11 +27,14 @@ pub fn Motion.body_angular_velocity(self) -> Vec3 {
 pub fn Curve.new(keys: [Keyframe]) -> Curve fails KeyError {
   claim never panics
   claim terminates
-  claim succeeds == (keyframe.to_knots(keys) succeeds)
-  claim if fails problem { keyframe.to_knots(keys) fails problem }
-  claim if succeeds { joins(result, keyframe.to_knots(keys)) }
+  claim succeeds == (keyframe.to_knots(keys, none) succeeds)
+  claim if fails problem {
+    keyframe.to_knots(keys, none) fails KeyError(same) and same == problem
+  }
 
-  through(keyframe.to_knots(keys))
+  claim if succeeds { joins(result, keyframe.to_knots(keys, none)) }
+
+  through(keyframe.to_knots(keys, none)) catch GimbalError(_) { never }
 }
 
 // Whether the curve has these knots' times, and from each knot to the next is their `join`.

@@ -7,7 +7,7 @@ import ./rotation { Quat, Vec3 }
 pub const rounding = 1e-13
 
 // Both are unit vectors. Up is in the world's axes, and the side is in the camera's.
-pub type Horizon { up: Vec3, side: Vec3 }
+pub type Horizon { internal readonly up: Vec3, side: Vec3 }
 
 pub type HorizonError = bad_up | bad_side
 

@@ -2,7 +2,7 @@
 part thinning_lemmas
 
 import ./curve { Curve }
-import ./keyframe { KeyError, Keyframe, Knot }
+import ./keyframe { GimbalError, KeyError, Keyframe, Knot }
 import ./rotation
 import ./selection
 
@@ -23,7 +23,7 @@ pub fn kept_indexes(samples: [Keyframe], max_angle: MaxAngle) -> List<Int> fails
 
   // The answer depends only on the knots, which don't have the caller's signs.
   claim if succeeds {
-    result == marked_indexes(selection.choose(keyframe.to_knots(samples), max_angle))
+    result == marked_indexes(selection.choose(keyframe.to_knots(samples, none), max_angle))
   }
 
   claim if succeeds {
@@ -31,13 +31,13 @@ pub fn kept_indexes(samples: [Keyframe], max_angle: MaxAngle) -> List<Int> fails
       and every i in 0..samples.size { result.has(i) or is_within(curve, samples[i], max_angle) }
   }
 
-  knots = keyframe.to_knots(samples)
+  knots = keyframe.to_knots(samples, none) catch GimbalError(_) { never }
   is_kept = selection.choose(knots, max_angle)
   kept = marked_indexes(is_kept)
 
   proof kept_keys_make_the_same_knots(samples, knots, is_kept, kept)
   spec thinned = Curve.new(pick(samples, kept))
-  spec kept_knots = keyframe.to_knots(pick(samples, kept))
+  spec kept_knots = keyframe.to_knots(pick(samples, kept), none)
   prove every i in 0..samples.size { is_kept[i] or is_within(thinned, samples[i], max_angle) } by {
     dropped_knot_is_near(knots, max_angle, is_kept, kept, kept_knots, thinned, i)
   }

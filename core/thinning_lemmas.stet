@@ -21,21 +21,21 @@ proof fn kept_keys_make_the_same_knots(
   kept: [Int],
 ) {
   require samples.size == knots.size == is_kept.size, keyframe.are_in_order(knots)
-  require every i in 0..samples.size { identical(keyframe.knot_at(samples, i), knots[i]) }
+  require every i in 0..samples.size { identical(keyframe.knot_at(samples, none, i), knots[i]) }
   require every i in 0..knots.size { is_kept[i] or not selection.is_required(knots, i) }
   require lists_the_marks(kept, is_kept)
 
   claim every i in 0..kept.size {
-    identical(keyframe.knot_at(pick(samples, kept), i), knots[kept[i]])
+    identical(keyframe.knot_at(pick(samples, kept), none, i), knots[kept[i]])
   } by {
     if i > 0 {
       prove selection.are_neighbors(is_kept, kept[i - 1], kept[i])
-      prove identical(keyframe.knot_at(samples, kept[i - 1]), knots[kept[i - 1]])
-      prove identical(keyframe.knot_at(samples, kept[i] - 1), knots[kept[i] - 1])
-      prove identical(keyframe.knot_at(samples, kept[i]), knots[kept[i]])
+      prove identical(keyframe.knot_at(samples, none, kept[i - 1]), knots[kept[i - 1]])
+      prove identical(keyframe.knot_at(samples, none, kept[i] - 1), knots[kept[i] - 1])
+      prove identical(keyframe.knot_at(samples, none, kept[i]), knots[kept[i]])
       prove knots[kept[i - 1]].time <= knots[kept[i] - 1].time
       prove kept[i - 1] == kept[i] - 1 or not selection.is_required(knots, kept[i] - 1)
-      keyframe.knot_survives_a_wider_gap(samples, kept[i], pick(samples, kept), i)
+      keyframe.knot_survives_a_wider_gap(samples, none, kept[i], pick(samples, kept), i)
     }
   }
 }
