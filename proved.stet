@@ -61,11 +61,11 @@ pub proof fn nothing_turns_at_a_stop(keys: [Keyframe], index: Int) {
   spec time = keys[index].time
   claim is_zero_or_nan(built.at(time).angular_velocity)
   claim if index > 0 {
-    is_zero_or_nan(curve.segments_of(built)[index - 1].velocity_at(time))
+    is_zero_or_nan(curve.pieces_of(built)[index - 1].velocity_at(time))
   }
 
   prove identical(keyframe.to_knots(keys, none)[index].time, time)
-  curve.rests_at_a_stop(built, keyframe.to_knots(keys, none), index)
+  curve.rests_at_a_stop(built, keyframe.to_knots(keys, none), none, index)
 }
 
 // Rule 4, for the step that arrives at a key.
@@ -74,26 +74,27 @@ pub proof fn a_step_turns_as_it_was_asked(keys: [Keyframe], index: Int) {
 
   spec from = keys[index - 1]
   spec to = keys[index]
-  spec piece = curve.segments_of(Curve.new(keys))[index - 1]
-  spec step = piece.its_step()
+  spec path = curve.pieces_of(Curve.new(keys))[index - 1].path
 
-  claim rotation.standardize(from.orientation) is some(start)
+  claim path is :free(piece)
+    and rotation.standardize(from.orientation) is some(start)
     and rotation.standardize(to.orientation) is some(end)
     and identical(piece.its_start(), start)
-    and rotation.is_shorter_turn(step.arc, start, end)
-  claim if step.spin is some(spin) {
-    to.extra_turns != 0 and identical(spin.turns, F64(to.extra_turns))
-  } else {
-    to.extra_turns == 0
-  }
+    and rotation.is_shorter_turn(piece.its_step().arc, start, end)
+  claim path is :free(piece)
+    and if piece.its_step().spin is some(spin) {
+      to.extra_turns != 0 and identical(spin.turns, F64(to.extra_turns))
+    } else {
+      to.extra_turns == 0
+    }
 
-  claim piece.is_at(from.time, 0.0) and piece.is_at(to.time, 1.0)
+  claim path is :free(piece) and piece.is_at(from.time, 0.0) and piece.is_at(to.time, 1.0)
 
   knots = keyframe.to_knots(keys, none)
   prove identical(keyframe.knot_at(keys, none, index - 1), knots[index - 1])
   prove identical(keyframe.knot_at(keys, none, index), knots[index])
-  prove identical(piece.without_sign(), curve.segment_from(knots, index - 1))
-  segment.makes_its_step_once(piece, from.time, to.time)
+  prove identical(path, curve.piece_from(knots, none, index - 1).path)
+  if path is :free(piece) { segment.makes_its_step_once(piece, from.time, to.time) }
 }
 
 // This ties the laws about a step to what a caller reads.
@@ -102,24 +103,24 @@ pub proof fn the_curve_plays_each_step(keys: [Keyframe], index: Int, time: F64) 
   require keys[index - 1].time < time < keys[index].time
 
   spec built = Curve.new(keys)
-  spec piece = curve.segments_of(built)[index - 1]
+  spec piece = curve.pieces_of(built)[index - 1]
   claim identical(built.at(time).orientation, piece.orientation_at(time))
   claim identical(built.at(time).angular_velocity, piece.velocity_at(time))
 
   knots = keyframe.to_knots(keys, none)
   prove identical(keyframe.knot_at(keys, none, index - 1), knots[index - 1])
   prove identical(keyframe.knot_at(keys, none, index), knots[index])
-  curve.finds_its_segment(built, knots, index - 1, time)
+  curve.finds_its_piece(built, knots, none, index - 1, time)
 }
 
 // Part of rule 2: the two steps that meet at a key are given the same velocity there.
 pub proof fn steps_meet_at_one_velocity(keys: [Keyframe], index: Int) {
   require Curve.new(keys) succeeds, 0 < index < keys.size - 1
 
-  spec pieces = curve.segments_of(Curve.new(keys))
-  claim any velocity: rotation.Vec3 {
-    pieces[index - 1].arrives_at(velocity) and pieces[index].leaves_at(velocity)
-  }
+  spec pieces = curve.pieces_of(Curve.new(keys))
+  claim pieces[index - 1].path is :free(before)
+    and pieces[index].path is :free(after)
+    and any velocity: rotation.Vec3 { before.arrives_at(velocity) and after.leaves_at(velocity) }
 
   curve.shares_a_velocity(Curve.new(keys), keyframe.to_knots(keys, none), index)
 }

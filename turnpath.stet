@@ -7,6 +7,7 @@ must terminate
 must be proved
 
 import ./core/curve
+import ./core/horizon
 import ./core/keyframe
 import ./core/rotation
 import ./core/thinning
@@ -19,7 +20,13 @@ pub type Vec3 = rotation.Vec3
 pub type Keyframe = keyframe.Keyframe
 pub type KeyError = keyframe.KeyError
 
-// The smooth curve through a list of keys. Build one with `Curve.new(keys)`, and read it with `at`.
+// What level means for a camera. Make one with `Horizon.new(up, side)`.
+pub type Horizon = horizon.Horizon
+pub type HorizonError = horizon.HorizonError
+pub type GimbalError = keyframe.GimbalError
+
+// The smooth curve through a list of keys. Build one with `Curve.new(keys)` or
+// `Curve.with_horizon(keys, horizon)`, and read it with `at`.
 pub type Curve = curve.Curve
 pub type Motion = curve.Motion
 

@@ -1,17 +1,20 @@
 // The smooth curve through a list of keys.
 part curve_lemmas
 
+import ./horizon { Horizon }
 import ./keyframe { GimbalError, KeyError, Keyframe, Knot }
+import ./piece { Piece }
 import ./rotation { Quat, Vec3 }
 import ./segment { Segment }
 import ./step { Step }
+import ./sweep { Sweep }
 import ./velocity
 import ./zeros { is_zero_or_nan }
 
-// Segment i goes from times[i] to times[i + 1]. The orientations are the keys', with signs settled
+// Piece i goes from times[i] to times[i + 1]. The orientations are the keys', with signs settled
 // so that the curve's quaternion never jumps to its negation.
-pub type Curve { times: List<F64>, orientations: List<Quat>, segments: List<Segment> }
-  where times.size == orientations.size == segments.size + 1
+pub type Curve { times: List<F64>, orientations: List<Quat>, pieces: List<Piece> }
+  where times.size == orientations.size == pieces.size + 1
   claim not @times[0].is_nan()
 
 // The angular velocity is in world axes. It points along the axis of turning, by the right-hand
@@ -27,30 +30,49 @@ pub fn Motion.body_angular_velocity(self) -> Vec3 {
 pub fn Curve.new(keys: [Keyframe]) -> Curve fails KeyError {
   claim never panics
   claim terminates
-  claim succeeds == (keyframe.to_knots(keys, none) succeeds)
-  claim if fails problem {
-    keyframe.to_knots(keys, none) fails KeyError(same) and same == problem
-  }
+  claim succeeds == (build(keys, none) succeeds)
+  claim if fails problem { build(keys, none) fails KeyError(same) and same == problem }
+  claim if succeeds { identical(result, build(keys, none)) }
 
-  claim if succeeds { joins(result, keyframe.to_knots(keys, none)) }
+  build(keys, none) catch GimbalError(_) { never }
+}
 
-  through(keyframe.to_knots(keys, none)) catch GimbalError(_) { never }
+// Builds the curve on which a camera moves as on a gimbal, so that it's level between level keys.
+pub fn Curve.with_horizon(keys: [Keyframe], horizon: Horizon) -> Curve
+    fails KeyError | GimbalError {
+  claim never panics
+  claim terminates
+  claim succeeds == (build(keys, horizon) succeeds)
+  claim if fails problem { build(keys, horizon) fails problem }
+  claim if succeeds { identical(result, build(keys, horizon)) }
+
+  build(keys, horizon)
+}
+
+pub fn build(keys: [Keyframe], horizon: Horizon?) -> Curve fails KeyError | GimbalError {
+  claim never panics
+  claim terminates
+  claim succeeds == (keyframe.to_knots(keys, horizon) succeeds)
+  claim if fails problem { keyframe.to_knots(keys, horizon) fails problem }
+  claim if succeeds { joins(result, keyframe.to_knots(keys, horizon), horizon) }
+
+  through(keyframe.to_knots(keys, horizon), horizon)
 }
 
 // Whether the curve has these knots' times, and from each knot to the next is their `join`.
-pub spec fn joins(curve: Curve, knots: [Knot]) -> Bool {
+pub spec fn joins(curve: Curve, knots: [Knot], horizon: Horizon?) -> Bool {
   curve.times.size == knots.size
     and keyframe.are_in_order(knots)
     and (every i in 0..knots.size { identical(curve.times[i], knots[i].time) })
-    and every i in 0..curve.segments.size {
-      identical(curve.segments[i].without_sign(), segment_from(knots, i))
+    and every i in 0..curve.pieces.size {
+      identical(curve.pieces[i].without_sign(), piece_from(knots, horizon, i))
     }
 }
 
-pub spec fn segment_from(knots: [Knot], index: Int) -> Segment {
+pub spec fn piece_from(knots: [Knot], horizon: Horizon?, index: Int) -> Piece {
   require 0 <= index < knots.size - 1
 
-  join(knots.get(index - 1), knots[index], knots[index + 1], knots.get(index + 2))
+  join(horizon, knots.get(index - 1), knots[index], knots[index + 1], knots.get(index + 2))
 }
 
 pub fn Curve.start_time(self) -> F64 { @times[0] }
@@ -61,8 +83,8 @@ pub fn Curve.end_time(self) -> F64 { @times[@times.size - 1] }
 pub fn Curve.at(self, time: F64) -> Motion {
   require not time.is_nan()
 
-  is_held = @segments.is_empty() or time < @start_time() or time > @end_time()
-  angular_velocity = if is_held { Vec3.zero() } else { @segment_at(time).velocity_at(time) }
+  is_held = @pieces.is_empty() or time < @start_time() or time > @end_time()
+  angular_velocity = if is_held { Vec3.zero() } else { @piece_at(time).velocity_at(time) }
   Motion { orientation: @orientation_at(time), angular_velocity }
 }
 
@@ -72,43 +94,52 @@ pub fn Curve.orientation_at(self, time: F64) -> Quat {
 
   if time <= @start_time() { return @orientations[0] }
   if time >= @end_time() { return @orientations[@orientations.size - 1] }
-  @segment_at(time).orientation_at(time)
+  @piece_at(time).orientation_at(time)
 }
 
-fn Curve.segment_at(self, time: F64) -> read Segment {
-  require not @segments.is_empty()
+fn Curve.piece_at(self, time: F64) -> read Piece {
+  require not @pieces.is_empty()
 
-  inner_times = @times[1..@segments.size]
-  @segments[inner_times.partition_point(inner => inner <= time)]
+  inner_times = @times[1..@pieces.size]
+  @pieces[inner_times.partition_point(inner => inner <= time)]
 }
 
-fn through(knots: [Knot]) -> Curve {
+fn through(knots: [Knot], horizon: Horizon?) -> Curve {
   require not knots.is_empty()
   proved require keyframe.are_in_order(knots)
-  claim joins(result, knots)
+  claim joins(result, knots, horizon)
 
-  var orientations: List<Quat> = [knots[0].orientation], segments = List<Segment>()
+  var orientations: List<Quat> = [knots[0].orientation], pieces = List<Piece>()
   for index in 1..knots.size {
-    invariant orientations.size == index and segments.size == index - 1
-    invariant every i in 0..segments.size {
-      identical(segments[i].without_sign(), segment_from(knots, i))
+    invariant orientations.size == index and pieces.size == index - 1
+    invariant every i in 0..pieces.size {
+      identical(pieces[i].without_sign(), piece_from(knots, horizon, i))
     }
 
     (from, to) = (knots[index - 1], knots[index])
-    joined = join(knots.get(index - 2), from, to, knots.get(index + 1))
-    settled = joined.with_sign_of(orientations[index - 1])
+    joined = join(horizon, knots.get(index - 2), from, to, knots.get(index + 1))
+    is_negated = rotation.are_opposed(from.orientation, orientations[index - 1])
+    settled = Piece { ..joined, is_negated }
     orientations.push(rotation.with_sign_of(to.orientation, settled.orientation_at(to.time)))
-    segments.push(settled)
+    pieces.push(settled)
   }
 
-  Curve { times: knots.map(knot => knot.time), orientations, segments }
+  Curve { times: knots.map(knot => knot.time), orientations, pieces }
 }
 
 // Returns the curve from one knot to the next, which depends on no others but their two neighbors.
-pub fn join(before: Knot?, from: Knot, to: Knot, after: Knot?) -> Segment {
+pub fn join(horizon: Horizon?, before: Knot?, from: Knot, to: Knot, after: Knot?) -> Piece {
   claim never panics
   claim terminates
 
+  if horizon is some(level) {
+    return Piece { path: :on_gimbal(Sweep(level, before, from, to, after)) }
+  }
+
+  Piece { path: :free(free_segment(before, from, to, after)) }
+}
+
+fn free_segment(before: Knot?, from: Knot, to: Knot, after: Knot?) -> Segment {
   step = Step.between(from, to)
   leaving = velocity_at(from, before.map(knot => Step.between(knot, from)), step)
   arriving = velocity_at(to, step, after.map(knot => Step.between(to, knot)))

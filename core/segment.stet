@@ -12,15 +12,7 @@ import ./rotation { Quat, Vec3 }
 import ./step { Step }
 import ./zeros { is_or_nan, is_zero_or_nan }
 
-// The sign is applied last, so that it provably can't change how anything rounds.
-pub type Segment {
-  start_time: F64,
-  start: Quat,
-  step: Step,
-  leaving: Slope,
-  arriving: Slope,
-  is_negated: Bool = false,
-}
+pub type Segment { start_time: F64, start: Quat, step: Step, leaving: Slope, arriving: Slope }
 
 // How fast the progress and the sway change at one end, per duration of the step. The sway is a
 // Gibbs vector, which is the vector part of a quaternion whose real part is 1.
@@ -43,17 +35,9 @@ fn slope_for(step: Step, velocity: Vec3) -> Slope {
   Slope { progress: step.share_of(turn), sway: step.sideways_part(turn) / 2.0 }
 }
 
-// Returns the same motion, with its quaternions negated if that brings its start nearer to q.
-pub fn Segment.with_sign_of(self, q: Quat) -> Segment {
-  Segment { ..self, is_negated: rotation.are_opposed(@start, q) }
-}
-
-pub spec fn Segment.without_sign(self) -> Segment { Segment { ..self, is_negated: false } }
-
 pub fn Segment.orientation_at(self, time: F64) -> Quat {
   (progress, sway) = @blend(hermite(@fraction_at(time)))
-  orientation = gibbs_rotation(sway).times(@step.rotation_at(progress)).times(@start)
-  if @is_negated { rotation.negated(orientation) } else { orientation }
+  gibbs_rotation(sway).times(@step.rotation_at(progress)).times(@start)
 }
 
 // Returns the exact derivative of `orientation_at`, as an angular velocity in world axes.

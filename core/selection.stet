@@ -1,11 +1,11 @@
 // Searches for a few samples whose curve passes near all the others.
 //
-// A segment depends only on its two keys and their neighbors, so after each change the search looks
+// A piece depends only on its two keys and their neighbors, so after each change the search looks
 // again at just the few spans around it.
 import ./curve
 import ./keyframe { Knot }
+import ./piece { Piece }
 import ./rotation
-import ./segment { Segment }
 import ./split
 
 // The kept samples are a doubly linked list of indexes. Its ends link to -1 and to samples.size,
@@ -49,7 +49,7 @@ spec fn Selection.is_valid(self) -> Bool {
     and every i in 0..@samples.size { @is_kept[i] or not is_required(@samples, i) }
 }
 
-// Whether each sample between `from` and `to` is near the segment that joins them, when those keys
+// Whether each sample between `from` and `to` is near the piece that joins them, when those keys
 // have these neighbors.
 pub spec fn span_fits(
   samples: [Knot],
@@ -63,7 +63,7 @@ pub spec fn span_fits(
 
   0 <= from < to < samples.size and every i in from + 1..to {
     miss(
-      curve.join(samples.get(before), samples[from], samples[to], samples.get(after)),
+      curve.join(none, samples.get(before), samples[from], samples[to], samples.get(after)),
       samples[i],
     ) <= max_angle
   }
@@ -191,8 +191,8 @@ fn Selection.refine(edit self) {
     (from, worst) = @next_miss(edit spans) else return
     to = @next[from]
     (before, after) = (@samples.get(@previous[from]), @samples.get(@next[to]))
-    segment = curve.join(before, @samples[from], @samples[to], after)
-    middle = from + split.choose(@samples[from..=to], segment, worst - from, @max_angle)
+    piece = curve.join(none, before, @samples[from], @samples[to], after)
+    middle = from + split.choose(@samples[from..=to], piece, worst - from, @max_angle)
 
     @keep(middle, from, to)
     spans.push(@previous[from])
@@ -340,7 +340,7 @@ fn Selection.drop_keys_inside(edit self, shortcut: Shortcut) {
   @link(from, to)
 }
 
-// Returns the sample between `from` and `to` that's farthest from the segment that joins them, when
+// Returns the sample between `from` and `to` that's farthest from the piece that joins them, when
 // those keys have these neighbors. Returns none if the span fits.
 fn Selection.worst_miss(self, before: Int, from: Int, to: Int, after: Int) -> Int? {
   proved require 0 <= from < to < @samples.size
@@ -349,18 +349,18 @@ fn Selection.worst_miss(self, before: Int, from: Int, to: Int, after: Int) -> In
 
   if to == from + 1 { return none }
 
-  segment = curve.join(@samples.get(before), @samples[from], @samples[to], @samples.get(after))
+  piece = curve.join(none, @samples.get(before), @samples[from], @samples[to], @samples.get(after))
   var worst: Int? = none, worst_angle = @max_angle
   for index in from + 1..to {
     invariant if worst is some(found) {
       from < found < to and not span_fits(@samples, @max_angle, before, from, to, after)
     } else {
       identical(worst_angle, @max_angle)
-        and every i in from + 1..index { miss(segment, @samples[i]) <= @max_angle }
+        and every i in from + 1..index { miss(piece, @samples[i]) <= @max_angle }
     }
 
     // Put this way, a NaN would be a miss too.
-    angle = miss(segment, @samples[index])
+    angle = miss(piece, @samples[index])
     if not (angle <= worst_angle) {
       worst = index
       worst_angle = angle
@@ -370,12 +370,12 @@ fn Selection.worst_miss(self, before: Int, from: Int, to: Int, after: Int) -> In
   worst
 }
 
-// Returns the angle between a sample and the segment at its time.
-pub fn miss(segment: Segment, sample: Knot) -> F64 {
+// Returns the angle between a sample and the piece at its time.
+pub fn miss(piece: Piece, sample: Knot) -> F64 {
   claim never panics
   claim terminates
 
-  rotation.angle_between(segment.orientation_at(sample.time), sample.orientation)
+  rotation.angle_between(piece.orientation_at(sample.time), sample.orientation)
 }
 
 fn Selection.keep(edit self, index: Int, before: Int, after: Int) {

@@ -1,12 +1,12 @@
 // Chooses the sample at which to split a span that doesn't fit. Any would do in the end, so this
 // only decides how fast thinning is, and how many keys it keeps.
 import ./keyframe { Knot }
+import ./piece { Piece }
 import ./rotation { Vec3 }
-import ./segment { Segment }
 
-// The span's samples include both of its keys, which the segment joins. `worst` and the result are
+// The span's samples include both of its keys, which the piece joins. `worst` and the result are
 // indexes into them.
-pub fn choose(span: [Knot], segment: Segment, worst: Int, max_angle: F64) -> Int {
+pub fn choose(span: [Knot], piece: Piece, worst: Int, max_angle: F64) -> Int {
   require 0 < worst < span.size - 1
 
   claim 0 < result < span.size - 1
@@ -16,7 +16,7 @@ pub fn choose(span: [Knot], segment: Segment, worst: Int, max_angle: F64) -> Int
   center = worst.clamp(last / 4, last - last / 4)
   reach = last / 8
   errors = span[center - reach..=center + reach].map(sample => {
-    rotation.shorter_turn(segment.orientation_at(sample.time), sample.orientation)
+    rotation.shorter_turn(piece.orientation_at(sample.time), sample.orientation)
   })
 
   // In a shaky recording, the worst sample is at a peak of the shake. A key there pulls the curve

@@ -9,7 +9,7 @@ fn split_of(worst: Int, angle_at: fn(Int) -> F64) -> Int {
     Knot { time: F64(index), orientation, is_stop: false, spin: none }
   })
 
-  choose(span, curve.join(none, span[0], span[40], none), worst, 0.01)
+  choose(span, curve.join(none, none, span[0], span[40], none), worst, 0.01)
 }
 
 test "a span is split at a glitch" {

@@ -51,7 +51,7 @@ proof fn dropped_knot_is_near(
 ) {
   require knots.size == is_kept.size, keyframe.are_in_order(knots), 0 <= index < knots.size
   require selection.all_spans_fit(knots, max_angle, is_kept), lists_the_marks(kept, is_kept)
-  require are_picked(kept_knots, knots, kept), curve.joins(thinned, kept_knots)
+  require are_picked(kept_knots, knots, kept), curve.joins(thinned, kept_knots, none)
 
   claim is_kept[index]
     or rotation.angle_between(thinned.orientation_at(knots[index].time), knots[index].orientation)
@@ -68,13 +68,16 @@ proof fn dropped_knot_is_near(
   prove selection.are_neighbors(is_kept, to, after)
   prove selection.span_fits(knots, max_angle, before, from, to, after)
 
-  segment = curve.segment_from(kept_knots, span)
-  prove identical(segment, curve.join(knots.get(before), knots[from], knots[to], knots.get(after)))
-  prove selection.miss(segment, knots[index]) <= max_angle
+  piece = curve.piece_from(kept_knots, none, span)
+  prove identical(
+    piece,
+    curve.join(none, knots.get(before), knots[from], knots[to], knots.get(after)),
+  )
+  prove selection.miss(piece, knots[index]) <= max_angle
 
-  curve.follows_its_segment(thinned, kept_knots, span, knots[index].time)
+  curve.follows_its_piece(thinned, kept_knots, none, span, knots[index].time)
   rotation.angle_ignores_sign(
-    segment.orientation_at(knots[index].time),
+    piece.orientation_at(knots[index].time),
     knots[index].orientation,
     max_angle,
   )

@@ -1,10 +1,18 @@
 // What the tests share. It measures rotations with extra/space, and not with the package's code.
 import math { pi }
-import turnpath { Keyframe, Quat, Vec3 }
+import turnpath { Horizon, Keyframe, Quat, Vec3 }
 import vectors { vec3 }
 
 pub fn about_x(angle: F64) -> Quat { Quat.from_rotation_vector(vec3(angle, 0.0, 0.0)) }
 pub fn about_z(angle: F64) -> Quat { Quat.from_rotation_vector(vec3(0.0, 0.0, angle)) }
+
+// Up is +z, and the camera's side axis is +y.
+pub fn z_up() -> Horizon { Horizon(vec3(0.0, 0.0, 1.0), vec3(0.0, 1.0, 0.0)) }
+
+// Takes the angles of that horizon, in degrees.
+pub fn pose(heading: F64, bank: F64, pitch: F64) -> Quat {
+  Quat.from_euler(:zxy, heading.to_radians(), bank.to_radians(), pitch.to_radians())
+}
 
 pub fn key(time: F64, orientation: Quat) -> Keyframe { Keyframe { time, orientation } }
 

@@ -1,0 +1,157 @@
+// Examples of curves with a horizon. Angles are in degrees.
+import turnpath { Curve, Horizon, Keyframe, Quat, Vec3 }
+import vectors { vec3 }
+import ./helpers { about_x, angle, is_near, key, pose, stop, z_up }
+
+fn expect_pose(curve: Curve, time: F64, heading: F64, bank: F64, pitch: F64) {
+  expect angle(curve.orientation_at(time), pose(heading, bank, pitch)) < 1e-13
+}
+
+// Two keys alone are joined at even rates, so this tells each change from its other way round.
+fn expect_even_step(start: (F64, F64, F64), to: Keyframe, heading_change: F64, pitch_change: F64) {
+  (heading, bank, pitch) = start
+  curve = Curve.with_horizon([key(0.0, pose(heading, bank, pitch)), to], z_up())
+  for time in [0.1, 0.37, 0.5, 0.9, 1.0] {
+    expect_pose(curve, time, heading + heading_change * time, bank, pitch + pitch_change * time)
+  }
+}
+
+test "between level keys the camera stays level, where it would lean 17.6 degrees" {
+  keys = [stop(0.0, pose(0.0, 0.0, -20.0)), stop(3.0, pose(120.0, 0.0, 40.0))]
+  (level, free) = (Curve.with_horizon(keys, z_up()), Curve.new(keys))
+  var last_heading = -1.0, last_pitch = -1.0, most_lean = 0.0
+  for tick in 0..=300 {
+    (heading, bank, pitch) = level.orientation_at(F64(tick) / 100.0).to_euler(:zxy)
+    expect bank.abs() < 1e-15 and heading > last_heading and pitch > last_pitch
+    last_heading = heading
+    last_pitch = pitch
+    most_lean = max(most_lean, free.orientation_at(F64(tick) / 100.0).to_euler(:zxy).1.abs())
+  }
+
+  expect level.at(each(0.0, 3.0)).angular_velocity == Vec3.zero()
+  expect most_lean.to_degrees().is_near(17.6, 0.05)
+}
+
+test "steady angles stay steady, whatever the lengths of the directions and the signs" {
+  horizon = each(z_up(), Horizon(vec3(0.0, 0.0, 5.0), vec3(0.0, 0.1, 0.0)))
+  keys = [
+    key(0.0, pose(0.0, 10.0, 0.0)),
+    key(1.0, pose(30.0, 10.0, 5.0)),
+    key(4.0, pose(120.0, 10.0, 20.0)),
+  ]
+
+  curve = Curve.with_horizon(helpers.with_signs(keys, u16(each(0..8))), horizon)
+  expect_pose(curve, 2.5, 75.0, 10.0, 12.5)
+  velocity = curve.at(2.5).angular_velocity.map(rate => rate.to_degrees())
+  expect is_near(velocity, vec3(-4.756, 1.274, 30.868), 0.001)
+}
+
+test "a steady angle stays steady however uneven the times, and whatever the others do" {
+  times = [0.0, 1.0, 1.0 + 1e-12, 3.0, 3.0 + 1e-9, 3.0 + 2e-9, 5.0]
+  keys = List.filled_by(times.size, i => {
+    key(times[i], pose(40.0 + 30.0 * times[i], F64(i % 3) * 20.0, F64(i * i)))
+  })
+
+  time = F64(each(0..=50)) / 10.0
+  orientation = Curve.with_horizon(keys, z_up()).orientation_at(time)
+  (heading, _, _) =
+    helpers.about_z((-40.0 - 30.0 * time).to_radians()).times(orientation).to_euler(:zxy)
+  expect heading.abs() < 1e-14
+}
+
+test "looking straight down, and going over the top, are nothing special" {
+  keys = List.filled_by(3, i => key(F64(i), pose(40.0 * F64(i), 0.0, 60.0 + 30.0 * F64(i))))
+  curve = Curve.with_horizon(keys, z_up())
+  expect is_near(curve.orientation_at(1.0).rotate(vec3(1.0, 0.0, 0.0)), vec3(0.0, 0.0, -1.0))
+  expect_pose(curve, 1.5, 60.0, 0.0, 105.0)
+}
+
+test "extra turns add to the heading" {
+  (extra_turns, rise, change) =
+    each((1, 0.0, 450.0), (-1, 0.0, -270.0), (1, -1.0, -270.0), (2, 1.0, 810.0), (-1, -1.0, 450.0))
+  turn_axis = if rise == 0.0 { none } else { vec3(0.0, 0.0, rise) }
+  to = Keyframe { time: 1.0, orientation: pose(90.0, 0.0, 30.0), extra_turns, turn_axis }
+  expect_even_step((0.0, 0.0, 30.0), to, change, 0.0)
+}
+
+test "they go on the way that the heading moves, even if that's its longer way" {
+  to = Keyframe { time: 1.0, orientation: pose(170.0, 80.0, 160.0), extra_turns: 1 }
+  expect_even_step((0.0, 80.0, 0.0), to, -550.0, 160.0)
+}
+
+test "turns that aren't about up or down are refused" {
+  turned = Keyframe { time: 1.0, orientation: pose(90.0, 0.0, 30.0), extra_turns: 1 }
+  sideways = Keyframe { ..turned, turn_axis: vec3(1.0, 0.0, 0.0) }
+  expect Curve.with_horizon(
+    [key(0.0, pose(0.0, 0.0, 30.0)), sideways],
+    z_up(),
+  ) fails :tilted_turn_axis(1)
+
+  pitched = Keyframe { ..turned, orientation: pose(0.0, 0.0, 30.0) }
+  expect Curve.with_horizon(
+    [key(0.0, pose(0.0, 0.0, 0.0)), pitched],
+    z_up(),
+  ) fails :no_heading_change(1)
+}
+
+test "heading and pitch go the shorter way, unless that's the longer way round" {
+  expect_even_step((0.0, 0.0, 0.0), key(1.0, pose(170.0, 0.0, 160.0)), 170.0, 160.0)
+  expect_even_step((0.0, 80.0, 0.0), key(1.0, pose(170.0, 80.0, 160.0)), -190.0, 160.0)
+  expect_even_step((0.0, 0.0, 0.0), key(1.0, pose(-180.0, 0.0, 0.0)), 180.0, 0.0)
+}
+
+test "a turn axis doesn't choose the way of half a turn, but a key in between does" {
+  half = key(1.0, pose(-180.0, 0.0, 0.0))
+  (extra_turns, change) = each((0, 180.0), (1, -180.0))
+  expect_even_step(
+    (0.0, 0.0, 0.0),
+    Keyframe { ..half, extra_turns, turn_axis: vec3(0.0, 0.0, -1.0) },
+    change,
+    0.0,
+  )
+
+  keys = [key(0.0, pose(0.0, 0.0, 0.0)), key(0.5, pose(-90.0, 0.0, 0.0)), half]
+  expect_pose(Curve.with_horizon(keys, z_up()), 0.25, -45.0, 0.0, 0.0)
+}
+
+test "a key that's banked by more than 89 degrees is refused" {
+  keys = [
+    key(0.0, pose(0.0, 0.0, 0.0)),
+    key(1.0, pose(10.0, 88.5, 0.0)),
+    key(2.0, pose(20.0, -89.5, 0.0)),
+  ]
+
+  expect Curve.with_horizon(keys, z_up()) fails :too_banked(2)
+  expect Curve.with_horizon(keys[..2], z_up()) succeeds
+  expect Curve.new(keys) succeeds
+}
+
+expect Horizon(Vec3.zero(), vec3(0.0, 1.0, 0.0)) fails :bad_up
+expect Horizon(vec3(0.0, 0.0, 1.0), vec3(0.0, 1.0, F64.nan())) fails :bad_side
+expect Curve.with_horizon([], z_up()) fails :no_keys
+
+// Turns about x, and then about the world's y.
+fn y_up_pose(heading: F64, pitch: F64) -> Quat {
+  Quat.from_rotation_vector(vec3(0.0, heading.to_radians(), 0.0)).times(about_x(pitch.to_radians()))
+}
+
+test "up can be y, with the side along x" {
+  horizon = Horizon(vec3(0.0, 1.0, 0.0), vec3(1.0, 0.0, 0.0))
+  curve =
+    Curve.with_horizon([key(0.0, Quat.identity()), key(2.0, y_up_pose(100.0, -60.0))], horizon)
+  expect angle(curve.orientation_at(1.0), y_up_pose(50.0, -30.0)) < 1e-14
+}
+
+// This stops compiling if KeyError gains a case, as a caller's program would.
+test "a program with no horizon meets no new kind of error" {
+  blamed = Curve.new([key(0.0, pose(0.0, 90.0, 0.0)), key(0.0, Quat.identity())])
+      .start_time() catch e {
+    match e {
+      :no_keys | :turns_on_first_key => 0.0
+      :bad_time(index) | :out_of_order(index) | :bad_orientation(index) => F64(index)
+      :needs_turn_axis(index) | :bad_turn_axis(index) => F64(index)
+    }
+  }
+
+  expect blamed == 1.0
+}
