@@ -49,7 +49,51 @@ pub fn thin(samples: [Keyframe], max_angle: MaxAngle) -> List<Keyframe> fails Ke
 
 // Returns the indexes of the samples that `thin` keeps, for a caller with other data beside them.
 pub fn kept_indexes(samples: [Keyframe], max_angle: MaxAngle) -> List<Int> fails KeyError {
-  claim same as thinning.kept_indexes
+  claim succeeds == (Curve.new(samples) succeeds)
+  claim if fails problem { Curve.new(samples) fails problem }
+  claim if succeeds { result == thinning.kept_indexes(samples, max_angle, none) }
+  claim if succeeds {
+    Curve.new(thinning.pick(samples, result)) returns thinned
+      and thinning.passes_near_the_rest(thinned, samples, result, max_angle)
+  }
 
-  thinning.kept_indexes(samples, max_angle)
+  thinning.kept_indexes(samples, max_angle, none) catch GimbalError(_) { never }
+}
+
+// Like `thin`, for keys that will be played back by `Curve.with_horizon` with this horizon. It
+// refuses the same lists as that does.
+pub fn thin_with_horizon(
+  samples: [Keyframe],
+  max_angle: MaxAngle,
+  horizon: Horizon,
+) -> List<Keyframe> fails KeyError | GimbalError {
+  claim succeeds == (kept_indexes_with_horizon(samples, max_angle, horizon) succeeds)
+  claim if fails problem {
+    kept_indexes_with_horizon(samples, max_angle, horizon) fails problem
+  }
+
+  claim if succeeds {
+    kept_indexes_with_horizon(samples, max_angle, horizon) returns kept
+      and result.size == kept.size
+      and every i, index in kept { identical(result[i], samples[index]) }
+  }
+
+  thinning.pick(samples, kept_indexes_with_horizon(samples, max_angle, horizon))
+}
+
+// Returns the indexes of the samples that `thin_with_horizon` keeps.
+pub fn kept_indexes_with_horizon(
+  samples: [Keyframe],
+  max_angle: MaxAngle,
+  horizon: Horizon,
+) -> List<Int> fails KeyError | GimbalError {
+  claim succeeds == (Curve.with_horizon(samples, horizon) succeeds)
+  claim if fails problem { Curve.with_horizon(samples, horizon) fails problem }
+  claim if succeeds { result == thinning.kept_indexes(samples, max_angle, horizon) }
+  claim if succeeds {
+    Curve.with_horizon(thinning.pick(samples, result), horizon) returns thinned
+      and thinning.passes_near_the_rest(thinned, samples, result, max_angle)
+  }
+
+  thinning.kept_indexes(samples, max_angle, horizon)
 }

@@ -3,6 +3,7 @@
 // A piece depends only on its two keys and their neighbors, so after each change the search looks
 // again at just the few spans around it.
 import ./curve
+import ./horizon { Horizon }
 import ./keyframe { Knot }
 import ./piece { Piece }
 import ./rotation
@@ -13,6 +14,7 @@ import ./split
 type Selection {
   samples: [Knot],
   max_angle: F64,
+  horizon: Horizon?,
   is_kept: List<Bool>,
   previous: List<Int>,
   next: List<Int>,
@@ -54,6 +56,7 @@ spec fn Selection.is_valid(self) -> Bool {
 pub spec fn span_fits(
   samples: [Knot],
   max_angle: F64,
+  horizon: Horizon?,
   before: Int,
   from: Int,
   to: Int,
@@ -63,7 +66,7 @@ pub spec fn span_fits(
 
   0 <= from < to < samples.size and every i in from + 1..to {
     miss(
-      curve.join(none, samples.get(before), samples[from], samples[to], samples.get(after)),
+      curve.join(horizon, samples.get(before), samples[from], samples[to], samples.get(after)),
       samples[i],
     ) <= max_angle
   }
@@ -74,7 +77,7 @@ spec fn Selection.is_settled(self, from: Int) -> Bool {
   require 0 <= from < @samples.size
 
   after = @next.get(@next[from]) else return true
-  span_fits(@samples, @max_angle, @previous[from], from, @next[from], after)
+  span_fits(@samples, @max_angle, @horizon, @previous[from], from, @next[from], after)
 }
 
 spec fn Selection.is_all_settled(self) -> Bool {
@@ -101,13 +104,20 @@ spec fn Selection.would_fit(self, shortcut: Shortcut) -> Bool {
 
   Shortcut { from, to } = shortcut
   (before, after) = (@previous[from], @next[to])
-  span_fits(@samples, @max_angle, before, from, to, after)
-    and (after == @samples.size or span_fits(@samples, @max_angle, from, to, after, @next[after]))
-    and (before == -1 or span_fits(@samples, @max_angle, @previous[before], before, from, to))
+  span_fits(@samples, @max_angle, @horizon, before, from, to, after)
+    and (after == @samples.size
+      or span_fits(@samples, @max_angle, @horizon, from, to, after, @next[after]))
+    and (before == -1
+      or span_fits(@samples, @max_angle, @horizon, @previous[before], before, from, to))
 }
 
 // Whether the span between each two kept samples fits, given the kept samples on either side of it.
-pub spec fn all_spans_fit(samples: [Knot], max_angle: F64, is_kept: [Bool]) -> Bool {
+pub spec fn all_spans_fit(
+  samples: [Knot],
+  max_angle: F64,
+  horizon: Horizon?,
+  is_kept: [Bool],
+) -> Bool {
   every before in -1..samples.size {
     every from in 0..samples.size {
       every to in 0..samples.size {
@@ -115,7 +125,7 @@ pub spec fn all_spans_fit(samples: [Knot], max_angle: F64, is_kept: [Bool]) -> B
           if are_neighbors(is_kept, before, from)
               and are_neighbors(is_kept, from, to)
               and are_neighbors(is_kept, to, after) {
-            span_fits(samples, max_angle, before, from, to, after)
+            span_fits(samples, max_angle, horizon, before, from, to, after)
           }
         }
       }
@@ -124,16 +134,16 @@ pub spec fn all_spans_fit(samples: [Knot], max_angle: F64, is_kept: [Bool]) -> B
 }
 
 // Returns whether to keep each sample.
-pub fn choose(samples: [Knot], max_angle: F64) -> List<Bool> {
+pub fn choose(samples: [Knot], max_angle: F64, horizon: Horizon?) -> List<Bool> {
   require not samples.is_empty()
 
   claim never panics
   claim terminates
   claim result.size == samples.size
   claim every i in 0..samples.size { result[i] or not is_required(samples, i) }
-  claim all_spans_fit(samples, max_angle, result)
+  claim all_spans_fit(samples, max_angle, horizon, result)
 
-  var selection = Selection.of_required(samples, max_angle)
+  var selection = Selection.of_required(samples, max_angle, horizon)
   selection.refine()
   selection.prune()
   selection.is_kept
@@ -151,15 +161,17 @@ pub fn is_required(samples: [Knot], index: Int) -> Bool {
     or samples[index + 1].spin is not none
 }
 
-fn Selection.of_required(samples: [Knot], max_angle: F64) -> Selection {
+fn Selection.of_required(samples: [Knot], max_angle: F64, horizon: Horizon?) -> Selection {
   require not samples.is_empty()
 
   claim result.is_valid()
   claim identical(result.samples, samples) and identical(result.max_angle, max_angle)
+  claim identical(result.horizon, horizon)
 
   var selection = Selection {
     samples,
     max_angle,
+    horizon,
     is_kept: List.filled(samples.size, false),
     previous: List.filled(samples.size, -1),
     next: List.filled(samples.size, samples.size),
@@ -191,7 +203,7 @@ fn Selection.refine(edit self) {
     (from, worst) = @next_miss(edit spans) else return
     to = @next[from]
     (before, after) = (@samples.get(@previous[from]), @samples.get(@next[to]))
-    piece = curve.join(none, before, @samples[from], @samples[to], after)
+    piece = curve.join(@horizon, before, @samples[from], @samples[to], after)
     middle = from + split.choose(@samples[from..=to], piece, worst - from, @max_angle)
 
     @keep(middle, from, to)
@@ -344,16 +356,17 @@ fn Selection.drop_keys_inside(edit self, shortcut: Shortcut) {
 // those keys have these neighbors. Returns none if the span fits.
 fn Selection.worst_miss(self, before: Int, from: Int, to: Int, after: Int) -> Int? {
   proved require 0 <= from < to < @samples.size
-  claim (result is none) == span_fits(@samples, @max_angle, before, from, to, after)
+  claim (result is none) == span_fits(@samples, @max_angle, @horizon, before, from, to, after)
   claim if result is some(worst) { from < worst < to }
 
   if to == from + 1 { return none }
 
-  piece = curve.join(none, @samples.get(before), @samples[from], @samples[to], @samples.get(after))
+  piece =
+    curve.join(@horizon, @samples.get(before), @samples[from], @samples[to], @samples.get(after))
   var worst: Int? = none, worst_angle = @max_angle
   for index in from + 1..to {
     invariant if worst is some(found) {
-      from < found < to and not span_fits(@samples, @max_angle, before, from, to, after)
+      from < found < to and not span_fits(@samples, @max_angle, @horizon, before, from, to, after)
     } else {
       identical(worst_angle, @max_angle)
         and every i in from + 1..index { miss(piece, @samples[i]) <= @max_angle }

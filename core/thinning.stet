@@ -2,6 +2,7 @@
 part thinning_lemmas
 
 import ./curve { Curve }
+import ./horizon { Horizon }
 import ./keyframe { GimbalError, KeyError, Keyframe, Knot }
 import ./rotation
 import ./selection
@@ -10,9 +11,10 @@ import ./selection
 pub type MaxAngle = F64 where it >= 0.0
 
 // Returns the indexes of the samples to keep, in order.
-pub fn kept_indexes(samples: [Keyframe], max_angle: MaxAngle) -> List<Int> fails KeyError {
-  claim succeeds == (Curve.new(samples) succeeds)
-  claim if fails problem { Curve.new(samples) fails problem }
+pub fn kept_indexes(samples: [Keyframe], max_angle: MaxAngle, horizon: Horizon?) -> List<Int>
+    fails KeyError | GimbalError {
+  claim succeeds == (curve.build(samples, horizon) succeeds)
+  claim if fails problem { curve.build(samples, horizon) fails problem }
   claim if succeeds { is_subsequence_with_ends(result, samples.size) }
   claim if succeeds {
     every i, sample in samples {
@@ -23,26 +25,37 @@ pub fn kept_indexes(samples: [Keyframe], max_angle: MaxAngle) -> List<Int> fails
 
   // The answer depends only on the knots, which don't have the caller's signs.
   claim if succeeds {
-    result == marked_indexes(selection.choose(keyframe.to_knots(samples, none), max_angle))
+    result
+      == marked_indexes(selection.choose(keyframe.to_knots(samples, horizon), max_angle, horizon))
   }
 
   claim if succeeds {
-    Curve.new(pick(samples, result)) returns curve
-      and every i in 0..samples.size { result.has(i) or is_within(curve, samples[i], max_angle) }
+    curve.build(pick(samples, result), horizon) returns thinned
+      and passes_near_the_rest(thinned, samples, result, max_angle)
   }
 
-  knots = keyframe.to_knots(samples, none) catch GimbalError(_) { never }
-  is_kept = selection.choose(knots, max_angle)
+  knots = keyframe.to_knots(samples, horizon)
+  is_kept = selection.choose(knots, max_angle, horizon)
   kept = marked_indexes(is_kept)
 
-  proof kept_keys_make_the_same_knots(samples, knots, is_kept, kept)
-  spec thinned = Curve.new(pick(samples, kept))
-  spec kept_knots = keyframe.to_knots(pick(samples, kept), none)
+  proof kept_keys_make_the_same_knots(samples, horizon, knots, is_kept, kept)
+  spec thinned = curve.build(pick(samples, kept), horizon)
+  spec kept_knots = keyframe.to_knots(pick(samples, kept), horizon)
   prove every i in 0..samples.size { is_kept[i] or is_within(thinned, samples[i], max_angle) } by {
-    dropped_knot_is_near(knots, max_angle, is_kept, kept, kept_knots, thinned, i)
+    dropped_knot_is_near(knots, max_angle, horizon, is_kept, kept, kept_knots, thinned, i)
   }
 
   kept
+}
+
+// Whether the curve is within the angle of each sample that isn't among those kept.
+pub spec fn passes_near_the_rest(
+  thinned: Curve,
+  samples: [Keyframe],
+  kept: [Int],
+  max_angle: F64,
+) -> Bool {
+  every i in 0..samples.size { kept.has(i) or is_within(thinned, samples[i], max_angle) }
 }
 
 // Whether the indexes rise from the first of `count` items to the last.

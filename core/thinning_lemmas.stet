@@ -16,26 +16,27 @@ spec fn are_picked(picked: [Knot], knots: [Knot], indexes: [Int]) -> Bool {
 // Dropping keys only widens the gaps in time, and a key with extra turns keeps the one before it.
 proof fn kept_keys_make_the_same_knots(
   samples: [Keyframe],
+  horizon: Horizon?,
   knots: [Knot],
   is_kept: [Bool],
   kept: [Int],
 ) {
   require samples.size == knots.size == is_kept.size, keyframe.are_in_order(knots)
-  require every i in 0..samples.size { identical(keyframe.knot_at(samples, none, i), knots[i]) }
+  require every i in 0..samples.size { identical(keyframe.knot_at(samples, horizon, i), knots[i]) }
   require every i in 0..knots.size { is_kept[i] or not selection.is_required(knots, i) }
   require lists_the_marks(kept, is_kept)
 
   claim every i in 0..kept.size {
-    identical(keyframe.knot_at(pick(samples, kept), none, i), knots[kept[i]])
+    identical(keyframe.knot_at(pick(samples, kept), horizon, i), knots[kept[i]])
   } by {
     if i > 0 {
       prove selection.are_neighbors(is_kept, kept[i - 1], kept[i])
-      prove identical(keyframe.knot_at(samples, none, kept[i - 1]), knots[kept[i - 1]])
-      prove identical(keyframe.knot_at(samples, none, kept[i] - 1), knots[kept[i] - 1])
-      prove identical(keyframe.knot_at(samples, none, kept[i]), knots[kept[i]])
+      prove identical(keyframe.knot_at(samples, horizon, kept[i - 1]), knots[kept[i - 1]])
+      prove identical(keyframe.knot_at(samples, horizon, kept[i] - 1), knots[kept[i] - 1])
+      prove identical(keyframe.knot_at(samples, horizon, kept[i]), knots[kept[i]])
       prove knots[kept[i - 1]].time <= knots[kept[i] - 1].time
       prove kept[i - 1] == kept[i] - 1 or not selection.is_required(knots, kept[i] - 1)
-      keyframe.knot_survives_a_wider_gap(samples, none, kept[i], pick(samples, kept), i)
+      keyframe.knot_survives_a_wider_gap(samples, horizon, kept[i], pick(samples, kept), i)
     }
   }
 }
@@ -43,6 +44,7 @@ proof fn kept_keys_make_the_same_knots(
 proof fn dropped_knot_is_near(
   knots: [Knot],
   max_angle: F64,
+  horizon: Horizon?,
   is_kept: [Bool],
   kept: [Int],
   kept_knots: [Knot],
@@ -50,8 +52,9 @@ proof fn dropped_knot_is_near(
   index: Int,
 ) {
   require knots.size == is_kept.size, keyframe.are_in_order(knots), 0 <= index < knots.size
-  require selection.all_spans_fit(knots, max_angle, is_kept), lists_the_marks(kept, is_kept)
-  require are_picked(kept_knots, knots, kept), curve.joins(thinned, kept_knots, none)
+  require selection.all_spans_fit(knots, max_angle, horizon, is_kept),
+    lists_the_marks(kept, is_kept)
+  require are_picked(kept_knots, knots, kept), curve.joins(thinned, kept_knots, horizon)
 
   claim is_kept[index]
     or rotation.angle_between(thinned.orientation_at(knots[index].time), knots[index].orientation)
@@ -66,16 +69,16 @@ proof fn dropped_knot_is_near(
   prove from < index < to and selection.are_neighbors(is_kept, from, to)
   prove selection.are_neighbors(is_kept, before, from)
   prove selection.are_neighbors(is_kept, to, after)
-  prove selection.span_fits(knots, max_angle, before, from, to, after)
+  prove selection.span_fits(knots, max_angle, horizon, before, from, to, after)
 
-  piece = curve.piece_from(kept_knots, none, span)
+  piece = curve.piece_from(kept_knots, horizon, span)
   prove identical(
     piece,
-    curve.join(none, knots.get(before), knots[from], knots[to], knots.get(after)),
+    curve.join(horizon, knots.get(before), knots[from], knots[to], knots.get(after)),
   )
   prove selection.miss(piece, knots[index]) <= max_angle
 
-  curve.follows_its_piece(thinned, kept_knots, none, span, knots[index].time)
+  curve.follows_its_piece(thinned, kept_knots, horizon, span, knots[index].time)
   rotation.angle_ignores_sign(
     piece.orientation_at(knots[index].time),
     knots[index].orientation,

@@ -104,3 +104,11 @@ pub fn with_signs(keys: [Keyframe], bits: u16) -> List<Keyframe> {
     Keyframe { ..keys[i], orientation: Quat { parts: [x * sign, y * sign, z * sign, w * sign] } }
   })
 }
+
+// Whether thinning has to keep a sample.
+pub fn is_required(samples: [Keyframe], index: Int) -> Bool {
+  index == 0
+    or index == samples.size - 1
+    or samples[index].is_stop
+    or samples[index..=index + 1].any(sample => sample.extra_turns != 0)
+}

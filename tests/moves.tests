@@ -10,7 +10,7 @@ fn rotation_of(drawn: [i8; 3]) -> Quat {
   Quat.from_rotation_vector(vec3(F64(drawn[0]), F64(drawn[1]), F64(drawn[2])) / 40.0)
 }
 
-fn Rig.up(self) -> turnpath.Vec3 { rotation_of(@world).rotate(vec3(0.0, 0.0, 3.0)) }
+pub fn Rig.up(self) -> turnpath.Vec3 { rotation_of(@world).rotate(vec3(0.0, 0.0, 3.0)) }
 
 pub fn Rig.horizon(self) -> Horizon {
   Horizon(@up(), rotation_of(@camera).rotate(vec3(0.0, 0.2, 0.0)))

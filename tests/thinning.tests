@@ -2,7 +2,7 @@ import math { pi }
 import random
 import turnpath { Curve, Keyframe, Quat, Vec3, kept_indexes, thin }
 import vectors { vec3 }
-import ./helpers { DrawnKeys, about_x, about_z, angle, key, keys_of, unit }
+import ./helpers { DrawnKeys, about_x, about_z, angle, is_required, key, keys_of, unit }
 
 fn record(count: Size, motion: fn(F64) -> Quat) -> List<Keyframe> {
   List.filled_by(count, i => key(F64(i) / 100.0, motion(F64(i) / 100.0)))
@@ -46,13 +46,6 @@ fn worst_error(samples: [Keyframe], kept: [Int]) -> F64 {
   }
 
   worst
-}
-
-fn is_required(samples: [Keyframe], index: Int) -> Bool {
-  index == 0
-    or index == samples.size - 1
-    or samples[index].is_stop
-    or samples[index..=index + 1].any(sample => sample.extra_turns != 0)
 }
 
 fn expect_sound_thinning(samples: [Keyframe], max_angle: F64) {
