@@ -1,5 +1,5 @@
 // Thins a million samples, which is nearly three hours at 100 a second, and plays them back.
-import turnpath { Curve, Keyframe, Quat }
+import turnpath { Curve, Horizon, Keyframe, Quat }
 import vectors { vec3 }
 
 const sample_count = 1_000_000
@@ -15,17 +15,22 @@ fn zigzag(frame: Int) -> Quat {
   Quat.from_rotation_vector(vec3(0.0, 0.0, if frame % 2 == 0 { 0.01 } else { -0.01 }))
 }
 
-fn check(name: Str, most_keys: Int, motion: fn(Int) -> Quat) {
+fn check(name: Str, most_keys: Int, horizon: Horizon?, motion: fn(Int) -> Quat) {
   samples = List.filled_by(sample_count, frame => {
     Keyframe { time: F64(frame) / 100.0, orientation: motion(frame) }
   })
 
   started = Clock.monotonic()
-  keys = turnpath.thin(samples, max_angle)
+  keys = if horizon is some(level) {
+    turnpath.thin_with_horizon(samples, max_angle, level)
+  } else {
+    turnpath.thin(samples, max_angle)
+  }
+
   thinned = Clock.monotonic()
   if keys.size > most_keys { panic("too many keys were kept") }
 
-  curve = Curve.new(keys)
+  curve = if horizon is some(level) { Curve.with_horizon(keys, level) } else { Curve.new(keys) }
   built = Clock.monotonic()
   for sample in samples {
     miss = curve.at(sample.time).orientation.times(sample.orientation.inverse())
@@ -40,6 +45,10 @@ fn check(name: Str, most_keys: Int, motion: fn(Int) -> Quat) {
 }
 
 fn main() {
-  check("wave", sample_count / 10, wave)
-  check("zigzag", sample_count, zigzag)
+  check("wave", sample_count / 10, none, wave)
+  check("zigzag", sample_count, none, zigzag)
+
+  horizon = Horizon(vec3(0.0, 0.0, 1.0), vec3(0.0, 1.0, 0.0))
+  check("wave with a horizon", sample_count / 10, horizon, wave)
+  check("zigzag with a horizon", sample_count, horizon, zigzag)
 }

@@ -1,7 +1,7 @@
 // Checks that awkward recordings thin about as fast as a smooth one of the same size. That one sets
 // the limit, so that the machine's speed doesn't matter.
 import random
-import turnpath { Keyframe, MaxAngle, Quat, Vec3 }
+import turnpath { Horizon, Keyframe, MaxAngle, Quat, Vec3 }
 import vectors { vec3 }
 
 // At this size, a search that's quadratic is about a hundred times slower.
@@ -56,22 +56,34 @@ fn borderline_rest(seed: Int, max_angle: F64) -> List<Keyframe> {
   samples
 }
 
-fn time_to_thin(samples: [Keyframe], max_angle: MaxAngle) -> Duration {
+fn time_to_thin(samples: [Keyframe], max_angle: MaxAngle, horizon: Horizon?) -> Duration {
   started = Clock.monotonic()
-  keys = turnpath.thin(samples, max_angle)
+  keys = if horizon is some(level) {
+    turnpath.thin_with_horizon(samples, max_angle, level)
+  } else {
+    turnpath.thin(samples, max_angle)
+  }
+
   took = Clock.monotonic() - started
   Console.print("thinned to {keys.size} keys in {took}")
   took
 }
 
-fn main() {
-  limit = time_to_thin(wave(), 0.01) * max_slowdown
-  if time_to_thin(flicker(), 0.01) > limit { panic("a flickering sensor was slow to thin") }
+fn check(horizon: Horizon?) {
+  limit = time_to_thin(wave(), 0.01, horizon) * max_slowdown
+  if time_to_thin(flicker(), 0.01, horizon) > limit {
+    panic("a flickering sensor was slow to thin")
+  }
 
   for seed in 0..12 {
     max_angle = 0.1.powi(1 + seed % 3)
-    if time_to_thin(borderline_rest(seed, max_angle), max_angle) > limit {
+    if time_to_thin(borderline_rest(seed, max_angle), max_angle, horizon) > limit {
       panic("a drawn recording was slow to thin")
     }
   }
+}
+
+fn main() {
+  check(none)
+  check(Horizon(vec3(0.0, 0.0, 1.0), vec3(0.0, 1.0, 0.0)))
 }
