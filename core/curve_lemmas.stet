@@ -43,13 +43,17 @@ pub proof fn rests_at_a_stop(curve: Curve, knots: [Knot], horizon: Horizon?, ind
     is_zero_or_nan(pieces_of(curve)[index - 1].velocity_at(time))
   }
 
-  if index > 0 and curve.pieces[index - 1].path is :free(arriving) {
-    segment.arrives_at_rest(arriving, knots[index - 1].time, time)
+  if index > 0 {
+    match curve.pieces[index - 1].path {
+      :free(arriving) => segment.arrives_at_rest(arriving, knots[index - 1].time, time)
+      :on_gimbal(arriving) => sweep.arrives_at_rest(arriving, knots[index - 1].time, time)
+    }
   }
 
   if index < knots.size - 1 {
-    if curve.pieces[index].path is :free(leaving) {
-      segment.leaves_from_rest(leaving, time, knots[index + 1].time)
+    match curve.pieces[index].path {
+      :free(leaving) => segment.leaves_from_rest(leaving, time, knots[index + 1].time)
+      :on_gimbal(leaving) => sweep.leaves_from_rest(leaving, time, knots[index + 1].time)
     }
 
     finds_its_piece(curve, knots, horizon, index, time)

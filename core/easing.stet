@@ -57,3 +57,11 @@ fn pace_at_end(other_end: F64) -> F64 { 1.0 + (1.0 - other_end) / 2.0 }
 pub fn Easing.progress(self, weights: Weights) -> F64 {
   weights.end + @leaving * weights.leaving + @arriving * weights.arriving
 }
+
+pub spec fn Easing.leaves_at(self, leg: Leg, rate: F64) -> Bool {
+  identical(@leaving, pace_of(leg, rate))
+}
+
+pub spec fn Easing.arrives_at(self, leg: Leg, rate: F64) -> Bool {
+  identical(@arriving, pace_of(leg, rate))
+}

@@ -1,5 +1,6 @@
 // The three axes about which a camera with a horizon turns.
 import ./rotation { Quat, Vec3 }
+import ./zeros { is_or_nan, is_zero_or_nan }
 
 // Changes of the three angles, in radians, or the rates at which they change.
 pub data Angles { heading: F64, bank: F64, pitch: F64 }
@@ -32,3 +33,25 @@ fn Gimbal.bank_axis(self) -> Vec3 {
 }
 
 fn about(axis: Vec3, angle: F64) -> Quat { Quat.from_rotation_vector(axis * angle) }
+
+pub spec fn are_all_or_nan(angles: Angles, expected: F64) -> Bool {
+  is_or_nan(angles.heading, expected)
+    and is_or_nan(angles.bank, expected)
+    and is_or_nan(angles.pitch, expected)
+}
+
+pub proof fn rests_with_its_angles(gimbal: Gimbal, change: Angles, rates: Angles) {
+  require are_all_or_nan(rates, 0.0)
+
+  claim is_zero_or_nan(gimbal.velocity(change, rates))
+
+  side = about(gimbal.bank_axis(), change.bank).rotate(gimbal.side)
+  zeros.as_factor(gimbal.up, rates.heading)
+  zeros.as_factor(gimbal.bank_axis(), rates.bank)
+  zeros.as_factor(side, rates.pitch)
+
+  tilting = gimbal.bank_axis() * rates.bank + side * rates.pitch
+  zeros.added(gimbal.bank_axis() * rates.bank, side * rates.pitch)
+  zeros.rotated(tilting, about(gimbal.up, change.heading))
+  zeros.added(gimbal.up * rates.heading, about(gimbal.up, change.heading).rotate(tilting))
+}

@@ -1,5 +1,7 @@
 // The curve between two keys, with a horizon. Each of the gimbal's angles is eased by itself, so
 // nothing that heading and pitch do can change the bank.
+part sweep_lemmas
+
 import math { tau }
 import ./cubic { Weights, hermite, hermite_slope }
 import ./easing { Easing, Leg }
@@ -7,6 +9,9 @@ import ./gimbal { Angles, Gimbal }
 import ./horizon { Horizon }
 import ./keyframe { Knot }
 import ./rotation { Quat, Vec3 }
+import ./zeros { is_or_nan, is_zero_or_nan }
+
+pub const at_rest = Angles { heading: 0.0, bank: 0.0, pitch: 0.0 }
 
 pub type Sweep {
   start_time: F64,
@@ -51,7 +56,7 @@ pub fn Sweep.new(horizon: Horizon, before: Knot?, from: Knot, to: Knot, after: K
 
 // Returns none for a first or last knot that isn't a stop, since that follows its neighbor.
 fn rates_at(knot: Knot, before: GimbalStep?, after: GimbalStep?) -> Angles? {
-  if knot.is_stop { return Angles { heading: 0.0, bank: 0.0, pitch: 0.0 } }
+  if knot.is_stop { return at_rest }
   (arriving, leaving) = (try before, try after)
   Angles {
     heading: easing.rate_between(arriving.heading(), leaving.heading()),
