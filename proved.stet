@@ -1,9 +1,11 @@
 // Laws that take more than one call to state. This file is only here for its proofs, and can't be
 // imported.
 import ./core/curve { Curve }
+import ./core/horizon { Horizon, bank_of }
 import ./core/keyframe { Keyframe }
 import ./core/rotation
 import ./core/segment
+import ./core/sweep
 import ./core/zeros { is_zero_or_nan }
 import ./turnpath { MaxAngle, kept_indexes }
 
@@ -123,4 +125,31 @@ pub proof fn steps_meet_at_one_velocity(keys: [Keyframe], index: Int) {
     and any velocity: rotation.Vec3 { before.arrives_at(velocity) and after.leaves_at(velocity) }
 
   curve.shares_a_velocity(Curve.new(keys), keyframe.to_knots(keys, none), index)
+}
+
+// Rule 9, for the step that arrives at a key.
+pub proof fn the_bank_stays_between_its_keys(
+  keys: [Keyframe],
+  level: Horizon,
+  index: Int,
+  time: F64,
+) {
+  require Curve.with_horizon(keys, level) succeeds, 0 < index < keys.size
+  require keys[index - 1].time <= time <= keys[index].time
+
+  spec path = curve.pieces_of(Curve.with_horizon(keys, level))[index - 1].path
+  claim path is :on_gimbal(piece)
+    and rotation.standardize(keys[index - 1].orientation) is some(start)
+    and rotation.standardize(keys[index].orientation) is some(end)
+    and piece.banks_between(time, bank_of(level, start), bank_of(level, end))
+
+  knots = keyframe.to_knots(keys, level)
+  (from, to) = (knots[index - 1], knots[index])
+  prove identical(keyframe.knot_at(keys, level, index - 1), from)
+  prove identical(keyframe.knot_at(keys, level, index), to)
+  prove identical(path, curve.piece_from(knots, level, index - 1).path)
+  (first, second) = (bank_of(level, from.orientation), bank_of(level, to.orientation))
+  if path is :on_gimbal(piece) {
+    sweep.bank_never_overshoots(piece, from.time, time, to.time, first, second)
+  }
 }

@@ -1,4 +1,4 @@
-// What a sweep does at its two ends.
+// What a sweep does at its two ends, and how far it banks between them.
 part of sweep
 
 pub spec fn Sweep.lasts(self, from: F64, to: F64) -> Bool {
@@ -52,4 +52,42 @@ proof fn no_slope_is_rest(sweep: Sweep, time: F64) {
     sweep.gimbal.velocity(sweep.change_at(time), sweep.slopes_at(time)),
     sweep.step.duration,
   )
+}
+
+pub spec fn Sweep.its_bank_change(self) -> F64 { @step.change.bank }
+
+// Whether the bank that the gimbal is set to is between the two keys' banks, to within 1e-12.
+pub spec fn Sweep.banks_between(self, time: F64, first: F64, second: F64) -> Bool {
+  is_within(first + @change_at(time).bank, min(first, second) - 1e-12, max(first, second) + 1e-12)
+}
+
+pub proof fn bank_never_overshoots(
+  sweep: Sweep,
+  from: F64,
+  time: F64,
+  to: F64,
+  first: F64,
+  second: F64,
+) {
+  require sweep.lasts(from, to), -1e100 <= from <= time <= to <= 1e100
+  require first.abs() <= 2.0,
+    second.abs() <= 2.0,
+    identical(sweep.its_bank_change(), second - first)
+
+  claim sweep.banks_between(time, first, second)
+
+  prove 0.0 <= time - from <= to - from
+
+  zeros.share_is_at_most_1(time - from, to - from)
+  easing.never_overshoots(sweep.bank, sweep.fraction_at(time))
+  progress = sweep.bank.progress(hermite(sweep.fraction_at(time)))
+  if not progress.is_nan() { blend_is_between(first, second, progress) }
+}
+
+proof fn blend_is_between(first: F64, second: F64, progress: F64) {
+  require first.abs() <= 2.0, second.abs() <= 2.0, -1e-13 <= progress <= 1.0 + 1e-13
+
+  claim min(first, second) - 1e-12
+    <= first + (second - first) * progress
+    <= max(first, second) + 1e-12
 }
