@@ -1,13 +1,15 @@
 // Laws that take more than one call to state. This file is only here for its proofs, and can't be
-// imported.
+// imported. A law about `curve.build` covers `Curve.new` and `Curve.with_horizon`, which each claim
+// to give its answer.
 import ./core/curve { Curve }
+import ./core/gimbal { Angles }
 import ./core/horizon { Horizon, bank_of }
 import ./core/keyframe { Keyframe }
 import ./core/rotation
 import ./core/segment
 import ./core/sweep
 import ./core/zeros { is_zero_or_nan }
-import ./turnpath { MaxAngle, kept_indexes }
+import ./turnpath { MaxAngle, kept_indexes, kept_indexes_with_horizon }
 
 // Whether b is a, with any number of its quaternions negated.
 pub spec fn differ_only_in_signs(a: [Keyframe], b: [Keyframe]) -> Bool {
@@ -39,6 +41,27 @@ pub proof fn signs_never_change_what_is_kept(a: [Keyframe], b: [Keyframe], max_a
   signs_are_standardized_away(a, b)
 }
 
+pub proof fn signs_never_matter_with_a_horizon(
+  a: [Keyframe],
+  b: [Keyframe],
+  max_angle: MaxAngle,
+  level: Horizon,
+) {
+  require differ_only_in_signs(a, b)
+
+  claim if Curve.with_horizon(a, level) returns curve {
+    identical(Curve.with_horizon(b, level), curve)
+  }
+
+  claim if Curve.with_horizon(a, level) fails problem { Curve.with_horizon(b, level) fails problem }
+  claim if kept_indexes_with_horizon(a, max_angle, level) returns kept
+      and kept_indexes_with_horizon(b, max_angle, level) returns other {
+    other == kept
+  }
+
+  signs_are_standardized_away(a, b)
+}
+
 proof fn signs_are_standardized_away(a: [Keyframe], b: [Keyframe]) {
   require differ_only_in_signs(a, b)
 
@@ -56,18 +79,18 @@ proof fn one_sign_is_standardized_away(key: Keyframe) {
 }
 
 // Rule 5. At a key, `at` reads the step that leaves it, so the one that arrives has its own claim.
-pub proof fn nothing_turns_at_a_stop(keys: [Keyframe], index: Int) {
-  require Curve.new(keys) succeeds, 0 <= index < keys.size, keys[index].is_stop
+pub proof fn nothing_turns_at_a_stop(keys: [Keyframe], level: Horizon?, index: Int) {
+  require curve.build(keys, level) succeeds, 0 <= index < keys.size, keys[index].is_stop
 
-  spec built = Curve.new(keys)
+  spec built = curve.build(keys, level)
   spec time = keys[index].time
   claim is_zero_or_nan(built.at(time).angular_velocity)
   claim if index > 0 {
     is_zero_or_nan(curve.pieces_of(built)[index - 1].velocity_at(time))
   }
 
-  prove identical(keyframe.to_knots(keys, none)[index].time, time)
-  curve.rests_at_a_stop(built, keyframe.to_knots(keys, none), none, index)
+  prove identical(keyframe.to_knots(keys, level)[index].time, time)
+  curve.rests_at_a_stop(built, keyframe.to_knots(keys, level), level, index)
 }
 
 // Rule 4, for the step that arrives at a key.
@@ -100,19 +123,19 @@ pub proof fn a_step_turns_as_it_was_asked(keys: [Keyframe], index: Int) {
 }
 
 // This ties the laws about a step to what a caller reads.
-pub proof fn the_curve_plays_each_step(keys: [Keyframe], index: Int, time: F64) {
-  require Curve.new(keys) succeeds, 0 < index < keys.size
+pub proof fn the_curve_plays_each_step(keys: [Keyframe], level: Horizon?, index: Int, time: F64) {
+  require curve.build(keys, level) succeeds, 0 < index < keys.size
   require keys[index - 1].time < time < keys[index].time
 
-  spec built = Curve.new(keys)
+  spec built = curve.build(keys, level)
   spec piece = curve.pieces_of(built)[index - 1]
   claim identical(built.at(time).orientation, piece.orientation_at(time))
   claim identical(built.at(time).angular_velocity, piece.velocity_at(time))
 
-  knots = keyframe.to_knots(keys, none)
-  prove identical(keyframe.knot_at(keys, none, index - 1), knots[index - 1])
-  prove identical(keyframe.knot_at(keys, none, index), knots[index])
-  curve.finds_its_piece(built, knots, none, index - 1, time)
+  knots = keyframe.to_knots(keys, level)
+  prove identical(keyframe.knot_at(keys, level, index - 1), knots[index - 1])
+  prove identical(keyframe.knot_at(keys, level, index), knots[index])
+  curve.finds_its_piece(built, knots, level, index - 1, time)
 }
 
 // Part of rule 2: the two steps that meet at a key are given the same velocity there.
@@ -125,6 +148,47 @@ pub proof fn steps_meet_at_one_velocity(keys: [Keyframe], index: Int) {
     and any velocity: rotation.Vec3 { before.arrives_at(velocity) and after.leaves_at(velocity) }
 
   curve.shares_a_velocity(Curve.new(keys), keyframe.to_knots(keys, none), index)
+}
+
+// Rule 4 with a horizon. Which way `change_between` takes each angle is left to the tests.
+pub proof fn a_gimbal_step_turns_as_it_was_asked(keys: [Keyframe], level: Horizon, index: Int) {
+  require Curve.with_horizon(keys, level) succeeds, 0 < index < keys.size
+
+  spec from = keys[index - 1]
+  spec to = keys[index]
+  spec path = curve.pieces_of(Curve.with_horizon(keys, level))[index - 1].path
+
+  claim path is :on_gimbal(piece)
+    and rotation.standardize(from.orientation) is some(start)
+    and rotation.standardize(to.orientation) is some(end)
+    and piece.goes_between(level, start, end)
+  claim path is :on_gimbal(piece)
+    and if to.extra_turns == 0 {
+      piece.its_turns() == 0.0
+    } else {
+      identical(piece.its_turns(), F64(to.extra_turns))
+        or identical(piece.its_turns(), -F64(to.extra_turns))
+    }
+
+  claim path is :on_gimbal(piece) and piece.is_at(from.time, 0.0) and piece.is_at(to.time, 1.0)
+
+  knots = keyframe.to_knots(keys, level)
+  prove identical(keyframe.knot_at(keys, level, index - 1), knots[index - 1])
+  prove identical(keyframe.knot_at(keys, level, index), knots[index])
+  prove identical(path, curve.piece_from(knots, level, index - 1).path)
+  if path is :on_gimbal(piece) { sweep.makes_its_step_once(piece, from.time, to.time) }
+}
+
+// Part of rule 2 with a horizon: the two steps that meet at a key give each angle the same rate.
+pub proof fn gimbal_steps_meet_at_the_same_rates(keys: [Keyframe], level: Horizon, index: Int) {
+  require Curve.with_horizon(keys, level) succeeds, 0 < index < keys.size - 1
+
+  spec built = Curve.with_horizon(keys, level)
+  claim curve.pieces_of(built)[index - 1].path is :on_gimbal(before)
+    and curve.pieces_of(built)[index].path is :on_gimbal(after)
+    and any rates: Angles { before.arrives_at(rates) and after.leaves_at(rates) }
+
+  curve.shares_its_rates(built, keyframe.to_knots(keys, level), level, index)
 }
 
 // Rule 9, for the step that arrives at a key.

@@ -73,3 +73,14 @@ pub proof fn shares_a_velocity(curve: Curve, knots: [Knot], index: Int) {
     and curve.pieces[index].path is :free(leaving)
     and leaving.leaves_at(chosen)
 }
+
+pub proof fn shares_its_rates(curve: Curve, knots: [Knot], horizon: Horizon, index: Int) {
+  require joins(curve, knots, horizon), 0 < index < knots.size - 1
+
+  claim sweep.rates_between(horizon, knots[index - 1], knots[index], knots[index + 1])
+      is some(chosen)
+    and curve.pieces[index - 1].path is :on_gimbal(arriving)
+    and arriving.arrives_at(chosen)
+    and curve.pieces[index].path is :on_gimbal(leaving)
+    and leaving.leaves_at(chosen)
+}

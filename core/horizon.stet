@@ -35,11 +35,6 @@ pub spec fn bank_of(horizon: Horizon, orientation: Quat) -> F64 {
   horizon.gimbal_at(orientation).bank()
 }
 
-// Returns 1 for an axis that points upward, and -1 for one that points downward.
-internal fn Horizon.sign_of(self, axis: Vec3) -> F64 {
-  if axis.dot(@up) < 0.0 { -1.0 } else { 1.0 }
-}
-
 // Returns how the angles change in a step between two unit quaternions, before any extra turns.
 internal fn Horizon.change_between(self, from: Quat, to: Quat) -> Angles {
   claim identical(result.bank, bank_of(self, to) - bank_of(self, from))

@@ -28,7 +28,11 @@ pub type Sweep {
 data GimbalStep { duration: F64, change: Angles, turns: F64 }
 
 fn GimbalStep.between(horizon: Horizon, from: Knot, to: Knot) -> GimbalStep {
-  turns = if to.spin is some(spin) { spin.turns * horizon.sign_of(spin.axis) } else { 0.0 }
+  turns = match to.spin {
+    some(spin) => if spin.axis.dot(horizon.up) < 0.0 { -spin.turns } else { spin.turns }
+    none => 0.0
+  }
+
   change = horizon.change_between(from.orientation, to.orientation)
   GimbalStep { duration: to.time - from.time, change, turns }
 }

@@ -54,6 +54,36 @@ proof fn no_slope_is_rest(sweep: Sweep, time: F64) {
   )
 }
 
+pub spec fn rates_between(horizon: Horizon, before: Knot, knot: Knot, after: Knot) -> Angles? {
+  rates_at(
+    knot,
+    GimbalStep.between(horizon, before, knot),
+    GimbalStep.between(horizon, knot, after),
+  )
+}
+
+pub spec fn Sweep.goes_between(self, horizon: Horizon, from: Quat, to: Quat) -> Bool {
+  identical(@start, from)
+    and identical(@gimbal, horizon.gimbal_at(from))
+    and identical(@step.change, horizon.change_between(from, to))
+}
+
+pub spec fn Sweep.its_turns(self) -> F64 { @step.turns }
+
+// Whether each angle has made this share of its change.
+pub spec fn Sweep.is_at(self, time: F64, expected: F64) -> Bool {
+  gimbal.are_all_or_nan(@progress(hermite(@fraction_at(time))), expected)
+}
+
+// Whatever its neighbors make of its paces, a sweep makes each change just once.
+pub proof fn makes_its_step_once(sweep: Sweep, from: F64, to: F64) {
+  require sweep.lasts(from, to)
+
+  claim sweep.is_at(from, 0.0) and sweep.is_at(to, 1.0)
+
+  fraction_goes_from_0_to_1(sweep, from, to)
+}
+
 pub spec fn Sweep.its_bank_change(self) -> F64 { @step.change.bank }
 
 // Whether the bank that the gimbal is set to is between the two keys' banks, to within 1e-12.
