@@ -8,6 +8,7 @@ import ./core/keyframe { Keyframe }
 import ./core/rotation
 import ./core/segment
 import ./core/sweep
+import ./core/thinning { is_within, pick }
 import ./core/zeros { is_zero_or_nan }
 import ./turnpath { MaxAngle, kept_indexes, kept_indexes_with_horizon }
 
@@ -76,6 +77,25 @@ proof fn signs_are_standardized_away(a: [Keyframe], b: [Keyframe]) {
 
 proof fn one_sign_is_standardized_away(key: Keyframe) {
   claim identical(keyframe.standardize(key), keyframe.standardize(negated(key)))
+}
+
+// Rule 7. As claims on the calls themselves, these two would stop a user's proof of `thin`.
+pub proof fn dropped_samples_are_near(samples: [Keyframe], max_angle: MaxAngle) {
+  claim if kept_indexes(samples, max_angle) returns kept {
+    Curve.new(pick(samples, kept)) returns thinned
+      and every i in 0..samples.size { kept.has(i) or is_within(thinned, samples[i], max_angle) }
+  }
+}
+
+pub proof fn dropped_samples_are_near_with_a_horizon(
+  samples: [Keyframe],
+  max_angle: MaxAngle,
+  level: Horizon,
+) {
+  claim if kept_indexes_with_horizon(samples, max_angle, level) returns kept {
+    Curve.with_horizon(pick(samples, kept), level) returns thinned
+      and every i in 0..samples.size { kept.has(i) or is_within(thinned, samples[i], max_angle) }
+  }
 }
 
 // Rule 5. At a key, `at` reads the step that leaves it, so the one that arrives has its own claim.

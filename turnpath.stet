@@ -51,11 +51,8 @@ pub fn thin(samples: [Keyframe], max_angle: MaxAngle) -> List<Keyframe> fails Ke
 pub fn kept_indexes(samples: [Keyframe], max_angle: MaxAngle) -> List<Int> fails KeyError {
   claim succeeds == (Curve.new(samples) succeeds)
   claim if fails problem { Curve.new(samples) fails problem }
+  claim if succeeds { thinning.is_subsequence_with_ends(result, samples.size) }
   claim if succeeds { result == thinning.kept_indexes(samples, max_angle, none) }
-  claim if succeeds {
-    Curve.new(thinning.pick(samples, result)) returns thinned
-      and thinning.passes_near_the_rest(thinned, samples, result, max_angle)
-  }
 
   thinning.kept_indexes(samples, max_angle, none) catch GimbalError(_) { never }
 }
@@ -89,11 +86,8 @@ pub fn kept_indexes_with_horizon(
 ) -> List<Int> fails KeyError | GimbalError {
   claim succeeds == (Curve.with_horizon(samples, horizon) succeeds)
   claim if fails problem { Curve.with_horizon(samples, horizon) fails problem }
+  claim if succeeds { thinning.is_subsequence_with_ends(result, samples.size) }
   claim if succeeds { result == thinning.kept_indexes(samples, max_angle, horizon) }
-  claim if succeeds {
-    Curve.with_horizon(thinning.pick(samples, result), horizon) returns thinned
-      and thinning.passes_near_the_rest(thinned, samples, result, max_angle)
-  }
 
   thinning.kept_indexes(samples, max_angle, horizon)
 }

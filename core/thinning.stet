@@ -31,7 +31,7 @@ pub fn kept_indexes(samples: [Keyframe], max_angle: MaxAngle, horizon: Horizon?)
 
   claim if succeeds {
     curve.build(pick(samples, result), horizon) returns thinned
-      and passes_near_the_rest(thinned, samples, result, max_angle)
+      and every i in 0..samples.size { result.has(i) or is_within(thinned, samples[i], max_angle) }
   }
 
   knots = keyframe.to_knots(samples, horizon)
@@ -46,16 +46,6 @@ pub fn kept_indexes(samples: [Keyframe], max_angle: MaxAngle, horizon: Horizon?)
   }
 
   kept
-}
-
-// Whether the curve is within the angle of each sample that isn't among those kept.
-pub spec fn passes_near_the_rest(
-  thinned: Curve,
-  samples: [Keyframe],
-  kept: [Int],
-  max_angle: F64,
-) -> Bool {
-  every i in 0..samples.size { kept.has(i) or is_within(thinned, samples[i], max_angle) }
 }
 
 // Whether the indexes rise from the first of `count` items to the last.
