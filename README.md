@@ -1,6 +1,7 @@
 # turnpath
 A Stet package that joins timed 3D orientations into one smooth turn, with no jerk in speed at the
-keys. It also thins a dense recording to a few keys whose curve stays within an angle of it.
+keys. It also thins a dense recording to a few keys whose curve stays within an angle of it. Given
+a horizon, it keeps a camera level.
 
 Add it to a project with `stet add PATH_TO_THIS_FOLDER local/turnpath`.
 
@@ -39,6 +40,9 @@ demo/main.stet is a longer example.
 | `curve.start_time()`, `curve.end_time()` | Return the first and last keys' times. Outside them, the curve holds still. |
 | `thin(samples, max_angle)` | Returns the samples to keep. The angle is in radians, and at least 0. |
 | `kept_indexes(samples, max_angle)` | Returns those samples' indexes. |
+| `Horizon.new(up, side)` | Takes two directions of any length. It fails with a `HorizonError` if one is zero or isn't finite. |
+| `Curve.with_horizon(keys, horizon)` | Builds a curve that keeps a camera level. It fails with a `KeyError` or a `GimbalError`, and either says which key is at fault. |
+| `thin_with_horizon(samples, max_angle, horizon)`, `kept_indexes_with_horizon(…)` | Thin for that curve. Play the keys back with the same horizon. |
 
 | A `Keyframe`'s field | What it means |
 |-|-|
@@ -49,9 +53,12 @@ demo/main.stet is a longer example.
 | `turn_axis` | A world axis for those turns instead. It's needed if the step ends where it began. |
 
 ## How it moves
-- A step without extra turns goes the shorter way, and never overshoots or turns back about its own
-  axis. To meet its neighbors smoothly it may lean to the side, by at most 45 degrees, and at most
-  three quarters of its own angle. Two keys with the same orientation make a pause.
+- With no horizon, a step without extra turns goes the shorter way, and never overshoots or turns
+  back about its own axis. To meet its neighbors smoothly it may lean to the side, by at most 45
+  degrees, and at most three quarters of its own angle.
+- Two keys with the same orientation make a pause.
+- A `turn_axis` doesn't choose the way of an exact half turn, with or without a horizon. It only
+  directs the extra turns. To choose the way, put a key in between.
 - Orientation and angular velocity are continuous from the first key to the last. Acceleration may
   jump at a key. To start and end at rest, make the ends stops.
 - The quaternions that come out have unit length and never flip sign, so they can be blended.
@@ -63,10 +70,67 @@ demo/main.stet is a longer example.
 
 On one core, a million keys take about 0.3 s to build, a million lookups in order 0.2 s, and
 thinning a million samples 3 s. Thinning can take three times that if the noise is right at the
-angle.
+angle. With a horizon, each takes up to twice as long.
+
+## Keeping a camera level
+The shortest turn between two level views isn't level on the way. Without its horizon, this move
+would lean by 17.6 degrees.
+
+```stet
+import local/turnpath { Curve, Horizon, Keyframe, Quat }
+import vectors { vec3 }
+
+// Pitches about the camera's y, and then turns about the world's z. Both are in degrees.
+fn facing(heading: F64, pitch: F64) -> Quat {
+  Quat.from_euler(:zxy, heading.to_radians(), 0.0, pitch.to_radians())
+}
+
+fn main() {
+  (up, side) = (vec3(0.0, 0.0, 1.0), vec3(0.0, 1.0, 0.0))
+  horizon = Horizon.new(up, side)
+  keys = [
+    Keyframe { time: 0.0, orientation: facing(0.0, -20.0), is_stop: true },
+    Keyframe { time: 3.0, orientation: facing(120.0, 40.0), is_stop: true },
+  ]
+
+  curve = Curve.with_horizon(keys, horizon)
+  rise = curve.orientation_at(1.5).rotate(side).dot(up)
+  Console.print("the picture leans by {rise.asin().abs().to_degrees().to_fixed(1)} degrees")
+
+  recording = List.filled_by(301, frame => {
+    time = F64(frame) / 100.0
+    Keyframe { time, orientation: curve.orientation_at(time) }
+  })
+
+  kept = turnpath.thin_with_horizon(recording, 0.5.to_radians(), horizon)
+  Console.print("{kept.size} keys are enough")  // Play them back with the same horizon.
+}
+```
+`up` is in the world's axes. `side` is in the camera's own, and runs across its picture.
+
+| World | `up` | `side` |
+|-|-|-|
+| y-up, with a camera that faces along its z or -z | `vec3(0.0, 1.0, 0.0)` | `vec3(1.0, 0.0, 0.0)` |
+| z-up, with a camera that faces along its x | `vec3(0.0, 0.0, 1.0)` | `vec3(0.0, 1.0, 0.0)` |
+| z-up, with a camera that faces along its y or -z | `vec3(0.0, 0.0, 1.0)` | `vec3(1.0, 0.0, 0.0)` |
+
+The camera then moves as on a gimbal. Its *heading* is the direction of the side axis about up, its
+*bank* is how far the side axis rises out of the level plane, and its *pitch* is its turn about the
+side axis. Heading and pitch count by the right-hand rule. Looking straight down, or going over the
+top, is nothing special.
+- Within a step, each angle moves in one direction only. So the bank stays between its two keys'
+  banks, and between level keys the camera is level. An angle that changes at one steady rate over
+  all the keys keeps that rate between them, unless there's a stop.
+- Heading and pitch each change the shorter way, and half a turn is positive. If the two together
+  would carry a banked camera the longer way round, the larger change goes its other way, or heading
+  does if they're equal.
+- Extra turns add to the heading. A `turn_axis` gives their direction, and has to be within 1e-6
+  radians of up or down (`:tilted_turn_axis`). Without one, positive turns go on the way that the
+  heading already moves, which takes a change of at least 1e-6 radians (`:no_heading_change`).
+- A key that's banked by more than 89 degrees either way is refused (`:too_banked`).
 
 ## What's proved, checked and tested
-**Proved,** for every input:
+**Proved,** for every input, with or without a horizon:
 - No call panics, and every call ends, so long as the time that you ask for isn't NaN, `max_angle`
   is at least 0, and there's enough memory.
 - The thinned keys make a curve, and each dropped sample is within the angle of it. That's by the
@@ -76,32 +140,41 @@ angle.
 - Negating any of the quaternions gives the same curve, bit for bit, or the same refusal. It doesn't
   change which samples thinning keeps, either.
 - A list is accepted exactly when it has a key, its times and turns keep to NOTES.md's limits, its
-  first key has no extra turns, its quaternions are finite and not zero, and the axes that it uses
-  can be normalized. A refusal names the first key at fault. Thinning refuses just the lists that
-  `Curve.new` refuses, with the same error. Which axes can be normalized, and which kind of error
-  you get, are only tested.
+  first key has no extra turns, its quaternions are finite and not zero, the axes that it uses can
+  be normalized, and with a horizon, its banks and turns keep to the limits above. A refusal names
+  the first key at fault. Thinning refuses just the lists that building refuses, with the same
+  error. Which axes can be normalized, which horizons are refused, the measures of bank and heading,
+  and which kind of error you get, are only tested.
 
-**Proved in part.** The prover can't follow sines and cosines here, so these three allow that a
-number might be NaN. That none is, is only tested, over the whole range of times and sizes.
+**Proved in part.** The prover can't follow sines and cosines here, so these allow that a number
+might be NaN. That none is, is only tested, over the whole range of times and sizes.
 - *Stops.* The velocity at a stop is exactly zero, both as the curve arrives and as it leaves.
-- *The shorter way, and extra turns.* Each step is built from its first key, from the shorter of the
-  two turns to the next, and from the number of extra turns that was asked for (as a float, so exact
-  up to 2^53). Within 2e-14 radians of half a turn, the proof allows either way. Whatever its
-  neighbors do, a step's progress is exactly 0 at one key and 1 at the next, with no lean at either.
-  That it never overshoots or turns back in between, which way a half turn goes, the axis of extra
-  turns, and the arithmetic that scales your quaternions and makes an orientation of all this, are
-  only tested.
-- *No jerk at a key.* The two steps that meet there are given the same velocity. That they really
-  have it is only tested.
+- *The shorter way, and extra turns, with no horizon.* Each step is built from its first key, from
+  the shorter of the two turns to the next, and from the number of extra turns that was asked for
+  (as a float, so exact up to 2^53). Within 2e-14 radians of half a turn, the proof allows either
+  way. Whatever its neighbors do, a step's progress is exactly 0 at one key and 1 at the next, with
+  no lean at either. That it never overshoots or turns back in between, which way a half turn goes,
+  the axis of extra turns, and the arithmetic that scales your quaternions and makes an orientation
+  of all this, are only tested.
+- *The bank, with a horizon.* At every instant of a step, the gimbal is set to a bank between its
+  two keys' banks, to within 1e-12 radians. That a key's bank is measured rightly, and that the
+  orientation which comes out really has the bank that was set, are only tested.
+- *Steps, with a horizon.* Each step starts from its first key, and has as many extra turns as were
+  asked for. Each angle's progress is exactly 0 at one key and 1 at the next. How far and which way
+  heading, pitch and the extra turns go, that no angle turns back, and that a steady rate is kept,
+  are only tested.
+- *No jerk at a key.* The two steps that meet there are given the same velocity, or with a horizon,
+  the same rate for each angle. That they really have it is only tested.
 
 **Only tested,** to within rounding: the curve passes through its keys, is continuous, reports its
 true velocity, leans no more than is said above, and really goes the shorter way or makes the turns
 that were asked for. Turns are counted on every kind of step, including half turns and those that
 tilt. The generated keys have steps down to 1e-18 radians, steps that near to half a turn, and times
-near 0 and near 1.8e9. That a key's effect is local, that the quaternions that come out have unit
-length and never flip, and that the curve holds still outside its keys, are also only tested. So are
-thinning's speed, and that it leaves few keys and no spare one: the proofs would let it keep them
-all.
+near 0 and near 1.8e9. With a horizon, they have any up and side, banks up to 89 degrees, and
+changes that tie or make half a turn. That a key's effect is local, that the quaternions that come
+out have unit length and never flip, and that the curve holds still outside its keys, are also only
+tested. So are thinning's speed, and that it leaves few keys and no spare one: the proofs would let
+it keep them all.
 
 **Checked on every call:** only that your time isn't NaN, and that your `max_angle` is at least 0.
 Either mistake panics.

@@ -1,5 +1,5 @@
 #!/bin/sh
-# Adds the package to a new project, and runs README.md's example there. A user's check knows less
+# Adds the package to a new project, and runs README.md's examples there. A user's check knows less
 # than `stet prove` does here, so a loop that only a claim shows to end would fail for them alone.
 set -eu
 
@@ -16,6 +16,14 @@ if ! stet add "$package" local/turnpath >../added 2>&1 || grep -qE 'panic|termin
 fi
 
 rm -f src/main.tests
-sed -n '/^```stet$/,/^```$/p' "$package/README.md" | grep -v '^```' >src/main.stet
-stet prove
-stet run src/main.stet | grep 'keys are enough'
+
+# Takes the example's number, and some words that it should print.
+run_example() {
+  awk -v wanted="$1" '/^```/ { inside = $0 == "```stet" && ++seen == wanted; next } inside' \
+    "$package/README.md" >src/main.stet
+  stet prove
+  stet run src/main.stet | grep "$2"
+}
+
+run_example 1 'keys are enough'
+run_example 2 'leans by 0.0 degrees'
