@@ -109,7 +109,6 @@ pub proof fn nothing_turns_at_a_stop(keys: [Keyframe], level: Horizon?, index: I
     is_zero_or_nan(curve.pieces_of(built)[index - 1].velocity_at(time))
   }
 
-  prove identical(keyframe.to_knots(keys, level)[index].time, time)
   curve.rests_at_a_stop(built, keyframe.to_knots(keys, level), level, index)
 }
 

@@ -46,10 +46,6 @@ pub proof fn rests_with_its_angles(gimbal: Gimbal, change: Angles, rates: Angles
   claim is_zero_or_nan(gimbal.velocity(change, rates))
 
   side = about(gimbal.bank_axis(), change.bank).rotate(gimbal.side)
-  zeros.as_factor(gimbal.up, rates.heading)
-  zeros.as_factor(gimbal.bank_axis(), rates.bank)
-  zeros.as_factor(side, rates.pitch)
-
   tilting = gimbal.bank_axis() * rates.bank + side * rates.pitch
   zeros.added(gimbal.bank_axis() * rates.bank, side * rates.pitch)
   zeros.rotated(tilting, about(gimbal.up, change.heading))
