@@ -1,4 +1,3 @@
-import arrays
 import vectors { vec3 }
 
 // The ticket's (h, b, p), in radians, with up +z and side +y.
@@ -26,17 +25,15 @@ test "a gimbal's rotation adds to each angle" (drawn: [i8; 3], drawn_change: [i8
   expect rotation.angle_between(holding(start).rotation(change).times(start), end) < 1e-13
 }
 
+fn after_time(rates: Angles, time: F64) -> Angles {
+  Angles { heading: rates.heading * time, bank: rates.bank * time, pitch: rates.pitch * time }
+}
+
 test "its velocity is the rate at which that rotation changes" (drawn: [[i8; 3]; 2]) {
   (Angles { heading, bank, pitch }, rates) = (angles_of(drawn[0]), angles_of(drawn[1]))
   gimbal = holding(pose(heading, bank, pitch))
-  [early, late] = arrays.map([1.0 - 1e-6, 1.0 + 1e-6], time => {
-    gimbal.rotation(Angles {
-      heading: rates.heading * time,
-      bank: rates.bank * time,
-      pitch: rates.pitch * time,
-    })
-  })
-
+  early = gimbal.rotation(after_time(rates, 1.0 - 1e-6))
+  late = gimbal.rotation(after_time(rates, 1.0 + 1e-6))
   measured = late.times(early.inverse()).to_rotation_vector() / 2e-6
   expect (gimbal.velocity(rates, rates) - measured).length() < 1e-8
 }
