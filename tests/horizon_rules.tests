@@ -134,3 +134,29 @@ test "a key affects only the two steps on each side of it" (rig: Rig, shots: Sho
     expect angle(other.orientation_at(middle), curve.orientation_at(middle)) < 1e-14
   }
 }
+
+// Whole notches never give these. Extra turns are left off, since their axes would be refused.
+test "tiny steps, and those a hair from half a turn, keep their bank and arrive" (
+  rig: Rig,
+  drawn: helpers.DrawnKeys,
+  at: u8,
+) {
+  var keys = helpers.keys_of(drawn).map(key => {
+    Keyframe { ..key, orientation: helpers.unit(key.orientation), extra_turns: 0 }
+  })
+
+  keys.retain(key => rig.angles(key.orientation)[1].abs() <= 89.0)
+  if keys.is_empty() { return }
+
+  curve = Curve.with_horizon(keys, rig.horizon())
+  for index in 1..keys.size {
+    (from, to) =
+      (rig.angles(keys[index - 1].orientation)[1], rig.angles(keys[index].orientation)[1])
+    [_, bank, _] = rig.angles(curve.orientation_at(time_in(keys, index, F64(at) / 255.0)))
+    expect min(from, to) - 1e-12 <= bank <= max(from, to) + 1e-12
+
+    just_before = keys[index].time.nextafter(-1e9)
+    most_left = rounding + 3.0 * speed_scale(keys, index) * (keys[index].time - just_before)
+    expect angle(curve.orientation_at(just_before), keys[index].orientation) <= most_left
+  }
+}
