@@ -1,9 +1,10 @@
 # Notes
 
 ## Open questions about the spec
-- **Should a key that a horizon refuses give a `KeyError`?** New cases would stop any program that
-  matches on all of that type's from compiling. So the three new reasons are a `GimbalError`, and
-  only the calls that take a horizon can fail with it.
+- **What should a longest gap do at a dropout,** where two neighboring samples are themselves
+  further apart than it? A key there would have to be made up, which rule 6 forbids. So both samples
+  are kept, and those two keys are further apart than was asked, with no error. The other choice is
+  to refuse the list, but then one lost frame would stop a whole recording from being thinned.
 
 ## Rules that must always hold
 1. The curve is at each key's orientation at that key's time.
@@ -19,6 +20,9 @@
 8. No horizon or list of keys crashes or hangs my program. It's either accepted or refused.
 9. With a horizon, the bank during a step never leaves the range between its two keys' banks, beyond
    rounding. So between level keys, my camera is level at every instant.
+10. When I give a longest gap, I get a key at least that often, wherever I have the samples for it.
+    Two neighboring keys are further apart only if I gave no sample between them.
+11. Programs that give no longest gap run unedited, with the same answers and speed.
 
 ## Other rules
 - Keys aren't sorted or merged. Two at the same time are refused, as are keys out of order.
@@ -26,6 +30,8 @@
   overflows.
 - Thinning checks only at the samples' times. Across a dropout, the thinned curve can be several
   angles from the curve through all the samples.
+- A gap is the later time minus the earlier, with no allowance for rounding. So with samples at 0,
+  0.1, 0.2 and so on, a longest gap of 0.3 doesn't reach from 0.1 to 0.4.
 - Without a horizon, a step of exactly half a turn goes about the world axis whose first nonzero
   component is positive. So does one that's too near it for rounding to tell which way is shorter,
   about 2e-15 radians.
