@@ -2,6 +2,9 @@
 //
 // A piece depends only on its two keys and their neighbors, so after each change the search looks
 // again at just the few spans around it.
+//
+// It starts from keys that are as far apart as the longest gap allows. Splitting a span only makes
+// its gaps shorter, so they needn't be checked again until a key is to be dropped.
 import ./curve
 import ./horizon { Horizon }
 import ./keyframe { Knot }
@@ -15,6 +18,7 @@ type Selection {
   samples: [Knot],
   max_angle: F64,
   horizon: Horizon?,
+  max_gap: F64,
   is_kept: List<Bool>,
   previous: List<Int>,
   next: List<Int>,
@@ -98,13 +102,14 @@ spec fn Selection.allows(self, shortcut: Shortcut) -> Bool {
     and every i in from + 1..to { not is_required(@samples, i) }
 }
 
-// Whether the three spans that a shortcut changes would fit.
+// Whether a shortcut is within the gap, and the three spans that it changes would fit.
 spec fn Selection.would_fit(self, shortcut: Shortcut) -> Bool {
   require @is_linked(), @has(shortcut.from), @has(shortcut.to)
 
   Shortcut { from, to } = shortcut
   (before, after) = (@previous[from], @next[to])
-  span_fits(@samples, @max_angle, @horizon, before, from, to, after)
+  @samples[to].time - @samples[from].time <= @max_gap
+    and span_fits(@samples, @max_angle, @horizon, before, from, to, after)
     and (after == @samples.size
       or span_fits(@samples, @max_angle, @horizon, from, to, after, @next[after]))
     and (before == -1
@@ -134,7 +139,7 @@ pub spec fn all_spans_fit(
 }
 
 // Returns whether to keep each sample.
-pub fn choose(samples: [Knot], max_angle: F64, horizon: Horizon?) -> List<Bool> {
+pub fn choose(samples: [Knot], max_angle: F64, horizon: Horizon?, max_gap: F64) -> List<Bool> {
   require not samples.is_empty()
 
   claim never panics
@@ -143,7 +148,7 @@ pub fn choose(samples: [Knot], max_angle: F64, horizon: Horizon?) -> List<Bool> 
   claim every i in 0..samples.size { result[i] or not is_required(samples, i) }
   claim all_spans_fit(samples, max_angle, horizon, result)
 
-  var selection = Selection.of_required(samples, max_angle, horizon)
+  var selection = Selection(samples, max_angle, horizon, max_gap)
   selection.refine()
   selection.prune()
   selection.is_kept
@@ -161,7 +166,15 @@ pub fn is_required(samples: [Knot], index: Int) -> Bool {
     or samples[index + 1].spin is not none
 }
 
-fn Selection.of_required(samples: [Knot], max_angle: F64, horizon: Horizon?) -> Selection {
+fn is_within_gap(samples: [Knot], max_gap: F64, from: Int, to: Int) -> Bool {
+  require 0 <= from < to < samples.size
+
+  samples[to].time - samples[from].time <= max_gap
+}
+
+// Keeps the required samples, and between them, each that's the last within the gap of the key
+// before. Where even the next sample is beyond the gap, that one is kept.
+fn Selection.new(samples: [Knot], max_angle: F64, horizon: Horizon?, max_gap: F64) -> Selection {
   require not samples.is_empty()
 
   claim result.is_valid()
@@ -172,6 +185,7 @@ fn Selection.of_required(samples: [Knot], max_angle: F64, horizon: Horizon?) -> 
     samples,
     max_angle,
     horizon,
+    max_gap,
     is_kept: List.filled(samples.size, false),
     previous: List.filled(samples.size, -1),
     next: List.filled(samples.size, samples.size),
@@ -181,7 +195,10 @@ fn Selection.of_required(samples: [Knot], max_angle: F64, horizon: Horizon?) -> 
   for index in 0..samples.size {
     invariant last < index and are_neighbors(selection.is_kept, last, samples.size)
 
-    if not is_required(samples, index) { continue }
+    if not is_required(samples, index) and is_within_gap(samples, max_gap, last, index + 1) {
+      continue
+    }
+
     selection.keep(index, last, samples.size)
     last = index
   }
@@ -327,7 +344,8 @@ fn Selection.can_take(self, shortcut: Shortcut) -> Bool {
 
   Shortcut { from, to } = shortcut
   (before, after) = (@previous[from], @next[to])
-  @worst_miss(before, from, to, after) is none
+  is_within_gap(@samples, @max_gap, from, to)
+    and @worst_miss(before, from, to, after) is none
     and (after == @samples.size or @worst_miss(from, to, after, @next[after]) is none)
     and (before == -1 or @worst_miss(@previous[before], before, from, to) is none)
 }

@@ -10,9 +10,17 @@ import ./selection
 // In radians. `MaxAngle.of(x)` returns none for a negative number or a NaN.
 pub type MaxAngle = F64 where it >= 0.0
 
+// In the same unit as the keys' times. `MaxGap.of(x)` returns none for zero, a negative number or a
+// NaN.
+pub type MaxGap = F64 where it > 0.0
+
 // Returns the indexes of the samples to keep, in order.
-pub fn kept_indexes(samples: [Keyframe], max_angle: MaxAngle, horizon: Horizon?) -> List<Int>
-    fails KeyError | GimbalError {
+pub fn kept_indexes(
+  samples: [Keyframe],
+  max_angle: MaxAngle,
+  horizon: Horizon?,
+  max_gap: MaxGap,
+) -> List<Int> fails KeyError | GimbalError {
   claim succeeds == (curve.build(samples, horizon) succeeds)
   claim if fails problem { curve.build(samples, horizon) fails problem }
   claim if succeeds { is_subsequence_with_ends(result, samples.size) }
@@ -25,8 +33,9 @@ pub fn kept_indexes(samples: [Keyframe], max_angle: MaxAngle, horizon: Horizon?)
 
   // The answer depends only on the knots, which don't have the caller's signs.
   claim if succeeds {
-    result
-      == marked_indexes(selection.choose(keyframe.to_knots(samples, horizon), max_angle, horizon))
+    result == marked_indexes(
+      selection.choose(keyframe.to_knots(samples, horizon), max_angle, horizon, max_gap)
+    )
   }
 
   claim if succeeds {
@@ -35,7 +44,7 @@ pub fn kept_indexes(samples: [Keyframe], max_angle: MaxAngle, horizon: Horizon?)
   }
 
   knots = keyframe.to_knots(samples, horizon)
-  is_kept = selection.choose(knots, max_angle, horizon)
+  is_kept = selection.choose(knots, max_angle, horizon, max_gap)
   kept = marked_indexes(is_kept)
 
   proof kept_keys_make_the_same_knots(samples, horizon, knots, is_kept, kept)

@@ -1,0 +1,107 @@
+// Thinning with a longest gap.
+import turnpath { Horizon, Keyframe, MaxGap, Quat }
+import ./helpers { about_z, key, pose, z_up }
+
+const tenth_of_a_degree = 0.1.to_radians()
+
+// Returns the kept indexes, and checks that the call for keys agrees.
+fn thinned(samples: [Keyframe], max_angle: F64, max_gap: F64, horizon: Horizon?) -> List<Int> {
+  (keys, kept) = if horizon is some(level) {
+    (
+      turnpath.thin_with_horizon(samples, max_angle, level, max_gap),
+      turnpath.kept_indexes_with_horizon(samples, max_angle, level, max_gap),
+    )
+  } else {
+    (turnpath.thin(samples, max_angle, max_gap), turnpath.kept_indexes(samples, max_angle, max_gap))
+  }
+
+  expect keys == kept.map(index => samples[index])
+  kept
+}
+
+// A test that calls this runs with and without a horizon.
+fn kept_with_gap(samples: [Keyframe], max_gap: F64) -> List<Int> {
+  thinned(samples, tenth_of_a_degree, max_gap, each(none, some(z_up())))
+}
+
+fn record(count: Size, rate: F64, motion: fn(F64) -> Quat) -> List<Keyframe> {
+  List.filled_by(count, i => key(F64(i) / rate, motion(F64(i) / rate)))
+}
+
+fn still() -> List<Keyframe> { record(81, 8.0, _ => pose(30.0, 0.0, 10.0)) }
+
+// It turns by 10 degrees a second.
+fn pan_at(times: [F64]) -> List<Keyframe> {
+  times.map(time => key(time, about_z((10.0 * time).to_radians())))
+}
+
+fn are_at_most_apart(kept: [Int], samples_apart: Int) -> Bool {
+  List.filled_by(kept.size - 1, i => kept[i + 1] - kept[i]).all(apart => apart <= samples_apart)
+}
+
+test "a still shot gets each key as late as the gap allows" {
+  expect kept_with_gap(still(), 3.0) == [0, 24, 48, 72, 80]
+}
+
+test "a gap that covers the whole shot adds no key" {
+  expect kept_with_gap(still(), each(10.0, F64.infinity())) == [0, 80]
+  expect turnpath.kept_indexes(still(), tenth_of_a_degree) == [0, 80]
+  expect turnpath.thin(still(), tenth_of_a_degree) == [still()[0], still()[80]]
+}
+
+test "exactly the longest gap is fine, and any more isn't" {
+  expect kept_with_gap(still(), 2.5) == [0, 20, 40, 60, 80]
+  expect kept_with_gap(still(), each(2.49, 2.5.nextafter(0.0))) == [0, 19, 38, 57, 76, 80]
+  expect kept_with_gap(still(), 0.125) == List.filled_by(81, index => index)
+}
+
+test "a gap has no allowance for rounding" {
+  expect kept_with_gap(pan_at([0.1, 0.2, 0.3, 0.4]), 0.3) == [0, 2, 3]
+}
+
+test "a pan's gaps go by its times, however uneven they are" {
+  samples = pan_at([0.0, 0.5, 1.75, 2.0, 2.25, 3.5, 4.0, 4.5, 6.0])
+  expect kept_with_gap(samples, 2.0) == [0, 3, 6, 8]
+  expect kept_with_gap(samples, 1.75) == [0, 2, 5, 7, 8]
+}
+
+test "a level pan and tilt gets each key as late as the gap allows" {
+  samples = record(641, 64.0, time => pose(12.0 * time, 0.0, 3.0 * time))
+  expect thinned(samples, tenth_of_a_degree, 4.0, z_up()) == [0, 256, 512, 640]
+}
+
+test "so does a ten-minute pan that goes round many times" {
+  samples = pan_at(List.filled_by(2401, frame => F64(frame) / 4.0))
+  expect kept_with_gap(samples, 15.0) == List.filled_by(41, i => 60 * i)
+}
+
+test "a stop is kept, and the gaps on each side of it are filled" {
+  var samples = still()
+  samples[30].is_stop = true
+  kept = kept_with_gap(samples, 3.0)
+  expect kept[0] == 0 and kept[2] == 30 and kept.last() == 80 and are_at_most_apart(kept, 24)
+}
+
+test "both sides of a dropout are kept, and no key is made up" {
+  samples = pan_at([0.0, 1.0, 2.0, 3.0, 8.0, 9.0, 10.0, 11.0, 16.0])
+  expect kept_with_gap(samples, 2.0) == [0, 2, 3, 4, 6, 7, 8]
+  expect kept_with_gap(samples, 5e-324) == List.filled_by(9, index => index)
+}
+
+test "one sample is kept by itself" { expect kept_with_gap(still()[..1], 3.0) == [0] }
+
+test "a bad list is refused as it is without a gap" {
+  samples = pan_at([0.0, 1.0, 1.0, 2.0])
+  expect turnpath.thin(samples, tenth_of_a_degree) fails :out_of_order(2)
+  expect turnpath.thin(samples, tenth_of_a_degree, 3.0) fails :out_of_order(2)
+  expect turnpath.kept_indexes(samples, tenth_of_a_degree, 3.0) fails :out_of_order(2)
+  expect turnpath.thin_with_horizon(samples, tenth_of_a_degree, z_up(), 3.0) fails :out_of_order(2)
+  expect turnpath.kept_indexes_with_horizon(
+    samples,
+    tenth_of_a_degree,
+    z_up(),
+    3.0,
+  ) fails :out_of_order(2)
+}
+
+expect MaxGap.of(each(0.0, -0.0, -1.0, -F64.infinity(), F64.nan())) is none
