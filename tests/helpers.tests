@@ -1,6 +1,6 @@
 // What the tests share. It measures rotations with extra/space, and not with the package's code.
 import math { pi }
-import turnpath { Horizon, Keyframe, Quat, Vec3 }
+import turnpath { Curve, Horizon, Keyframe, Quat, Vec3 }
 import vectors { vec3 }
 
 pub fn about_x(angle: F64) -> Quat { Quat.from_rotation_vector(vec3(angle, 0.0, 0.0)) }
@@ -111,4 +111,19 @@ pub fn is_required(samples: [Keyframe], index: Int) -> Bool {
     or index == samples.size - 1
     or samples[index].is_stop
     or samples[index..=index + 1].any(sample => sample.extra_turns != 0)
+}
+
+// Returns the largest angle between a dropped sample and the curve through the kept ones.
+pub fn worst_error(samples: [Keyframe], kept: [Int], horizon: Horizon? = none) -> F64 {
+  keys = kept.map(index => samples[index])
+  curve = if horizon is some(level) { Curve.with_horizon(keys, level) } else { Curve.new(keys) }
+  var worst = 0.0
+  for index, sample in samples {
+    if kept.has(index) { continue }
+    error = angle(curve.orientation_at(sample.time), unit(sample.orientation))
+    expect not error.is_nan()
+    worst = max(worst, error)
+  }
+
+  worst
 }

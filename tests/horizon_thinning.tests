@@ -1,21 +1,6 @@
-import random
-import turnpath { Curve, Horizon, Keyframe, kept_indexes_with_horizon, thin_with_horizon }
-import ./helpers { angle, key, pose, z_up }
+import turnpath { Horizon, Keyframe, kept_indexes_with_horizon, thin_with_horizon }
+import ./helpers { key, pose, worst_error, z_up }
 import ./moves { Rig, Shots }
-
-// Returns the largest angle between a dropped sample and the curve through the kept ones.
-fn worst_error(samples: [Keyframe], kept: [Int], horizon: Horizon) -> F64 {
-  curve = Curve.with_horizon(kept.map(index => samples[index]), horizon)
-  var worst = 0.0
-  for index, sample in samples {
-    if kept.has(index) { continue }
-    error = angle(curve.orientation_at(sample.time), sample.orientation)
-    expect not error.is_nan()
-    worst = max(worst, error)
-  }
-
-  worst
-}
 
 fn expect_sound_thinning(samples: [Keyframe], max_angle: F64, horizon: Horizon) {
   kept = kept_indexes_with_horizon(samples, max_angle, horizon)
@@ -72,32 +57,7 @@ test "wild keys are thinned within the angle, with none to spare" (
   expect_sound_thinning(rig.keys(shots), F64(hundredths) / 70.0, rig.horizon())
 }
 
-// A shaky, wandering recording at uneven times, with the odd glitch, stop and extra turn.
-fn wander(rig: Rig, seed: u32, count: Int) -> List<Keyframe> {
-  var rng = random.new(seed), samples = List<Keyframe>()
-  var time = 0.0, angles = [0.0; 3], rates = [0.0; 3]
-  for index in 0..=count {
-    gap = 0.001 + 0.03 * rng.float()
-    time += gap
-    for i in 0..3 {
-      rates[i] += 30.0 * rng.normal()
-      angles[i] += rates[i] * gap
-    }
-
-    shake = rng.normal() * if rng.chance(0.01) { 60.0 } else { 0.06 }
-    samples.push(Keyframe {
-      time,
-      orientation: rig.pose(angles[0] + shake, 89.0 * (angles[1] / 30.0).sin(), angles[2]),
-      is_stop: rng.chance(0.01),
-      extra_turns: if index > 0 and rng.chance(0.01) { 1 } else { 0 },
-      turn_axis: rig.up(),
-    })
-  }
-
-  samples
-}
-
 test "so is a shaky recording" (rig: Rig, seed: u32, count: u8, tightness: u8) {
-  samples = wander(rig, seed, Int(count) / 4)
+  samples = rig.wander(seed, Int(count) / 4)
   expect_sound_thinning(samples, (-F64(tightness % 12)).exp2(), rig.horizon())
 }

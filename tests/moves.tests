@@ -1,4 +1,5 @@
 // Generated camera moves for any horizon, with a plain model of what each step should do.
+import random
 import turnpath { Horizon, Keyframe, Quat }
 import vectors { vec3 }
 import ./helpers { TurnCount }
@@ -86,4 +87,29 @@ pub fn changes(from: Shot, to: Shot) -> [F64; 3] {
   }
 
   [heading + 360.0 * turns, F64(to.bank - from.bank), pitch]
+}
+
+// A shaky, wandering recording at uneven times, with the odd glitch, stop and extra turn.
+pub fn Rig.wander(self, seed: u32, count: Int) -> List<Keyframe> {
+  var rng = random.new(seed), samples = List<Keyframe>()
+  var time = 0.0, angles = [0.0; 3], rates = [0.0; 3]
+  for index in 0..=count {
+    gap = 0.001 + 0.03 * rng.float()
+    time += gap
+    for i in 0..3 {
+      rates[i] += 30.0 * rng.normal()
+      angles[i] += rates[i] * gap
+    }
+
+    shake = rng.normal() * if rng.chance(0.01) { 60.0 } else { 0.06 }
+    samples.push(Keyframe {
+      time,
+      orientation: @pose(angles[0] + shake, 89.0 * (angles[1] / 30.0).sin(), angles[2]),
+      is_stop: rng.chance(0.01),
+      extra_turns: if index > 0 and rng.chance(0.01) { 1 } else { 0 },
+      turn_axis: @up(),
+    })
+  }
+
+  samples
 }

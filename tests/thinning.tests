@@ -2,7 +2,7 @@ import math { pi }
 import random
 import turnpath { Curve, Keyframe, Quat, Vec3, kept_indexes, thin }
 import vectors { vec3 }
-import ./helpers { DrawnKeys, about_x, about_z, angle, is_required, key, keys_of, unit }
+import ./helpers { DrawnKeys, about_x, about_z, angle, is_required, key, keys_of, worst_error }
 
 fn record(count: Size, motion: fn(F64) -> Quat) -> List<Keyframe> {
   List.filled_by(count, i => key(F64(i) / 100.0, motion(F64(i) / 100.0)))
@@ -32,20 +32,6 @@ fn wander(seed: u32, count: u8) -> List<Keyframe> {
   }
 
   samples
-}
-
-// Returns the largest angle between a dropped sample and the curve through the kept ones.
-fn worst_error(samples: [Keyframe], kept: [Int]) -> F64 {
-  curve = Curve.new(kept.map(index => samples[index]))
-  var worst = 0.0
-  for index, sample in samples {
-    if kept.has(index) { continue }
-    error = angle(curve.orientation_at(sample.time), unit(sample.orientation))
-    expect not error.is_nan()
-    worst = max(worst, error)
-  }
-
-  worst
 }
 
 fn expect_sound_thinning(samples: [Keyframe], max_angle: F64) {
