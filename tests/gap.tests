@@ -1,6 +1,8 @@
 // Thinning with a longest gap.
+import random
 import turnpath { Horizon, Keyframe, MaxGap, Quat }
-import ./helpers { about_z, key, pose, z_up }
+import ./helpers { DrawnKeys, about_z, key, pose, worst_error, z_up }
+import ./moves { Rig, Shots }
 
 const tenth_of_a_degree = 0.1.to_radians()
 
@@ -105,3 +107,78 @@ test "a bad list is refused as it is without a gap" {
 }
 
 expect MaxGap.of(each(0.0, -0.0, -1.0, -F64.infinity(), F64.nan())) is none
+
+// Checks every rule of thinning, and returns the kept indexes.
+fn soundly_thinned(
+  samples: [Keyframe],
+  max_angle: F64,
+  max_gap: F64,
+  horizon: Horizon?,
+) -> List<Int> {
+  kept = thinned(samples, max_angle, max_gap, horizon)
+  expect worst_error(samples, kept, horizon) <= max_angle + 1e-14
+  expect thinned(helpers.with_signs(samples, 0x6b2d), max_angle, max_gap, horizon) == kept
+  for index in 0..samples.size {
+    expect kept.has(index) or not helpers.is_required(samples, index)
+  }
+
+  times = kept.map(index => samples[index].time)
+  for i in 1..kept.size {
+    expect kept[i - 1] < kept[i]
+    expect times[i] - times[i - 1] <= max_gap or kept[i] == kept[i - 1] + 1
+
+    // No key is spare.
+    if helpers.is_required(samples, kept[i]) or times[i + 1] - times[i - 1] > max_gap { continue }
+    expect worst_error(samples, kept.filter(index => index != kept[i]), horizon) > max_angle - 1e-14
+  }
+
+  kept
+}
+
+test "a swing keeps to its gap and its angle, with no key to spare" {
+  samples = record(1921, 64.0, time => about_z(60.0.to_radians() * (0.7 * time).sin()))
+  kept = soundly_thinned(samples, tenth_of_a_degree, 0.5, each(none, some(z_up())))
+  expect are_at_most_apart(kept, 32)
+}
+
+// Its samples are 0.001 to 0.031 apart, so the shorter gaps make dropouts.
+test "so does a shaky recording" (rig: Rig, seed: u32, count: u8, tightness: u8, gap: u8) {
+  samples = rig.wander(seed, Int(count) / 4)
+  (max_angle, max_gap) = ((-F64(tightness % 10)).exp2(), 0.01 * F64(1 + gap % 32))
+  _ = soundly_thinned(samples, max_angle, max_gap, each(none, some(rig.horizon())))
+}
+
+test "so do wild keys" (drawn: DrawnKeys, hundredths: u8, gap: i8) {
+  max_gap = (F64(gap) / 14.0).exp2()
+  _ = soundly_thinned(helpers.keys_of(drawn), F64(hundredths) / 70.0, max_gap, none)
+}
+
+test "and wild keys with a horizon" (rig: Rig, shots: Shots, hundredths: u8, gap: i8) {
+  max_gap = (F64(gap) / 14.0).exp2()
+  _ = soundly_thinned(rig.keys(shots), F64(hundredths) / 70.0, max_gap, rig.horizon())
+}
+
+// A plain model: after each key comes the last sample within the gap, or else the next sample.
+fn latest_keys(times: [F64], max_gap: F64) -> List<Int> {
+  var kept: List<Int> = [0], last = 0
+  while last < times.size - 1 {
+    last = max(last + 1, times.count(time => time - times[last] <= max_gap) - 1)
+    kept.push(last)
+  }
+
+  kept
+}
+
+test "any still shot or slow pan gets each key as late as the gap allows" (
+  seed: u32,
+  count: u8,
+  gap: u8,
+) {
+  var rng = random.new(seed), times: List<F64> = [each(-1.0, helpers.clock_time)]
+  for i in 0..Int(count) { times.push(times[i] + F64(1 + rng.below(5)) / 10.0) }
+
+  // Times and gaps are both in tenths, so rounding often decides whether a sample is in reach.
+  (rate, max_gap) = (each(0.0, -6.0), F64(1 + Int(gap)) / 10.0)
+  samples = times.map(time => key(time, pose(rate * (time - times[0]), 5.0, 20.0)))
+  expect kept_with_gap(samples, max_gap) == latest_keys(times, max_gap)
+}
