@@ -1,5 +1,5 @@
 // Thins a million samples, which is nearly three hours at 100 a second, and plays them back.
-import turnpath { Curve, Horizon, Keyframe, Quat }
+import turnpath { Curve, Horizon, Keyframe, MaxGap, Quat }
 import vectors { vec3 }
 
 const sample_count = 1_000_000
@@ -15,20 +15,33 @@ fn zigzag(frame: Int) -> Quat {
   Quat.from_rotation_vector(vec3(0.0, 0.0, if frame % 2 == 0 { 0.01 } else { -0.01 }))
 }
 
-fn check(name: Str, most_keys: Int, horizon: Horizon?, motion: fn(Int) -> Quat) {
+fn slow_pan(frame: Int) -> Quat {
+  Quat.from_rotation_vector(vec3(0.0, 0.0, F64(frame) / F64(sample_count)))
+}
+
+fn check(
+  name: Str,
+  most_keys: Int,
+  horizon: Horizon?,
+  motion: fn(Int) -> Quat,
+  max_gap: MaxGap = F64.infinity(),
+) {
   samples = List.filled_by(sample_count, frame => {
     Keyframe { time: F64(frame) / 100.0, orientation: motion(frame) }
   })
 
   started = Clock.monotonic()
   keys = if horizon is some(level) {
-    turnpath.thin_with_horizon(samples, max_angle, level)
+    turnpath.thin_with_horizon(samples, max_angle, level, max_gap)
   } else {
-    turnpath.thin(samples, max_angle)
+    turnpath.thin(samples, max_angle, max_gap)
   }
 
   thinned = Clock.monotonic()
   if keys.size > most_keys { panic("too many keys were kept") }
+  for i in 1..keys.size {
+    if keys[i].time - keys[i - 1].time > max_gap { panic("a gap is too long") }
+  }
 
   curve = if horizon is some(level) { Curve.with_horizon(keys, level) } else { Curve.new(keys) }
   built = Clock.monotonic()
@@ -51,4 +64,9 @@ fn main() {
   horizon = Horizon(vec3(0.0, 0.0, 1.0), vec3(0.0, 1.0, 0.0))
   check("wave with a horizon", sample_count / 10, horizon, wave)
   check("zigzag with a horizon", sample_count, horizon, zigzag)
+
+  check("wave with a short gap", sample_count / 5, none, wave, 0.105)
+  check("wave with a long gap", sample_count / 10, none, wave, 3000.0)
+  check("pan with a short gap", sample_count / 2 + 1, horizon, slow_pan, 0.025)
+  check("pan with a long gap", 5, horizon, slow_pan, 3000.0)
 }

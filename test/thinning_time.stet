@@ -1,7 +1,7 @@
 // Checks that awkward recordings thin about as fast as a smooth one of the same size. That one sets
 // the limit, so that the machine's speed doesn't matter.
 import random
-import turnpath { Horizon, Keyframe, MaxAngle, Quat, Vec3 }
+import turnpath { Horizon, Keyframe, MaxAngle, MaxGap, Quat, Vec3 }
 import vectors { vec3 }
 
 // At this size, a search that's quadratic is about a hundred times slower.
@@ -56,12 +56,17 @@ fn borderline_rest(seed: Int, max_angle: F64) -> List<Keyframe> {
   samples
 }
 
-fn time_to_thin(samples: [Keyframe], max_angle: MaxAngle, horizon: Horizon?) -> Duration {
+fn time_to_thin(
+  samples: [Keyframe],
+  max_angle: MaxAngle,
+  horizon: Horizon?,
+  max_gap: MaxGap,
+) -> Duration {
   started = Clock.monotonic()
   keys = if horizon is some(level) {
-    turnpath.thin_with_horizon(samples, max_angle, level)
+    turnpath.thin_with_horizon(samples, max_angle, level, max_gap)
   } else {
-    turnpath.thin(samples, max_angle)
+    turnpath.thin(samples, max_angle, max_gap)
   }
 
   took = Clock.monotonic() - started
@@ -69,15 +74,15 @@ fn time_to_thin(samples: [Keyframe], max_angle: MaxAngle, horizon: Horizon?) -> 
   took
 }
 
-fn check(horizon: Horizon?) {
-  limit = time_to_thin(wave(), 0.01, horizon) * max_slowdown
-  if time_to_thin(flicker(), 0.01, horizon) > limit {
+fn check(horizon: Horizon?, max_gap: MaxGap = F64.infinity()) {
+  limit = time_to_thin(wave(), 0.01, horizon, F64.infinity()) * max_slowdown
+  if time_to_thin(flicker(), 0.01, horizon, max_gap) > limit {
     panic("a flickering sensor was slow to thin")
   }
 
   for seed in 0..12 {
     max_angle = 0.1.powi(1 + seed % 3)
-    if time_to_thin(borderline_rest(seed, max_angle), max_angle, horizon) > limit {
+    if time_to_thin(borderline_rest(seed, max_angle), max_angle, horizon, max_gap) > limit {
       panic("a drawn recording was slow to thin")
     }
   }
@@ -86,4 +91,8 @@ fn check(horizon: Horizon?) {
 fn main() {
   check(none)
   check(Horizon(vec3(0.0, 0.0, 1.0), vec3(0.0, 1.0, 0.0)))
+
+  // These gaps span 50 samples, and a third of the recording.
+  check(none, 0.5)
+  check(none, 700.0)
 }
