@@ -8,9 +8,11 @@ import ./core/keyframe { Keyframe }
 import ./core/rotation
 import ./core/segment
 import ./core/sweep
-import ./core/thinning { is_within, pick }
+import ./core/thinning { has_no_long_gap, is_within, pick }
 import ./core/zeros { is_zero_or_nan }
-import ./turnpath { MaxAngle, kept_indexes, kept_indexes_with_horizon }
+import ./turnpath {
+  MaxAngle, MaxGap, kept_indexes, kept_indexes_with_horizon, thin, thin_with_horizon,
+}
 
 // Whether b is a, with any number of its quaternions negated.
 pub spec fn differ_only_in_signs(a: [Keyframe], b: [Keyframe]) -> Bool {
@@ -32,10 +34,16 @@ pub proof fn signs_never_change_the_curve(a: [Keyframe], b: [Keyframe]) {
   signs_are_standardized_away(a, b)
 }
 
-pub proof fn signs_never_change_what_is_kept(a: [Keyframe], b: [Keyframe], max_angle: MaxAngle) {
+pub proof fn signs_never_change_what_is_kept(
+  a: [Keyframe],
+  b: [Keyframe],
+  max_angle: MaxAngle,
+  max_gap: MaxGap,
+) {
   require differ_only_in_signs(a, b)
 
-  claim if kept_indexes(a, max_angle) returns kept and kept_indexes(b, max_angle) returns other {
+  claim if kept_indexes(a, max_angle, max_gap) returns kept
+      and kept_indexes(b, max_angle, max_gap) returns other {
     other == kept
   }
 
@@ -47,6 +55,7 @@ pub proof fn signs_never_matter_with_a_horizon(
   b: [Keyframe],
   max_angle: MaxAngle,
   level: Horizon,
+  max_gap: MaxGap,
 ) {
   require differ_only_in_signs(a, b)
 
@@ -55,8 +64,8 @@ pub proof fn signs_never_matter_with_a_horizon(
   }
 
   claim if Curve.with_horizon(a, level) fails problem { Curve.with_horizon(b, level) fails problem }
-  claim if kept_indexes_with_horizon(a, max_angle, level) returns kept
-      and kept_indexes_with_horizon(b, max_angle, level) returns other {
+  claim if kept_indexes_with_horizon(a, max_angle, level, max_gap) returns kept
+      and kept_indexes_with_horizon(b, max_angle, level, max_gap) returns other {
     other == kept
   }
 
@@ -80,8 +89,8 @@ proof fn one_sign_is_standardized_away(key: Keyframe) {
 }
 
 // Rule 7. As claims on the calls themselves, these two would stop a user's proof of `thin`.
-pub proof fn dropped_samples_are_near(samples: [Keyframe], max_angle: MaxAngle) {
-  claim if kept_indexes(samples, max_angle) returns kept {
+pub proof fn dropped_samples_are_near(samples: [Keyframe], max_angle: MaxAngle, max_gap: MaxGap) {
+  claim if kept_indexes(samples, max_angle, max_gap) returns kept {
     Curve.new(pick(samples, kept)) returns thinned
       and every i in 0..samples.size { kept.has(i) or is_within(thinned, samples[i], max_angle) }
   }
@@ -91,11 +100,47 @@ pub proof fn dropped_samples_are_near_with_a_horizon(
   samples: [Keyframe],
   max_angle: MaxAngle,
   level: Horizon,
+  max_gap: MaxGap,
 ) {
-  claim if kept_indexes_with_horizon(samples, max_angle, level) returns kept {
+  claim if kept_indexes_with_horizon(samples, max_angle, level, max_gap) returns kept {
     Curve.with_horizon(pick(samples, kept), level) returns thinned
       and every i in 0..samples.size { kept.has(i) or is_within(thinned, samples[i], max_angle) }
   }
+}
+
+// Rule 10, with or without a horizon.
+pub proof fn only_a_dropout_is_longer_than_the_gap(
+  samples: [Keyframe],
+  max_angle: MaxAngle,
+  level: Horizon,
+  max_gap: MaxGap,
+) {
+  claim if kept_indexes(samples, max_angle, max_gap) returns kept {
+    has_no_long_gap(kept, samples, max_gap)
+  }
+
+  claim if kept_indexes_with_horizon(samples, max_angle, level, max_gap) returns kept {
+    has_no_long_gap(kept, samples, max_gap)
+  }
+}
+
+// The same rule from an animator's side: if the samples come often enough, so do the keys.
+pub proof fn keys_come_often_enough(
+  samples: [Keyframe],
+  max_angle: MaxAngle,
+  level: Horizon,
+  max_gap: MaxGap,
+) {
+  require come_every(samples, max_gap)
+
+  claim if thin(samples, max_angle, max_gap) returns keys { come_every(keys, max_gap) }
+  claim if thin_with_horizon(samples, max_angle, level, max_gap) returns keys {
+    come_every(keys, max_gap)
+  }
+}
+
+spec fn come_every(keys: [Keyframe], max_gap: F64) -> Bool {
+  every i in 1..keys.size { keys[i].time - keys[i - 1].time <= max_gap }
 }
 
 // Rule 5. At a key, `at` reads the step that leaves it, so the one that arrives has its own claim.

@@ -48,8 +48,21 @@ spec fn Selection.is_linked(self) -> Bool {
   }
 }
 
+// Whether two keys are within the gap, or have no sample between them that could shorten it.
+pub spec fn keeps_gap(samples: [Knot], max_gap: F64, from: Int, to: Int) -> Bool {
+  0 <= from < to < samples.size
+    and (to == from + 1 or samples[to].time - samples[from].time <= max_gap)
+}
+
+spec fn Selection.is_spaced(self) -> Bool {
+  every i in 0..@samples.size {
+    if @is_kept[i] and @next[i] < @samples.size { keeps_gap(@samples, @max_gap, i, @next[i]) }
+  }
+}
+
 spec fn Selection.is_valid(self) -> Bool {
   @is_linked()
+    and @is_spaced()
     and @has(0)
     and @has(@samples.size - 1)
     and every i in 0..@samples.size { @is_kept[i] or not is_required(@samples, i) }
@@ -141,12 +154,18 @@ pub spec fn all_spans_fit(
 // Returns whether to keep each sample.
 pub fn choose(samples: [Knot], max_angle: F64, horizon: Horizon?, max_gap: F64) -> List<Bool> {
   require not samples.is_empty()
+  proved require keyframe.are_in_order(samples)
 
   claim never panics
   claim terminates
   claim result.size == samples.size
   claim every i in 0..samples.size { result[i] or not is_required(samples, i) }
   claim all_spans_fit(samples, max_angle, horizon, result)
+  claim every from in 0..samples.size {
+    every to in 0..samples.size {
+      if are_neighbors(result, from, to) { keeps_gap(samples, max_gap, from, to) }
+    }
+  }
 
   var selection = Selection(samples, max_angle, horizon, max_gap)
   selection.refine()
@@ -179,7 +198,7 @@ fn Selection.new(samples: [Knot], max_angle: F64, horizon: Horizon?, max_gap: F6
 
   claim result.is_valid()
   claim identical(result.samples, samples) and identical(result.max_angle, max_angle)
-  claim identical(result.horizon, horizon)
+  claim identical(result.horizon, horizon) and identical(result.max_gap, max_gap)
 
   var selection = Selection {
     samples,
@@ -194,6 +213,8 @@ fn Selection.new(samples: [Knot], max_angle: F64, horizon: Horizon?, max_gap: F6
   var last = -1
   for index in 0..samples.size {
     invariant last < index and are_neighbors(selection.is_kept, last, samples.size)
+    invariant selection.is_spaced()
+    invariant index == 0 or index == samples.size or keeps_gap(samples, max_gap, last, index)
 
     if not is_required(samples, index) and is_within_gap(samples, max_gap, last, index + 1) {
       continue
@@ -209,7 +230,7 @@ fn Selection.new(samples: [Knot], max_angle: F64, horizon: Horizon?, max_gap: F6
 // Splits spans until all of them fit. This loop and prune's are counted so that `stet add`, which
 // doesn't use our claims, can see that they end.
 fn Selection.refine(edit self) {
-  proved require @is_valid()
+  proved require @is_valid() and keyframe.are_in_order(@samples)
   claim @is_valid() and @is_all_settled()
 
   var spans = Worklist.of_marked(@is_kept)
@@ -223,6 +244,7 @@ fn Selection.refine(edit self) {
     piece = curve.join(@horizon, before, @samples[from], @samples[to], after)
     middle = from + split.choose(@samples[from..=to], piece, worst - from, @max_angle)
 
+    proof split_keeps_gap(@samples, @max_gap, from, middle, to)
     @keep(middle, from, to)
     spans.push(@previous[from])
     spans.push(from)
@@ -231,6 +253,21 @@ fn Selection.refine(edit self) {
   }
 
   never  // Each split keeps one more sample.
+}
+
+// Rounding can't make a part of a gap longer than the whole.
+proof fn split_keeps_gap(samples: [Knot], max_gap: F64, from: Int, middle: Int, to: Int) {
+  require keyframe.are_in_order(samples), from < middle < to, keeps_gap(samples, max_gap, from, to)
+
+  claim keeps_gap(samples, max_gap, from, middle) and keeps_gap(samples, max_gap, middle, to)
+
+  parts_are_no_longer(samples[from].time, samples[middle].time, samples[to].time)
+}
+
+proof fn parts_are_no_longer(first: F64, second: F64, third: F64) {
+  require -1e100 <= first <= second <= third <= 1e100
+
+  claim second - first <= third - first and third - second <= third - first
 }
 
 // Takes spans off the list until one doesn't fit, and returns its start and its worst sample.

@@ -24,6 +24,7 @@ pub fn kept_indexes(
   claim succeeds == (curve.build(samples, horizon) succeeds)
   claim if fails problem { curve.build(samples, horizon) fails problem }
   claim if succeeds { is_subsequence_with_ends(result, samples.size) }
+  claim if succeeds { has_no_long_gap(result, samples, max_gap) }
   claim if succeeds {
     every i, sample in samples {
       (if sample.is_stop { result.has(i) })
@@ -47,6 +48,14 @@ pub fn kept_indexes(
   is_kept = selection.choose(knots, max_angle, horizon, max_gap)
   kept = marked_indexes(is_kept)
 
+  prove every i in 1..kept.size { selection.keeps_gap(knots, max_gap, kept[i - 1], kept[i]) } by {
+    prove selection.are_neighbors(is_kept, kept[i - 1], kept[i])
+  }
+
+  prove every i in 0..samples.size { identical(knots[i].time, samples[i].time) } by {
+    prove identical(keyframe.knot_at(samples, horizon, i), knots[i])
+  }
+
   proof kept_keys_make_the_same_knots(samples, horizon, knots, is_kept, kept)
   spec thinned = curve.build(pick(samples, kept), horizon)
   spec kept_knots = keyframe.to_knots(pick(samples, kept), horizon)
@@ -64,6 +73,15 @@ pub spec fn is_subsequence_with_ends(indexes: [Int], count: Int) -> Bool {
     and indexes[indexes.size - 1] == count - 1
     and (every index in indexes { 0 <= index < count })
     and every i in 1..indexes.size { indexes[i - 1] < indexes[i] }
+}
+
+// Whether each key is within the gap of the one before, unless no sample between them was dropped.
+pub spec fn has_no_long_gap(kept: [Int], samples: [Keyframe], max_gap: F64) -> Bool {
+  require every index in kept { 0 <= index < samples.size }
+
+  every i in 1..kept.size {
+    samples[kept[i]].time - samples[kept[i - 1]].time <= max_gap or kept[i] == kept[i - 1] + 1
+  }
 }
 
 pub fn pick(samples: [Keyframe], indexes: [Int]) -> List<Keyframe> {
