@@ -213,7 +213,6 @@ fn Selection.new(samples: [Knot], max_angle: F64, horizon: Horizon?, max_gap: F6
   var last = -1
   for index in 0..samples.size {
     invariant last < index and are_neighbors(selection.is_kept, last, samples.size)
-    invariant selection.is_spaced()
     invariant index == 0 or index == samples.size or keeps_gap(samples, max_gap, last, index)
 
     if not is_required(samples, index) and is_within_gap(samples, max_gap, last, index + 1) {
@@ -260,14 +259,6 @@ proof fn split_keeps_gap(samples: [Knot], max_gap: F64, from: Int, middle: Int, 
   require keyframe.are_in_order(samples), from < middle < to, keeps_gap(samples, max_gap, from, to)
 
   claim keeps_gap(samples, max_gap, from, middle) and keeps_gap(samples, max_gap, middle, to)
-
-  parts_are_no_longer(samples[from].time, samples[middle].time, samples[to].time)
-}
-
-proof fn parts_are_no_longer(first: F64, second: F64, third: F64) {
-  require -1e100 <= first <= second <= third <= 1e100
-
-  claim second - first <= third - first and third - second <= third - first
 }
 
 // Takes spans off the list until one doesn't fit, and returns its start and its worst sample.

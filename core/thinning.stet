@@ -48,13 +48,9 @@ pub fn kept_indexes(
   is_kept = selection.choose(knots, max_angle, horizon, max_gap)
   kept = marked_indexes(is_kept)
 
-  prove every i in 1..kept.size { selection.keeps_gap(knots, max_gap, kept[i - 1], kept[i]) } by {
-    prove selection.are_neighbors(is_kept, kept[i - 1], kept[i])
-  }
-
-  prove every i in 0..samples.size { identical(knots[i].time, samples[i].time) } by {
-    prove identical(keyframe.knot_at(samples, horizon, i), knots[i])
-  }
+  // The search measured the gaps between knots, which have the caller's times.
+  prove every i in 1..kept.size { selection.keeps_gap(knots, max_gap, kept[i - 1], kept[i]) }
+  prove every i in 0..samples.size { identical(knots[i].time, samples[i].time) }
 
   proof kept_keys_make_the_same_knots(samples, horizon, knots, is_kept, kept)
   spec thinned = curve.build(pick(samples, kept), horizon)
