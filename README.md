@@ -43,6 +43,7 @@ demo/main.stet is a longer example.
 | `Horizon.new(up, side)` | Takes two directions of any length. It fails with a `HorizonError` if one is zero or isn't finite. |
 | `Curve.with_horizon(keys, horizon)` | Builds a curve that keeps a camera level. It fails with a `KeyError` or a `GimbalError`, and either says which key is at fault. |
 | `thin_with_horizon(samples, max_angle, horizon)`, `kept_indexes_with_horizon(…)` | Thin for that curve. Play the keys back with the same horizon. |
+| `thin(samples, max_angle, max_gap)`, and the other three likewise | Keep a key at least that often. The gap is in the times' unit, and more than 0. |
 
 | A `Keyframe`'s field | What it means |
 |-|-|
@@ -64,7 +65,8 @@ demo/main.stet is a longer example.
 - The quaternions that come out have unit length and never flip sign, so they can be blended.
 - A key affects only the two steps on each side of it.
 - Thinning keeps both ends, each stop, and both keys of a step with extra turns. Of the other keys
-  that it keeps, none could be dropped by itself, though a smaller set may exist.
+  that it keeps, none could be dropped by itself without breaking the angle or the longest gap,
+  though a smaller set may exist.
 - A fast shake that's well within the angle usually costs few keys, so long as some samples fall
   near its middle. For a noisy recording, choose an angle above the noise's peaks.
 
@@ -129,14 +131,45 @@ top, is nothing special.
   heading already moves, which takes a change of at least 1e-6 radians (`:no_heading_change`).
 - A key that's banked by more than 89 degrees either way is refused (`:too_banked`).
 
+## A key every so often
+A steady pan thins to its two ends, which leaves an animator nothing to grab. So each of the four
+thinning calls takes a longest gap, as an optional last argument.
+
+```stet
+import local/turnpath { Keyframe, Quat }
+import vectors { vec3 }
+
+fn main() {
+  // Ten minutes of a slow pan, at 24 frames a second.
+  recording = List.filled_by(600 * 24 + 1, frame => {
+    time = F64(frame) / 24.0
+    Keyframe { time, orientation: Quat.from_rotation_vector(vec3(0.0, 0.0, time / 600.0)) }
+  })
+
+  keys = turnpath.thin(recording, 0.1.to_radians(), max_gap: 30.0)
+  Console.print("{keys.size} keys, {keys[1].time - keys[0].time} seconds apart")  // 21 keys
+}
+```
+- Neighboring keys are at most `max_gap` apart, with no allowance for rounding. An infinite gap is
+  the same as none.
+- **The exception is a dropout,** where two neighboring samples are themselves further apart. Keys
+  are never made up, so both samples are kept, and there's no error.
+- On a still shot or a slow, steady pan, with no stops or extra turns, each key comes as late as the
+  gap allows, counting from the first.
+- Those keys can land on a shake's peaks. Choose an angle of twice the peaks or more, or you may get
+  several times as many keys.
+- A million samples still take seconds, whether the gap is short or long.
+
 ## What's proved, checked and tested
-**Proved,** for every input, with or without a horizon:
+**Proved,** for every input, with or without a horizon or a longest gap:
 - No call panics, and every call ends, so long as the time that you ask for isn't NaN, `max_angle`
-  is at least 0, and there's enough memory.
+  is at least 0, `max_gap` is more than 0, and there's enough memory.
 - The thinned keys make a curve, and each dropped sample is within the angle of it. That's by the
   package's own measure of an angle, whose accuracy is only tested, to about 1e-14 radians.
 - Thinned keys are the caller's own, unchanged and in order. They include both ends, each stop, and
   both keys of a step with extra turns.
+- Neighboring keys are at most `max_gap` apart, unless there's no sample between them. So if the
+  samples come that often, the keys do.
 - Negating any of the quaternions gives the same curve, bit for bit, or the same refusal. It doesn't
   change which samples thinning keeps, either.
 - A list is accepted exactly when it has a key, its times and turns keep to NOTES.md's limits, its
@@ -173,11 +206,12 @@ tilt. The generated keys have steps down to 1e-18 radians, steps that near to ha
 near 0 and near 1.8e9. With a horizon, they have any up and side, banks up to 89 degrees, and
 changes that tie or make half a turn. That a key's effect is local, that the quaternions that come
 out have unit length and never flip, and that the curve holds still outside its keys, are also only
-tested. So are thinning's speed, and that it leaves few keys and no spare one: the proofs would let
-it keep them all.
+tested. So are thinning's speed, that it leaves few keys and no spare one, and that they come as
+late as a gap allows: the proofs would let it keep them all.
 
-**Checked on every call:** only that your time isn't NaN, and that your `max_angle` is at least 0.
-Either mistake panics.
+**Checked on every call:** only that your time isn't NaN, that your `max_angle` is at least 0, and
+that your `max_gap` is more than 0. Each mistake panics. To test a number first, use `MaxAngle.of`
+or `MaxGap.of`.
 
 A program that uses the package proves again that it can't panic, which adds about 15 s to its first
 `stet prove` or release.

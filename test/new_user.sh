@@ -27,3 +27,21 @@ run_example() {
 
 run_example 1 'keys are enough'
 run_example 2 'leans by 0.0 degrees'
+run_example 3 '21 keys, 30 seconds apart'
+
+# A gap that isn't more than zero panics, as a negative angle does.
+cat >src/main.stet <<'END'
+import local/turnpath { Keyframe, Quat }
+
+fn main() {
+  max_gap = Env.args()[0].to_float() else F64.nan()
+  keys = turnpath.thin([Keyframe { time: 0.0, orientation: Quat.identity() }], 0.1, max_gap)
+  Console.print("{keys.size} key")
+}
+END
+
+stet build src/main.stet --dev -o ../with_gap
+../with_gap 3 | grep '1 key'
+for gap in 0 -1 NaN; do
+  if ../with_gap "$gap" 2>../refused || ! grep 'stopped: Where' ../refused; then exit 1; fi
+done
