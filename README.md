@@ -163,51 +163,60 @@ fn main() {
 ## What's proved, checked and tested
 **Proved,** for every input, with or without a horizon or a longest gap:
 - No call panics, and every call ends, so long as the time that you ask for isn't NaN, `max_angle`
-  is at least 0, `max_gap` is more than 0, and there's enough memory.
-- The thinned keys make a curve, and each dropped sample is within the angle of it. That's by the
-  package's own measure of an angle, whose accuracy is only tested, to about 1e-14 radians.
-- Thinned keys are the caller's own, unchanged and in order. They include both ends, each stop, and
-  both keys of a step with extra turns.
+  is at least 0, `max_gap` is more than 0, and there's enough memory. How soon it ends isn't proved.
+- The thinned keys make a curve, and each dropped sample is within your angle of that curve at the
+  sample's time. Nothing is promised between the samples.
+- Thinned keys are your own, unchanged and in order. They include both ends, each stop, and both
+  keys of a step with extra turns.
 - Neighboring keys are at most `max_gap` apart, unless there's no sample between them. So if the
   samples come that often, the keys do.
 - Negating any of the quaternions gives the same curve, bit for bit, or the same refusal. It doesn't
   change which samples thinning keeps, either.
-- A list is accepted exactly when it has a key, its times and turns keep to NOTES.md's limits, its
-  first key has no extra turns, its quaternions are finite and not zero, the axes that it uses can
-  be normalized, and with a horizon, its banks and turns keep to the limits above. A refusal names
-  the first key at fault. Thinning refuses just the lists that building refuses, with the same
-  error. Which axes can be normalized, which horizons are refused, the measures of bank and heading,
-  and which kind of error you get, are only tested.
+- A list is accepted exactly when all of these hold:
+  - It has a key, and its first key has no extra turns.
+  - Its quaternions are finite and not zero.
+  - Its times rise, and its times and extra turns keep to NOTES.md's limits.
+  - Each `turn_axis` that it uses can be scaled to unit length.
+  - With a horizon, its banks and extra turns keep to the limits under "Keeping a camera level".
+- A refusal names the first key at fault. Thinning refuses just the lists that building refuses,
+  with the same error.
 
-**Proved in part.** The prover can't follow sines and cosines here, so these allow that a number
-might be NaN. That none is, is only tested, over the whole range of times and sizes.
+**The proofs take the package's geometry on trust,** both above and below. It's only tested that the
+package reads your quaternions, axes and horizon as you meant them, measures angles, banks and
+headings rightly, and makes the right orientation of a step's progress. For thinning's measure of an
+angle, that's tested to about 1e-14 radians.
+
+**Proved in part.** Each of these is proved unless a number comes out as NaN. That none does is only
+tested, over the whole range of times and sizes.
 - *Stops.* The velocity at a stop is exactly zero, both as the curve arrives and as it leaves.
-- *The shorter way, and extra turns, with no horizon.* Each step is built from its first key, from
-  the shorter of the two turns to the next, and from the number of extra turns that was asked for
-  (as a float, so exact up to 2^53). Within 2e-14 radians of half a turn, the proof allows either
-  way. Whatever its neighbors do, a step's progress is exactly 0 at one key and 1 at the next, with
-  no lean at either. That it never overshoots or turns back in between, which way a half turn goes,
-  the axis of extra turns, and the arithmetic that scales your quaternions and makes an orientation
-  of all this, are only tested.
+- *Steps and extra turns.* Each step starts from its first key, and is given as many extra turns as
+  you asked for, up to 2^53. Whatever its neighbors do, it has made none of its turn at its first
+  key's time, and all of it at the next key's. What it does in between, and the axis and direction
+  of its extra turns, are only tested.
+- *The shorter way.* With no horizon, each step is built from the shorter of the two turns to its
+  next key. Which way it goes within 2e-14 radians of half a turn is only tested. So are how far and
+  which way heading and pitch go with a horizon.
 - *The bank, with a horizon.* At every instant of a step, the gimbal is set to a bank between its
-  two keys' banks, to within 1e-12 radians. That a key's bank is measured rightly, and that the
-  orientation which comes out really has the bank that was set, are only tested.
-- *Steps, with a horizon.* Each step starts from its first key, and has as many extra turns as were
-  asked for. Each angle's progress is exactly 0 at one key and 1 at the next. How far and which way
-  heading, pitch and the extra turns go, that no angle turns back, and that a steady rate is kept,
-  are only tested.
+  two keys' banks, to within 1e-12 radians. That the orientation which you get really has that bank
+  is only tested.
 - *No jerk at a key.* The two steps that meet there are given the same velocity, or with a horizon,
-  the same rate for each angle. That they really have it is only tested.
+  the same rate for each angle. That they really move at it is only tested.
 
-**Only tested,** to within rounding: the curve passes through its keys, is continuous, reports its
-true velocity, leans no more than is said above, and really goes the shorter way or makes the turns
-that were asked for. Turns are counted on every kind of step, including half turns and those that
-tilt. The generated keys have steps down to 1e-18 radians, steps that near to half a turn, and times
-near 0 and near 1.8e9. With a horizon, they have any up and side, banks up to 89 degrees, and
-changes that tie or make half a turn. That a key's effect is local, that the quaternions that come
-out have unit length and never flip, and that the curve holds still outside its keys, are also only
-tested. So are thinning's speed, that it leaves few keys and no spare one, and that they come as
-late as a gap allows: the proofs would let it keep them all.
+**Only tested,** to within rounding:
+- The curve passes through its keys, is continuous, reports its true velocity, and holds still
+  outside its keys. A key affects only the steps near it.
+- A step really goes the shorter way, or makes the turns that you asked for. It never overshoots or
+  turns back, and leans no more than "How it moves" says. With a horizon, a steady rate is kept.
+- The quaternions that come out have unit length and never flip sign.
+- The right axes and horizons are refused, and each refusal is the right kind of error.
+- Thinning leaves few keys and no spare one, and they come as late as a gap allows. The proofs would
+  let it keep them all.
+- The times given above were measured on particular recordings. Some shakes that repeat, with peaks
+  near the angle, take minutes or more to thin. REVIEWS.md shows one.
+
+The generated keys have steps down to 1e-18 radians, steps that near to half a turn, and times near
+0 and near 1.8e9. With a horizon, they have any up and side, banks up to 89 degrees, and changes
+that tie or make half a turn. Turns are counted on every kind of step.
 
 **Checked on every call:** only that your time isn't NaN, that your `max_angle` is at least 0, and
 that your `max_gap` is more than 0. Each mistake panics. To test a number first, use `MaxAngle.of`
