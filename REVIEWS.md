@@ -70,3 +70,49 @@ All through a caller outside the project, and checked by separate quaternion ari
 - Programs from before the longest gap that pass `thin` by name, or store it. They still run.
 - Slips in a scratch copy, to see what the proofs catch. A panic in `Curve.at` or `Horizon.new` is
   caught. Swapping each quaternion's x and y, and a horizon's up and side, leaves all 165 claims proved.
+
+## 2027-01-08, a second review, of commit 5b339f5
+No new bug. The code hasn't changed since the review above, so its bug is still open.
+
+### For the owner to decide
+README.md or NOTES.md allows each of these, but each could hurt a user, and none gives a warning.
+Angles are in degrees, and a horizon has up +z and side +y.
+- **A rounded quaternion sends extra turns about an axis that's just rounding.** Go from README.md's
+  `facing(40.0, 25.0)` to the same view written to four places, `[-0.074, 0.2034, 0.3339, 0.9174]`,
+  with one extra turn and no `turn_axis`. It tumbles about (0.52, 0.76, -0.39), where the unrounded
+  key is refused. With a horizon, the turn is negative at a heading of 40, and positive at 30 or 50.
+  The limit of 1e-6 radians covers 32-bit floats, but README.md's own example has four places.
+- **With a horizon, a barrel roll is refused only if a key lands within a degree of a bank of 90.**
+  One steady roll about x is refused in 49 samples, and accepted in 50. Between two keys that are
+  rolled by 60 and 120, the camera's aim swings 30 off its subject and back.
+- **A turn and a half can come out as half a turn.** Go from the identity to `[0, 0, -1, 0]`, with one
+  extra turn about -z. It turns by 180 about -z, where a key at -179 gives 539.
+- **With no horizon, a spin that's keyed at each half turn starts to rock.** With key i at 180i about
+  z, it goes forward for ten steps, and then back and forth, as the caller's rounding grows. With a
+  horizon, all 40 steps go forward. NOTES.md's "about 2e-15 radians" is only an upper limit, too: a
+  step from 10 to -170 goes about +z, but one from 0 to -180, which is 1e-16 short, goes about -z.
+- **A dropout in a spin plays backward.** Take 200 degrees a second, sampled 100 times a second, with
+  nothing between t = 2 and 3. The curve stops, turns back at up to 240 a second, and stops again.
+- **Repeated frames make a steady pan stutter.** With sample i at t = i / 60, and floor(i / 2) about
+  z, a pan of 30 degrees a second swings between 0 and 90, since each repeat is a pause.
+- **Thinning twice doesn't keep the angle,** since the second call sees only the keys. A swing of
+  60 sin(0.7t) about z, in 6,001 samples at 100 a second, thins at 0.5 to 74 keys. Thinning those at
+  0.5 leaves 59, which are up to 1.2 from the recording. A third time leaves 57, up to 1.9 from it.
+
+### What I tried
+All through callers outside the project, with answers checked by separate quaternion arithmetic.
+- 1,200 drawn curves, half with a horizon, each compared with itself played backward, in other world
+  and body axes, and with its times scaled by 1e-90 to 1e90. They agreed to 1e-9 degrees. Changing one
+  key moved nothing beyond two steps, and `body_angular_velocity` was right.
+- 20,000 exact half turns between whole-number quaternions, and 2,700 half turns of heading on a grid
+  of views. Each went the way that NOTES.md says.
+- 500 coarse recordings full of ties, thinned at angles from 0 to beyond 180, with and without a gap.
+  None broke its angle or kept a spare key. 1,200 still shots at an angle of 0 kept just the gap's keys.
+- The time to thin 19,000 drawn recordings of 30,000 samples, whose keys I didn't check. They had
+  encoder steps, held frames, rounded times and quaternions, fast spins, glitches, ringing, and times
+  in bursts. All took about half a second or less, except one repeating shake that took 3 s, which
+  looks like the bug above. Four of the slower ones took 2 to 18 s for a million samples with a
+  horizon, which reaches the top of README.md's range.
+- A user's `stet release` that makes every public call, keeps a curve in a constant, and reads one
+  from several tasks. It still panics on a NaN time, a negative angle or a zero gap. That program
+  prints the same answers with `--js`.
