@@ -1,5 +1,6 @@
 // Checks that shakes which repeat thin about as fast as a smooth recording of the same size. That
 // one sets the limit, so that the machine's speed doesn't matter.
+import random
 import turnpath { Horizon, Keyframe, MaxGap, Quat, Vec3 }
 import vectors { vec3 }
 
@@ -31,6 +32,30 @@ fn time_to_thin(shake: Shake, count: Size, horizon: Horizon?, max_gap: MaxGap) -
   Clock.monotonic() - started
 }
 
+// Draws a loop on one to three axes, with an angle that only some of its readings keep the rest in.
+fn draw(edit rng: random.Rng) -> Shake {
+  axes = 1 + rng.below(3)
+  readings = List.filled_by(6 + rng.below(10), _ => {
+    parts = List.filled_by(3, axis => if axis < axes { F64(rng.below(16)) } else { 0.0 })
+    vec3(parts[2], parts[1], parts[0])
+  })
+
+  reaches = readings.map(one => readings.map(other => (other - one).length()).max() else never)
+  least = reaches.min() else never
+  Shake { readings, max_angle: least * if rng.chance(0.3) { 1.0 } else { 1.0 + 0.2 * rng.float() } }
+}
+
+// Only about one loop in a thousand is awkward, so this tries many briefly, and keeps the slowest.
+fn slowest_drawn(horizon: Horizon?) -> List<Shake> {
+  var rng = random.new(1)
+  timed = List.filled_by(2000, _ => {
+    shake = draw(edit rng)
+    (time_to_thin(shake, 1500, horizon, F64.infinity()), shake)
+  })
+
+  timed.sorted_by(((took, _)) => took).last_items(4).map(((_, shake)) => shake)
+}
+
 fn check(shakes: [Shake], horizon: Horizon?) {
   wave = List.filled_by(sample_count, frame => {
     vec3((0.013 * F64(frame)).sin(), 0.6 * (0.021 * F64(frame)).cos(), 0.0) * 5000.0
@@ -54,6 +79,6 @@ fn main() {
   ]
 
   for horizon in [none, some(Horizon(vec3(0.0, 0.0, 1.0), vec3(0.0, 1.0, 0.0)))] {
-    check(reported, horizon)
+    check(slowest_drawn(horizon) + reported, horizon)
   }
 }
