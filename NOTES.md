@@ -23,6 +23,7 @@
 10. When I give a longest gap, I get a key at least that often, wherever I have the samples for it.
     Two neighboring keys are further apart only if I gave no sample between them.
 11. Programs that give no longest gap run unedited, with the same answers and speed.
+12. A shake that repeats doesn't turn seconds of thinning into minutes.
 
 ## Other rules
 - Keys aren't sorted or merged. Two at the same time are refused, as are keys out of order.

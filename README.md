@@ -211,8 +211,8 @@ tested, over the whole range of times and sizes.
 - The right axes and horizons are refused, and each refusal is the right kind of error.
 - Thinning leaves few keys and no spare one, and they come as late as a gap allows. The proofs would
   let it keep them all.
-- The times given above were measured on particular recordings. Some shakes that repeat, with peaks
-  near the angle, take minutes or more to thin. REVIEWS.md shows one.
+- The times given above were measured on particular recordings, among them the slowest of thousands
+  of drawn shakes that repeat.
 
 The generated keys have steps down to 1e-18 radians, steps that near to half a turn, and times near
 0 and near 1.8e9. With a horizon, they have any up and side, banks up to 89 degrees, and changes

@@ -12,6 +12,10 @@ import ./piece { Piece }
 import ./rotation
 import ./split
 
+// A quick look at a long span tries this many samples from each end, and twice as many in between.
+const probes = 8
+const max_suspects = 32
+
 // The kept samples are a doubly linked list of indexes. Its ends link to -1 and to samples.size,
 // and a dropped sample's links are left as they were. A span goes from one kept sample to the next.
 type Selection {
@@ -22,12 +26,9 @@ type Selection {
   is_kept: List<Bool>,
   previous: List<Int>,
   next: List<Int>,
+  // The latest misses that a quick look overlooked, which it now tries too.
+  suspects: List<Int> = [],
 } where samples.size == is_kept.size == previous.size == next.size
-
-// The span that two kept samples would make, if the keys between them were dropped.
-data Shortcut { from: Int, to: Int }
-
-type Side = earlier | later
 
 // Whether nothing is kept between two samples that are. The places just past the ends count as
 // kept.
@@ -39,6 +40,8 @@ pub spec fn are_neighbors(is_kept: [Bool], first: Int, second: Int) -> Bool {
 }
 
 spec fn Selection.has(self, index: Int) -> Bool { 0 <= index < @samples.size and @is_kept[index] }
+
+spec fn Selection.is_key_or_end(self, index: Int) -> Bool { @has(index) or index == @samples.size }
 
 spec fn Selection.is_linked(self) -> Bool {
   every i in 0..@samples.size {
@@ -102,31 +105,8 @@ spec fn Selection.is_all_settled(self) -> Bool {
 }
 
 spec fn Selection.is_settled_but_for(self, spans: Worklist) -> Bool {
-  spans.is_among(@is_kept)
+  spans.is_queued.size == @samples.size
     and every i in 0..@samples.size { not @is_kept[i] or spans.is_queued[i] or @is_settled(i) }
-}
-
-// Whether a shortcut passes at least one key, and none that has to stay.
-spec fn Selection.allows(self, shortcut: Shortcut) -> Bool {
-  Shortcut { from, to } = shortcut
-  @has(from)
-    and @has(to)
-    and from < @next[from] < to
-    and every i in from + 1..to { not is_required(@samples, i) }
-}
-
-// Whether a shortcut is within the gap, and the three spans that it changes would fit.
-spec fn Selection.would_fit(self, shortcut: Shortcut) -> Bool {
-  require @is_linked(), @has(shortcut.from), @has(shortcut.to)
-
-  Shortcut { from, to } = shortcut
-  (before, after) = (@previous[from], @next[to])
-  @samples[to].time - @samples[from].time <= @max_gap
-    and span_fits(@samples, @max_angle, @horizon, before, from, to, after)
-    and (after == @samples.size
-      or span_fits(@samples, @max_angle, @horizon, from, to, after, @next[after]))
-    and (before == -1
-      or span_fits(@samples, @max_angle, @horizon, @previous[before], before, from, to))
 }
 
 // Whether the span between each two kept samples fits, given the kept samples on either side of it.
@@ -264,7 +244,7 @@ proof fn split_keeps_gap(samples: [Knot], max_gap: F64, from: Int, middle: Int, 
 // Takes spans off the list until one doesn't fit, and returns its start and its worst sample.
 fn Selection.next_miss(self, edit spans: Worklist) -> (Int, Int)? {
   proved require @is_valid() and @is_settled_but_for(spans)
-  claim spans.is_among(@is_kept)
+  claim spans.is_queued.size == @samples.size
   claim if result is some((from, worst)) {
     @has(from) and from < worst < @next[from] < @samples.size and every i in 0..@samples.size {
       i == from or not @is_kept[i] or spans.is_queued[i] or @is_settled(i)
@@ -276,6 +256,7 @@ fn Selection.next_miss(self, edit spans: Worklist) -> (Int, Int)? {
   while spans.pop() is some(from) {
     decreases spans.queue.size
 
+    if not @is_kept[from] { continue }
     to = @next[from]
     after = @next.get(to) else continue  // The last sample starts no span.
     if @worst_miss(@previous[from], from, to, after) is some(worst) { return (from, worst) }
@@ -285,117 +266,200 @@ fn Selection.next_miss(self, edit spans: Worklist) -> (Int, Int)? {
 }
 
 // Drops keys until none can go. An early split often isn't needed once later ones are in place.
+//
+// A span can grow by one key at a time, and measuring it after each would take quadratic time. So
+// keys are dropped on a quick look, and the spans are only measured after 1, 2, 4 and so on drops.
 fn Selection.prune(edit self) {
   proved require @is_valid() and @is_all_settled()
   claim @is_valid() and @is_all_settled()
 
-  var candidates = Worklist.of_marked(@is_kept)
+  // No key before `start` can go.
+  var spans = Worklist(@samples.size), start = 0
   for drops in 0..@samples.size + 1 {
-    // Every span still fits after each shortcut, and each drops at least one key.
-    invariant @is_valid() and @is_all_settled()
+    invariant @is_valid() and @is_all_settled() and @is_key_or_end(start)
+    invariant spans.is_queued.size == @samples.size
     invariant @is_kept.count(kept => kept) <= @samples.size - drops
 
-    narrow = @next_shortcut(edit candidates) else return
-    shortcut = @widened(@widened(narrow, :later), :earlier)
-    @drop_keys_inside(shortcut)
+    start = @drop_one(start, edit spans) else return
+    for doublings in 1..56 {
+      invariant @is_valid() and @is_all_settled() and @is_key_or_end(start)
+      invariant spans.is_queued.size == @samples.size
+      invariant @is_kept.count(kept => kept) < @samples.size - drops
 
-    // Whether a key can go depends on the three keys to each side of it.
-    var before = shortcut.from, after = shortcut.to
-    for _ in 0..3 {
-      invariant (before == -1 or @has(before)) and (after == @samples.size or @has(after))
-
-      candidates.push(before)
-      candidates.push(after)
-      if before >= 0 { before = @previous[before] }
-      if after < @samples.size { after = @next[after] }
+      start = @try_dropping(start, 1 << doublings, edit spans) else break
     }
   }
 
   never  // No more keys can go than there are samples.
 }
 
-// Takes keys off the list until one can be dropped, and returns the shortcut past it.
-fn Selection.next_shortcut(self, edit candidates: Worklist) -> Shortcut? {
-  proved require @is_valid() and candidates.is_queued.size == @samples.size
-  claim candidates.is_queued.size == @samples.size
-  claim if result is some(shortcut) { @allows(shortcut) and @would_fit(shortcut) }
+// Drops the first key from `start` on that really can go, and returns where to look next.
+fn Selection.drop_one(edit self, start: Int, edit spans: Worklist) -> Int? {
+  proved require @is_valid() and @is_all_settled() and @is_key_or_end(start)
+  proved require spans.is_queued.size == @samples.size
+  claim @is_valid() and @is_all_settled() and spans.is_queued.size == @samples.size
+  claim if result is some(resume) {
+    @is_key_or_end(resume) and @is_kept.count(kept => kept) < (old @is_kept).count(kept => kept)
+  }
 
-  while candidates.pop() is some(index) {
-    decreases candidates.queue.size
+  var key = start
+  for _ in 0..@samples.size {
+    invariant @is_valid() and @is_all_settled() and @is_key_or_end(key)
+    invariant @is_kept == old @is_kept and spans.is_queued.size == @samples.size
 
-    if not @is_kept[index] or is_required(@samples, index) { continue }
-    shortcut = Shortcut { from: @previous[index], to: @next[index] }
-    if @can_take(shortcut) { return shortcut }
+    key = @next_candidate(key)
+    if key == @samples.size { break }
+    if @try_dropping(key, 1, edit spans) is some(resume) { return resume }
+    key = @next[key]
   }
 
   none
 }
 
-// Stretches a shortcut past 1, 2, 4 and so on more keys, for as long as it fits. Each try measures
-// the whole shortcut, so passing one key at a time would take quadratic time on a long run.
-fn Selection.widened(self, shortcut: Shortcut, side: Side) -> Shortcut {
-  proved require @is_valid() and @allows(shortcut) and @would_fit(shortcut)
-  claim @allows(result) and @would_fit(result)
-
-  var widest = shortcut
-  for doublings in 0..56 {
-    wider = @stretched(widest, side, 1 << doublings)
-    if wider == widest or not @can_take(wider) { break }
-    widest = wider
+// Drops up to `most` keys that seem spare, and returns where to look next. If there are none, or a
+// span turns out not to fit, it leaves the keys as they were and returns none.
+fn Selection.try_dropping(edit self, start: Int, most: Int, edit spans: Worklist) -> Int? {
+  proved require @is_valid() and @is_all_settled() and @is_key_or_end(start)
+  proved require spans.is_queued.size == @samples.size
+  claim @is_valid() and @is_all_settled() and spans.is_queued.size == @samples.size
+  claim if result is some(resume) {
+    @is_key_or_end(resume) and @is_kept.count(kept => kept) < (old @is_kept).count(kept => kept)
+  } else {
+    @is_kept == old @is_kept
   }
 
-  widest
-}
+  var dropped = List<Int>(), key = start
+  for _ in 0..most {
+    invariant @is_valid() and @is_settled_but_for(spans) and @is_key_or_end(key)
+    invariant @is_kept.count(kept => kept) + dropped.size == (old @is_kept).count(kept => kept)
+    invariant restored(@links(), dropped) == (old self).links()
 
-// Moves one end of a shortcut outward by this many keys, or until it meets one that has to stay.
-fn Selection.stretched(self, shortcut: Shortcut, side: Side, keys: Int) -> Shortcut {
-  proved require @is_valid() and @allows(shortcut)
-  claim @allows(result)
-
-  var wider = shortcut
-  for _ in 0..keys {
-    invariant @allows(wider)
-
-    match side {
-      :earlier if not is_required(@samples, wider.from) => wider.from = @previous[wider.from]
-      :later if not is_required(@samples, wider.to) => wider.to = @next[wider.to]
-      else => break
-    }
+    key = @next_candidate(key)
+    if key == @samples.size { break }
+    dropped.push(key)
+    key = @drop(key, edit spans)
   }
 
-  wider
+  if dropped.is_empty() { return none }
+  (_, worst) = @next_miss(edit spans) else return key
+  @restore(dropped)
+  @suspects.truncate(max_suspects - 1)
+  @suspects.insert(0, worst)
+  none
 }
 
-fn Selection.can_take(self, shortcut: Shortcut) -> Bool {
-  proved require @is_valid() and @allows(shortcut)
-  claim result == @would_fit(shortcut)
+// Queues the three spans that change, and returns the first key that may now be spare. Whether
+// a key can go depends on the three keys to each side of it.
+fn Selection.drop(edit self, key: Int, edit spans: Worklist) -> Int {
+  proved require @is_valid() and @is_settled_but_for(spans) and @may_lose(key)
+  claim @is_valid() and @is_settled_but_for(spans) and @has(result)
+  claim @is_kept.count(kept => kept) == (old @is_kept).count(kept => kept) - 1
+  claim with_key(@links(), key) == (old self).links()
 
-  Shortcut { from, to } = shortcut
+  (from, to) = (@previous[key], @next[key])
+  @is_kept[key] = false
+  @link(from, to)
+
+  before = @previous[from]
+  spans.push(before)
+  spans.push(from)
+  spans.push(to)
+  if before > 0 { @previous[before] } else { 0 }
+}
+
+// Undoes the latest drops. A dropped key still links to the neighbors that it had.
+fn Selection.restore(edit self, dropped: [Int]) {
+  proved require restored(@links(), dropped) is not none
+  claim restored((old self).links(), dropped) == @links()
+
+  for at, key in reverse dropped {
+    invariant restored(@links(), dropped[..at]) == restored((old self).links(), dropped)
+
+    @keep(key, @previous[key], @next[key])
+  }
+}
+
+// What a drop changes, so that claims can say what undoing it gives.
+spec data Links { is_kept: List<Bool>, previous: List<Int>, next: List<Int> }
+
+spec fn Selection.links(self) -> Links {
+  Links { is_kept: @is_kept, previous: @previous, next: @next }
+}
+
+spec fn restored(links: Links, dropped: [Int]) -> Links? {
+  key = dropped.last() else return links
+  restored(try with_key(links, key), dropped[..dropped.size - 1])
+}
+
+spec fn with_key(links: Links, key: Int) -> Links? {
+  (from, to) = (try links.previous.get(key), try links.next.get(key))
+  if not (0 <= from < key < to < links.previous.size and key < links.is_kept.size) { return none }
+  Links {
+    is_kept: links.is_kept.with_item_at(key, true),
+    previous: links.previous.with_item_at(to, key),
+    next: links.next.with_item_at(from, key),
+  }
+}
+
+// Whether a key could go, but for the angle.
+spec fn Selection.may_lose(self, key: Int) -> Bool {
+  @has(key)
+    and not is_required(@samples, key)
+    and keeps_gap(@samples, @max_gap, @previous[key], @next[key])
+}
+
+// Returns the first key from `start` on that seems spare, or else samples.size.
+fn Selection.next_candidate(self, start: Int) -> Int {
+  proved require @is_valid() and @is_key_or_end(start)
+  claim result == @samples.size or @may_lose(result)
+
+  var key = start
+  for _ in 0..@samples.size {
+    invariant @is_key_or_end(key)
+
+    if key == @samples.size or @seems_spare(key) { return key }
+    key = @next[key]
+  }
+
+  @samples.size
+}
+
+fn Selection.seems_spare(self, key: Int) -> Bool {
+  proved require @is_valid() and @has(key)
+  claim if result { @may_lose(key) }
+
+  if is_required(@samples, key) { return false }
+  (from, to) = (@previous[key], @next[key])
   (before, after) = (@previous[from], @next[to])
   is_within_gap(@samples, @max_gap, from, to)
-    and @worst_miss(before, from, to, after) is none
-    and (after == @samples.size or @worst_miss(from, to, after, @next[after]) is none)
-    and (before == -1 or @worst_miss(@previous[before], before, from, to) is none)
+    and @seems_to_fit(before, from, to, after)
+    and (after == @samples.size or @seems_to_fit(from, to, after, @next[after]))
+    and (before == -1 or @seems_to_fit(@previous[before], before, from, to))
 }
 
-fn Selection.drop_keys_inside(edit self, shortcut: Shortcut) {
-  proved require @is_valid() and @is_all_settled() and @allows(shortcut) and @would_fit(shortcut)
-  claim @is_valid() and @is_all_settled() and @has(shortcut.from) and @has(shortcut.to)
-  claim @is_kept.count(kept => kept) < (old @is_kept).count(kept => kept)
+// Takes a quick look at a span, however long it is. It's never wrong about one that fits.
+fn Selection.seems_to_fit(self, before: Int, from: Int, to: Int, after: Int) -> Bool {
+  proved require 0 <= from < to < @samples.size
+  claim if span_fits(@samples, @max_angle, @horizon, before, from, to, after) { result }
 
-  Shortcut { from, to } = shortcut
-  for index in from + 1..to {
-    invariant every i in 0..@samples.size {
-      @is_kept[i] == ((old @is_kept)[i] and not (from < i < index))
-    }
+  inside = to - from - 1
+  if inside <= 4 * probes { return @worst_miss(before, from, to, after) is none }
 
-    invariant @is_kept.count(kept => kept) + Int(index > @next[from])
-      <= (old @is_kept).count(kept => kept)
-
-    @is_kept[index] = false
+  piece =
+    curve.join(@horizon, @samples.get(before), @samples[from], @samples[to], @samples.get(after))
+  for index in @suspects {
+    if from < index < to and miss(piece, @samples[index]) > @max_angle { return false }
   }
 
-  @link(from, to)
+  for probe in 1..=probes {
+    // Evenly spaced samples could all be at one phase of a shake, so a large prime scatters them.
+    scattered = 1 + (probe * 2_654_435_761) % inside
+    for index in [from + probe, to - probe, from + scattered, to - scattered] {
+      if miss(piece, @samples[index]) > @max_angle { return false }
+    }
+  }
+
+  true
 }
 
 // Returns the sample between `from` and `to` that's farthest from the piece that joins them, when
@@ -459,14 +523,14 @@ type Worklist { queue: Deque<Int>, is_queued: List<Bool> }
     @queue.items().count_of(index) == Int(@is_queued[index])
   }
 
-spec fn Worklist.is_among(self, marks: [Bool]) -> Bool {
-  @is_queued.size == marks.size and every i in 0..marks.size { marks[i] or not @is_queued[i] }
+fn Worklist.new(size: Size) -> Worklist {
+  Worklist { queue: Deque(), is_queued: List.filled(size, false) }
 }
 
 fn Worklist.of_marked(marks: [Bool]) -> Worklist {
   claim result.is_queued == marks
 
-  var worklist = Worklist { queue: Deque(), is_queued: List.filled(marks.size, false) }
+  var worklist = Worklist(marks.size)
   for index, is_marked in marks {
     invariant worklist.is_queued.size == marks.size
     invariant every i in 0..marks.size { worklist.is_queued[i] == (i < index and marks[i]) }
