@@ -1,4 +1,5 @@
 // Thinning with a longest gap.
+import math { tau }
 import random
 import turnpath { Horizon, Keyframe, MaxGap, Quat }
 import ./helpers { DrawnKeys, about_z, key, pose, worst_error, z_up }
@@ -181,4 +182,40 @@ test "any still shot or slow pan gets each key as late as the gap allows" (
   (rate, max_gap) = (each(0.0, -6.0), F64(1 + Int(gap)) / 10.0)
   samples = times.map(time => key(time, pose(rate * (time - times[0]), 5.0, 20.0)))
   expect kept_with_gap(samples, max_gap) == latest_keys(times, max_gap)
+}
+
+// Takes each sample's turn about z, in degrees.
+fn headings(count: Size, rate: F64, heading_at: fn(F64) -> F64) -> List<Keyframe> {
+  List.filled_by(count, i => key(F64(i) / rate, about_z(heading_at(F64(i)).to_radians())))
+}
+
+fn expect_at_most(most_keys: Int, samples: [Keyframe], max_gap: F64) {
+  horizon = each(none, some(z_up()))
+  kept = thinned(samples, tenth_of_a_degree, max_gap, horizon)
+  expect kept.size <= most_keys
+  expect worst_error(samples, kept, horizon) <= tenth_of_a_degree + 1e-14
+  for i in 1..kept.size {
+    expect samples[kept[i]].time - samples[kept[i - 1]].time <= max_gap
+  }
+}
+
+test "a gap costs few keys on a shaky still shot" {
+  expect_at_most(64, headings(60_001, 100.0, i => 0.09 * i.sin()), 30.0)
+}
+
+test "and on a pan whose shake repeats" {
+  samples = headings(14_400, 24.0, i => 0.2 * i / 24.0 + 0.07 * (tau * i / 7.0).sin())
+  (max_gap, most_keys) = each((30.0, 46), (5.0, 246))
+  expect_at_most(most_keys, samples, max_gap)
+}
+
+test "and on a pan whose shake is seldom sampled near its middle" {
+  samples = headings(14_401, 24.0, i => 0.2 * i / 24.0 + 0.07 * (2.1 * i).sin())
+  (max_gap, most_keys) = each((30.0, 58), (5.0, 258))
+  expect_at_most(most_keys, samples, max_gap)
+}
+
+test "a smooth swing needs few keys with no gap" {
+  samples = headings(6001, 100.0, i => 60.0 * (0.7 * i / 100.0).sin())
+  expect thinned(samples, 0.5.to_radians(), F64.infinity(), each(none, some(z_up()))).size <= 80
 }
