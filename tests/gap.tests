@@ -1,8 +1,8 @@
 // Thinning with a longest gap.
 import math { tau }
 import random
-import turnpath { Horizon, Keyframe, MaxGap, Quat }
-import ./helpers { DrawnKeys, about_z, key, pose, worst_error, z_up }
+import turnpath { Horizon, Keyframe, MaxGap, Quat, Vec3 }
+import ./helpers { DrawnKeys, about_z, direction, key, pose, worst_error, z_up }
 import ./moves { Rig, Shots }
 
 const tenth_of_a_degree = 0.1.to_radians()
@@ -218,4 +218,37 @@ test "and on a pan whose shake is seldom sampled near its middle" {
 test "a smooth swing needs few keys with no gap" {
   samples = headings(6001, 100.0, i => 60.0 * (0.7 * i / 100.0).sin())
   expect thinned(samples, 0.5.to_radians(), F64.infinity(), each(none, some(z_up()))).size <= 80
+}
+
+type Shake = hum | two_hums | hiss | lopsided_loop
+
+// Returns rotation vectors of a length up to 1, many of which are near 0.
+fn offsets_of(shake: Shake, count: Size, edit rng: random.Rng) -> List<Vec3> {
+  (axis, other_axis) = (direction(edit rng), direction(edit rng))
+  (pace, phase, period) = (0.2 + 0.5 * rng.float(), tau * rng.float(), 4 + rng.below(9))
+  List.filled_by(count, i => {
+    hum = axis * (pace * F64(i) + phase).sin()
+    match shake {
+      :hum => hum
+      :two_hums => (hum + other_axis * (2.4 * F64(i)).sin()) / 2.0
+      :hiss => direction(edit rng) * rng.float()
+      :lopsided_loop => axis * ([-1.0, 0.0].get(i % period) else 1.0)
+    }
+  })
+}
+
+test "a gap on any fast shake costs about its own keys, on top of the shot's" (seed: u32) {
+  var rng = random.new(seed), time = 0.0
+  (max_gap, peak) = (1.0 + rng.float(), tenth_of_a_degree * (0.4 + 0.35 * rng.float()))
+  pan = direction(edit rng) * if rng.chance(0.5) { 0.0 } else { tenth_of_a_degree * rng.float() }
+  samples = offsets_of(each(Shake.all), 1500, edit rng).map(offset => {
+    time += 0.005 + 0.01 * rng.float()
+    smooth = Quat.from_rotation_vector(pan * time).times(pose(30.0, 5.0, 10.0))
+    key(time, Quat.from_rotation_vector(offset * peak).times(smooth))
+  })
+
+  horizon = each(none, some(z_up()))
+  for_shot = thinned(samples, tenth_of_a_degree, F64.infinity(), horizon).size
+  for_gap = latest_keys(samples.map(sample => sample.time), max_gap).size
+  expect thinned(samples, tenth_of_a_degree, max_gap, horizon).size <= 2 * (for_shot + for_gap)
 }

@@ -1,5 +1,6 @@
 // What the tests share. It measures rotations with extra/space, and not with the package's code.
 import math { pi }
+import random
 import turnpath { Curve, Horizon, Keyframe, Quat, Vec3 }
 import vectors { vec3 }
 
@@ -31,6 +32,10 @@ pub fn is_near(a: Vec3, b: Vec3, tolerance: F64 = 1e-12) -> Bool { (a - b).lengt
 
 pub fn unit(q: Quat) -> Quat {
   q.normalize() else panic("a test's quaternion isn't a rotation")
+}
+
+pub fn direction(edit rng: random.Rng) -> Vec3 {
+  vec3(rng.normal(), rng.normal(), rng.normal()).normalize_or_zero()
 }
 
 // Small whole parts often give repeated orientations and exact half turns. The gaps between keys

@@ -1,8 +1,10 @@
 import math { pi }
 import random
-import turnpath { Curve, Keyframe, Quat, Vec3, kept_indexes, thin }
+import turnpath { Curve, Keyframe, Quat, kept_indexes, thin }
 import vectors { vec3 }
-import ./helpers { DrawnKeys, about_x, about_z, angle, is_required, key, keys_of, worst_error }
+import ./helpers {
+  DrawnKeys, about_x, about_z, angle, direction, is_required, key, keys_of, worst_error,
+}
 
 fn record(count: Size, motion: fn(F64) -> Quat) -> List<Keyframe> {
   List.filled_by(count, i => key(F64(i) / 100.0, motion(F64(i) / 100.0)))
@@ -90,10 +92,6 @@ test "a vibration that's within the angle is left out of a pan" {
 }
 
 type Shake = hum | hiss_on_one_axis | hiss
-
-fn direction(edit rng: random.Rng) -> Vec3 {
-  vec3(rng.normal(), rng.normal(), rng.normal()).normalize_or_zero()
-}
 
 // Returns a shaky pan, and a few keys that are enough for an angle of 0.01. They're the smooth
 // pan's keys for 0.003, and the shake moves only the other samples, by at most 0.007.
