@@ -154,10 +154,18 @@ fn main() {
   the same as none.
 - **The exception is a dropout,** where two neighboring samples are themselves further apart. Keys
   are never made up, so both samples are kept, and there's no error.
-- On a still shot or a slow, steady pan, with no stops or extra turns, each key comes as late as the
-  gap allows, counting from the first.
-- Those keys can land on a shake's peaks. Choose an angle of twice the peaks or more, or you may get
-  several times as many keys.
+- On a still shot or a slow, steady pan, with no shake, stops or extra turns, each key comes as late
+  as the gap allows, counting from the first.
+- On a shaky shot, a key comes a little earlier, at a sample near the shake's middle. If the shake is
+  fast and within the angle, expect about the keys that the shot needs with no gap, plus those that
+  the gap needs by itself, and up to twice that sum.
+- **A gap can still cost more,** even many times more, if:
+  - Some gaps have no sample near the middle in their later half. That happens with a gap of only a
+    few samples, or a shake that circles its middle or jumps from peak to peak.
+  - The shake is slow, so that a cycle takes longer than a gap, or more than about 500 samples.
+  - Its peaks all but reach the angle, which leaves the keys almost no room.
+  - The camera turns about as fast as it shakes. A key that has to be on a peak, such as an end, can
+    then set off a long run of keys. That can happen with no gap too, but a gap changes the luck.
 - A million samples still take seconds, whether the gap is short or long.
 
 ## What's proved, checked and tested

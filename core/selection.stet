@@ -3,13 +3,15 @@
 // A piece depends only on its two keys and their neighbors, so after each change the search looks
 // again at just the few spans around it.
 //
-// It starts from keys that are as far apart as the longest gap allows. Splitting a span only makes
-// its gaps shorter, so they needn't be checked again until a key is to be dropped.
+// It starts from keys that are as far apart as the longest gap allows, but off the peaks of any
+// shake. Splitting a span only makes its gaps shorter, so they needn't be checked again until a key
+// is to be dropped.
 import ./curve
 import ./horizon { Horizon }
 import ./keyframe { Knot }
 import ./piece { Piece }
 import ./rotation
+import ./shake
 import ./split
 
 // A quick look at a long span tries this many samples from each end, and twice as many in between.
@@ -147,8 +149,13 @@ pub fn choose(samples: [Knot], max_angle: F64, horizon: Horizon?, max_gap: F64) 
     }
   }
 
-  var selection = Selection(samples, max_angle, horizon, max_gap)
-  selection.refine()
+  // If the latest keys that the gap allows are enough, no others could be fewer.
+  latest = Selection(samples, max_angle, horizon, max_gap, List.filled(samples.size, 0.0))
+  if latest.fits() { return latest.is_kept }
+
+  excesses = shake.excesses(samples, max_angle)
+  var selection = Selection(samples, max_angle, horizon, max_gap, excesses)
+  selection.refine(excesses)
   selection.prune()
   selection.is_kept
 }
@@ -171,10 +178,16 @@ fn is_within_gap(samples: [Knot], max_gap: F64, from: Int, to: Int) -> Bool {
   samples[to].time - samples[from].time <= max_gap
 }
 
-// Keeps the required samples, and between them, each that's the last within the gap of the key
-// before. Where even the next sample is beyond the gap, that one is kept.
-fn Selection.new(samples: [Knot], max_angle: F64, horizon: Horizon?, max_gap: F64) -> Selection {
-  require not samples.is_empty()
+// Keeps the required samples, and between them, those that the gap calls for.
+fn Selection.new(
+  samples: [Knot],
+  max_angle: F64,
+  horizon: Horizon?,
+  max_gap: F64,
+  excesses: [F64],
+) -> Selection {
+  require not samples.is_empty(), excesses.size == samples.size
+  proved require keyframe.are_in_order(samples)
 
   claim result.is_valid()
   claim identical(result.samples, samples) and identical(result.max_angle, max_angle)
@@ -190,25 +203,78 @@ fn Selection.new(samples: [Knot], max_angle: F64, horizon: Horizon?, max_gap: F6
     next: List.filled(samples.size, samples.size),
   }
 
-  var last = -1
+  var last = -1, due = 0
   for index in 0..samples.size {
     invariant last < index and are_neighbors(selection.is_kept, last, samples.size)
-    invariant index == 0 or index == samples.size or keeps_gap(samples, max_gap, last, index)
+    invariant if index == samples.size { last == index - 1 } else { index <= due < samples.size }
+    invariant if index == 0 { due == 0 } else { selection.is_kept[0] }
+    invariant index == 0 or index == samples.size or keeps_gap(samples, max_gap, last, due)
+    invariant every i in 0..due { selection.is_kept[i] or not is_required(samples, i) }
 
-    if not is_required(samples, index) and is_within_gap(samples, max_gap, last, index + 1) {
-      continue
-    }
-
+    if index < due { continue }
     selection.keep(index, last, samples.size)
     last = index
+    if last < samples.size - 1 { due = selection.key_after(last, excesses) }
   }
 
   selection
 }
 
+// Returns the next required sample, or else the last within the gap, or a calmer one in the gap's
+// later half. Where even the next sample is beyond the gap, it returns that one.
+fn Selection.key_after(self, last: Int, excesses: [F64]) -> Int {
+  require 0 <= last < @samples.size - 1, excesses.size == @samples.size
+  proved require keyframe.are_in_order(@samples)
+
+  claim keeps_gap(@samples, @max_gap, last, result)
+  claim every i in last + 1..result { not is_required(@samples, i) }
+
+  end = @samples.size - 1
+  for index in last + 1..end {
+    invariant keeps_gap(@samples, @max_gap, last, index)
+    invariant every i in last + 1..index { not is_required(@samples, i) }
+
+    if is_required(@samples, index) { return index }
+    if is_within_gap(@samples, @max_gap, last, index + 1) { continue }
+
+    // Coming early costs keys too, so it isn't done for a shake that's light just here.
+    following = min(index + (index - last), end)
+    if excesses[index] == 0.0 or (@has_room(last, index) and @has_room(index, following)) {
+      return index
+    }
+
+    earliest = index - (index - last) / 2
+    key = earliest + shake.calmest(excesses[earliest..=index], index - earliest)
+    if key < index {
+      proof split_keeps_gap(@samples, @max_gap, last, key, index)
+    }
+
+    return key
+  }
+
+  end
+}
+
+// Whether a straight span would fit, with a tenth of the angle to spare for its bending.
+fn Selection.has_room(self, from: Int, to: Int) -> Bool {
+  require 0 <= from < to < @samples.size
+
+  piece = curve.join(@horizon, none, @samples[from], @samples[to], none)
+  @samples[from + 1..to].all(sample => miss(piece, sample) <= 0.9 * @max_angle)
+}
+
+fn Selection.fits(self) -> Bool {
+  proved require @is_valid()
+  claim if result { @is_all_settled() }
+
+  var spans = Worklist.of_marked(@is_kept)
+  @next_miss(edit spans) is none
+}
+
 // Splits spans until all of them fit. This loop and prune's are counted so that `stet add`, which
 // doesn't use our claims, can see that they end.
-fn Selection.refine(edit self) {
+fn Selection.refine(edit self, excesses: [F64]) {
+  require excesses.size == @samples.size
   proved require @is_valid() and keyframe.are_in_order(@samples)
   claim @is_valid() and @is_all_settled()
 
@@ -221,7 +287,8 @@ fn Selection.refine(edit self) {
     to = @next[from]
     (before, after) = (@samples.get(@previous[from]), @samples.get(@next[to]))
     piece = curve.join(@horizon, before, @samples[from], @samples[to], after)
-    middle = from + split.choose(@samples[from..=to], piece, worst - from, @max_angle)
+    middle =
+      from + split.choose(@samples[from..=to], excesses[from..=to], piece, worst - from, @max_angle)
 
     proof split_keeps_gap(@samples, @max_gap, from, middle, to)
     @keep(middle, from, to)

@@ -3,13 +3,24 @@
 import ./keyframe { Knot }
 import ./piece { Piece }
 import ./rotation { Vec3 }
+import ./shake
 
-// The span's samples include both of its keys, which the piece joins. `worst` and the result are
-// indexes into them.
-pub fn choose(span: [Knot], piece: Piece, worst: Int, max_angle: F64) -> Int {
-  require 0 < worst < span.size - 1
+// The span's samples include both of its keys, which the piece joins. The excesses are theirs, and
+// `worst` and the result are indexes into them.
+pub fn choose(span: [Knot], excesses: [F64], piece: Piece, worst: Int, max_angle: F64) -> Int {
+  require 0 < worst < span.size - 1, excesses.size == span.size
 
   claim 0 < result < span.size - 1
+
+  margin = max((span.size - 1) / 8, 1)
+  wanted = near_worst(span, piece, worst, max_angle)
+  margin + shake.calmest(excesses[margin..span.size - margin], wanted - margin)
+}
+
+fn near_worst(span: [Knot], piece: Piece, worst: Int, max_angle: F64) -> Int {
+  require 0 < worst < span.size - 1
+
+  claim min(result, span.size - 1 - result) >= max((span.size - 1) / 8, 1)
 
   // Staying away from the ends takes n log n steps, even where the worst is always near one.
   last = span.size - 1

@@ -9,7 +9,8 @@ fn split_of(worst: Int, angle_at: fn(Int) -> F64) -> Int {
     Knot { time: F64(index), orientation, is_stop: false, spin: none }
   })
 
-  choose(span, curve.join(none, none, span[0], span[40], none), worst, 0.01)
+  piece = curve.join(none, none, span[0], span[40], none)
+  choose(span, shake.excesses(span, 0.01), piece, worst, 0.01)
 }
 
 test "a span is split at a glitch" {
@@ -23,4 +24,9 @@ test "each side of a split gets at least an eighth of the span" {
 
 test "a shaky span is split between its peaks" {
   expect split_of(20, index => 0.02 + 0.007 * F64(index % 3 - 1)) % 3 == 1
+}
+
+test "a lopsided shake is split halfway between its peaks, and not at its mean" {
+  readings = [0.0, 0.008, 0.008, -0.008, 0.003]
+  expect split_of(18, index => readings[index % 5]) % 5 == 0
 }

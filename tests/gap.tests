@@ -237,11 +237,14 @@ fn offsets_of(shake: Shake, count: Size, edit rng: random.Rng) -> List<Vec3> {
   })
 }
 
-test "a gap on any fast shake costs about its own keys, on top of the shot's" (seed: u32) {
+test "a gap on any fast shake costs about its own keys, on top of the shot's" (
+  shake: Shake,
+  seed: u32,
+) {
   var rng = random.new(seed), time = 0.0
   (max_gap, peak) = (1.0 + rng.float(), tenth_of_a_degree * (0.4 + 0.35 * rng.float()))
   pan = direction(edit rng) * if rng.chance(0.5) { 0.0 } else { tenth_of_a_degree * rng.float() }
-  samples = offsets_of(each(Shake.all), 1500, edit rng).map(offset => {
+  samples = offsets_of(shake, 1500, edit rng).map(offset => {
     time += 0.005 + 0.01 * rng.float()
     smooth = Quat.from_rotation_vector(pan * time).times(pose(30.0, 5.0, 10.0))
     key(time, Quat.from_rotation_vector(offset * peak).times(smooth))
