@@ -8,8 +8,9 @@ import vectors { vec3 }
 const sample_count = 62_500
 const max_slowdown = 25
 
-// A loop of rotation vectors, and the angle to thin it at. All are in hundredths of a degree.
-data Shake { readings: List<Vec3>, max_angle: F64 }
+// A loop of rotation vectors, the angle to thin it at, and how far the camera pans in each frame.
+// All are in hundredths of a degree.
+data Shake { readings: List<Vec3>, max_angle: F64, pan: F64 = 0.0 }
 
 fn about_z(headings: [Int], max_angle: F64) -> Shake {
   Shake { readings: headings.map(heading => vec3(0.0, 0.0, F64(heading))), max_angle }
@@ -19,7 +20,9 @@ fn time_to_thin(shake: Shake, count: Size, horizon: Horizon?, max_gap: MaxGap) -
   hundredth = 0.01.to_radians()
   samples = List.filled_by(count, frame => {
     reading = shake.readings[frame % shake.readings.size] * hundredth
-    Keyframe { time: F64(frame) / 100.0, orientation: Quat.from_rotation_vector(reading) }
+    panned = Quat.from_rotation_vector(vec3(0.0, 0.0, shake.pan * hundredth * F64(frame)))
+    orientation = panned.times(Quat.from_rotation_vector(reading))
+    Keyframe { time: F64(frame) / 100.0, orientation }
   })
 
   started = Clock.monotonic()
@@ -35,14 +38,35 @@ fn time_to_thin(shake: Shake, count: Size, horizon: Horizon?, max_gap: MaxGap) -
 // Draws a loop on one to three axes, with an angle that only some of its readings keep the rest in.
 fn draw(edit rng: random.Rng) -> Shake {
   axes = 1 + rng.below(3)
-  readings = List.filled_by(6 + rng.below(10), _ => {
+  readings = List.filled_by(3 + rng.below(if rng.chance(0.1) { 60 } else { 13 }), _ => {
     parts = List.filled_by(3, axis => if axis < axes { F64(rng.below(16)) } else { 0.0 })
     vec3(parts[2], parts[1], parts[0])
   })
 
+  max_angle = least_reach(readings) * if rng.chance(0.3) { 1.0 } else { 1.0 + 0.2 * rng.float() }
+  Shake { readings, max_angle, pan: if rng.chance(0.25) { rng.float().powi(4) } else { 0.0 } }
+}
+
+// Returns the least angle within which one of the readings has all the others.
+fn least_reach(readings: [Vec3]) -> F64 {
   reaches = readings.map(one => readings.map(other => (other - one).length()).max() else never)
-  least = reaches.min() else never
-  Shake { readings, max_angle: least * if rng.chance(0.3) { 1.0 } else { 1.0 + 0.2 * rng.float() } }
+  reaches.min() else never
+}
+
+// Many of this one's spans miss at a single sample, which is at the same place in every cycle.
+fn long_loop_on_a_pan() -> Shake {
+  headings = [
+    3, 9, 14, 5, 8, 10, 11, 8, 14, 6, 1, 1, 4, 7, 6, 7, 8, 10, 15, 12, 8, 6, 11, 10, 8, 1, 14, 9, 8,
+    13, 0, 11, 2, 0, 14, 9, 6, 9, 3, 14, 4, 10, 9,
+  ]
+
+  pitches = [
+    0, 1, 6, 3, 7, 1, 3, 4, 11, 3, 13, 13, 13, 5, 3, 2, 4, 6, 4, 9, 2, 3, 14, 9, 0, 7, 13, 1, 5, 8,
+    3, 6, 10, 0, 4, 4, 5, 3, 15, 4, 12, 6, 0,
+  ]
+
+  readings = List.filled_by(headings.size, i => vec3(0.0, F64(pitches[i]), F64(headings[i])))
+  Shake { readings, max_angle: least_reach(readings), pan: 0.06592723217135374 }
 }
 
 // Only about one loop in a thousand is awkward, so this tries many briefly, and keeps the slowest.
@@ -73,12 +97,13 @@ fn check(shakes: [Shake], horizon: Horizon?) {
 }
 
 fn main() {
-  reported = [
+  known = [
     about_z([2, 1, 1, 5, 3, 1, 10, 8, 14], 8.5),
     about_z([0, 6, 5, 4, 15, 6, 10, 15, 12, 14, 11], 9.5),
+    long_loop_on_a_pan(),
   ]
 
   for horizon in [none, some(Horizon(vec3(0.0, 0.0, 1.0), vec3(0.0, 1.0, 0.0)))] {
-    check(slowest_drawn(horizon) + reported, horizon)
+    check(slowest_drawn(horizon) + known, horizon)
   }
 }
