@@ -14,9 +14,15 @@ import ./rotation
 import ./shake
 import ./split
 
-// A quick look at a long span tries this many samples from each end, and twice as many in between.
+// A quick look tries every sample of a short span. Of a longer one, it tries `probes` samples at
+// each end, twice as many in between, and the suspects.
+const short_span = 128
 const probes = 8
 const max_suspects = 32
+
+// A miss that a quick look overlooked. In a shake that repeats, a later span may well miss at the
+// same distance from its start or its end.
+data Suspect { index: Size, after_start: Size, before_end: Size }
 
 // The kept samples are a doubly linked list of indexes. Its ends link to -1 and to samples.size,
 // and a dropped sample's links are left as they were. A span goes from one kept sample to the next.
@@ -28,8 +34,7 @@ type Selection {
   is_kept: List<Bool>,
   previous: List<Int>,
   next: List<Int>,
-  // The latest misses that a quick look overlooked, which it now tries too.
-  suspects: List<Int> = [],
+  suspects: List<Suspect> = [],
 } where samples.size == is_kept.size == previous.size == next.size
 
 // Whether nothing is kept between two samples that are. The places just past the ends count as
@@ -278,12 +283,18 @@ fn Selection.refine(edit self, excesses: [F64]) {
   proved require @is_valid() and keyframe.are_in_order(@samples)
   claim @is_valid() and @is_all_settled()
 
-  var spans = Worklist.of_marked(@is_kept)
+  // A long span's neighbor may be split many times. So while that span still seems to fit, it waits
+  // to be measured until there's nothing else to do.
+  var spans = Worklist.of_marked(@is_kept), waiting = Worklist(@samples.size)
   for splits in 0..@samples.size {
-    invariant @is_valid() and @is_settled_but_for(spans)
+    invariant @is_valid() and spans.is_queued.size == waiting.is_queued.size == @samples.size
+    invariant every i in 0..@samples.size {
+      not @is_kept[i] or spans.is_queued[i] or waiting.is_queued[i] or @is_settled(i)
+    }
+
     invariant @is_kept.count(kept => not kept) < @samples.size - splits
 
-    (from, worst) = @next_miss(edit spans) else return
+    (from, worst) = (@next_miss(edit spans) else @next_miss(edit waiting)) else return
     to = @next[from]
     (before, after) = (@samples.get(@previous[from]), @samples.get(@next[to]))
     piece = curve.join(@horizon, before, @samples[from], @samples[to], after)
@@ -292,13 +303,20 @@ fn Selection.refine(edit self, excesses: [F64]) {
 
     proof split_keeps_gap(@samples, @max_gap, from, middle, to)
     @keep(middle, from, to)
-    spans.push(@previous[from])
-    spans.push(from)
-    spans.push(middle)
-    spans.push(to)
+    for changed in [@previous[from], from, middle, to] {
+      if @can_wait(changed) { waiting.push(changed) } else { spans.push(changed) }
+    }
   }
 
   never  // Each split keeps one more sample.
+}
+
+fn Selection.can_wait(self, from: Int) -> Bool {
+  proved require @is_linked() and (from == -1 or @has(from))
+
+  to = @next.get(from) else return false
+  after = @next.get(to) else return false
+  to - from > short_span and @seems_to_fit(@previous[from], from, to, after)
 }
 
 // Rounding can't make a part of a gap longer than the whole.
@@ -310,14 +328,18 @@ proof fn split_keeps_gap(samples: [Knot], max_gap: F64, from: Int, middle: Int, 
 
 // Takes spans off the list until one doesn't fit, and returns its start and its worst sample.
 fn Selection.next_miss(self, edit spans: Worklist) -> (Int, Int)? {
-  proved require @is_valid() and @is_settled_but_for(spans)
+  proved require @is_valid() and spans.is_queued.size == @samples.size
   claim spans.is_queued.size == @samples.size
   claim if result is some((from, worst)) {
     @has(from) and from < worst < @next[from] < @samples.size and every i in 0..@samples.size {
-      i == from or not @is_kept[i] or spans.is_queued[i] or @is_settled(i)
+      if @is_kept[i] and (old spans).is_queued[i] {
+        i == from or spans.is_queued[i] or @is_settled(i)
+      }
     }
   } else {
-    @is_all_settled()
+    every i in 0..@samples.size {
+      if @is_kept[i] and (old spans).is_queued[i] { @is_settled(i) }
+    }
   }
 
   while spans.pop() is some(from) {
@@ -408,10 +430,11 @@ fn Selection.try_dropping(edit self, start: Int, most: Int, edit spans: Worklist
   }
 
   if dropped.is_empty() { return none }
-  (_, worst) = @next_miss(edit spans) else return key
-  @restore(dropped)
+  (from, worst) = @next_miss(edit spans) else return key
+  suspect = Suspect { index: worst, after_start: worst - from, before_end: @next[from] - worst }
   @suspects.truncate(max_suspects - 1)
-  @suspects.insert(0, worst)
+  @suspects.insert(0, suspect)
+  @restore(dropped)
   none
 }
 
@@ -510,12 +533,18 @@ fn Selection.seems_to_fit(self, before: Int, from: Int, to: Int, after: Int) -> 
   claim if span_fits(@samples, @max_angle, @horizon, before, from, to, after) { result }
 
   inside = to - from - 1
-  if inside <= 4 * probes { return @worst_miss(before, from, to, after) is none }
+  if inside == 0 { return true }
 
   piece =
     curve.join(@horizon, @samples.get(before), @samples[from], @samples[to], @samples.get(after))
-  for index in @suspects {
-    if from < index < to and miss(piece, @samples[index]) > @max_angle { return false }
+  if to - from <= short_span {
+    return @samples[from + 1..to].all(sample => miss(piece, sample) <= @max_angle)
+  }
+
+  for suspect in @suspects {
+    for index in [suspect.index, from + suspect.after_start, to - suspect.before_end] {
+      if from < index < to and miss(piece, @samples[index]) > @max_angle { return false }
+    }
   }
 
   for probe in 1..=probes {
