@@ -21,6 +21,10 @@ pub fn stop(time: F64, orientation: Quat) -> Keyframe {
   Keyframe { time, orientation, is_stop: true }
 }
 
+pub fn built(keys: [Keyframe], horizon: Horizon?) -> Curve {
+  if horizon is some(level) { Curve.with_horizon(keys, level) } else { Curve.new(keys) }
+}
+
 // Returns the shorter turn between two unit quaternions, in world axes.
 pub fn turn(from: Quat, to: Quat) -> Vec3 { to.times(from.inverse()).to_rotation_vector() }
 
@@ -120,8 +124,7 @@ pub fn is_required(samples: [Keyframe], index: Int) -> Bool {
 
 // Returns the largest angle between a dropped sample and the curve through the kept ones.
 pub fn worst_error(samples: [Keyframe], kept: [Int], horizon: Horizon? = none) -> F64 {
-  keys = kept.map(index => samples[index])
-  curve = if horizon is some(level) { Curve.with_horizon(keys, level) } else { Curve.new(keys) }
+  curve = built(kept.map(index => samples[index]), horizon)
   var worst = 0.0
   for index, sample in samples {
     if kept.has(index) { continue }

@@ -1,7 +1,9 @@
 import math { pi, tau }
 import turnpath { Curve, Keyframe, Quat, Vec3 }
 import vectors { vec3 }
-import ./helpers { DrawnKeys, about_x, about_z, angle, is_near, key, keys_of, turn, unit }
+import ./helpers {
+  DrawnKeys, about_x, about_z, angle, built, is_near, key, keys_of, pose, turn, unit, z_up,
+}
 
 fn spun(time: F64, orientation: Quat, extra_turns: Int, turn_axis: Vec3? = none) -> Keyframe {
   Keyframe { time, orientation, extra_turns, turn_axis }
@@ -51,6 +53,31 @@ test "turns with no step or no axis to go by are refused" {
 test "a step just large enough to have an axis takes turns about it" {
   curve = Curve.new([key(0.0, about_z(0.0)), spun(1.0, about_z(1.1e-6), 1)])
   expect is_near(curve.at(0.5).angular_velocity, vec3(0.0, 0.0, tau + 1.1e-6))
+}
+
+fn expect_no_way_to_turn(from: Quat, to: Quat) {
+  keys = [key(0.0, from), spun(1.0, to, 1)]
+  expect Curve.new(keys) fails :needs_turn_axis(1)
+  expect Curve.with_horizon(keys, z_up()) fails :no_heading_change(1)
+}
+
+test "a turn between a view and itself to four places needs an axis" {
+  (view, rounded) = (pose(40.0, 0.0, 25.0), Quat { parts: [-0.074, 0.2034, 0.3339, 0.9174] })
+  expect_no_way_to_turn(view, view)
+  expect_no_way_to_turn(view, rounded)
+
+  keys = [key(0.0, view), spun(1.0, rounded, 1, vec3(0.0, 0.0, 1.0))]
+  motion = built(keys, each(none, some(z_up()))).at(each(0.0, 0.3, 1.0))
+  expect is_near(motion.angular_velocity, vec3(0.0, 0.0, tau), 2e-4)
+}
+
+test "a tenth of a degree can direct a turn, but a twentieth can't" {
+  (start, sign, horizon) = (key(0.0, Quat.identity()), each(1.0, -1.0), each(none, some(z_up())))
+  expect_no_way_to_turn(start.orientation, pose(0.05 * sign, 0.0, 0.0))
+  expect built([start, key(1.0, pose(0.05 * sign, 0.0, 0.0))], horizon) succeeds
+
+  curve = built([start, spun(1.0, pose(0.1 * sign, 0.0, 0.0), 1)], horizon)
+  expect is_near(curve.at(0.5).angular_velocity, vec3(0.0, 0.0, 360.1.to_radians() * sign))
 }
 
 test "an axis with no turns means nothing, even a bad one" {
