@@ -71,6 +71,21 @@ test "a turn between a view and itself to four places needs an axis" {
   expect is_near(motion.angular_velocity, vec3(0.0, 0.0, tau), 2e-4)
 }
 
+fn written_to(places: Int, view: Quat) -> Quat {
+  var rounded = view
+  for edit part in rounded.parts {
+    part = (part * 10.0.powi(places)).round() / 10.0.powi(places)
+  }
+
+  rounded
+}
+
+// The bank is at most 64 degrees. Much nearer to 90, rounding is a real change of heading.
+test "no view's rounding ever directs a turn" (heading: i8, bank: i8, pitch: i8) {
+  view = pose(F64(heading) * 1.4, F64(bank) / 2.0, F64(pitch) * 1.4)
+  expect_no_way_to_turn(written_to(each(4, 7, 15), view), written_to(each(4..=6), view))
+}
+
 test "a tenth of a degree can direct a turn, but a twentieth can't" {
   (start, sign, horizon) = (key(0.0, Quat.identity()), each(1.0, -1.0), each(none, some(z_up())))
   expect_no_way_to_turn(start.orientation, pose(0.05 * sign, 0.0, 0.0))
