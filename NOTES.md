@@ -36,13 +36,13 @@
 - Without a horizon, a step of exactly half a turn goes about the world axis whose first nonzero
   component is positive. So does one that's too near it for rounding to tell which way is shorter,
   about 2e-15 radians.
-- Without a horizon, extra turns without a `turn_axis` are refused on a step of less than 1e-6
+- Without a horizon, extra turns without a `turn_axis` are refused on a step of less than 1e-3
   radians, whose own axis could be rounding noise.
 - A `turn_axis` without extra turns means nothing, and isn't checked.
 - With a horizon, "to within rounding" is 1e-13 radians between level keys. Heading and pitch get
   harder to tell apart as the bank grows, so it grows too, to 6e-12 at 89 degrees. It settles half
   turns, which change is the larger, and whether a step would go the longer way round.
-- A horizon's limits of 89 degrees and 1e-6 radians allow 1e-13 radians for rounding, so a key
+- A horizon's limits of 89 degrees, 1e-3 and 1e-6 radians allow 1e-13 radians for rounding, so a key
   that's meant to be right at one is accepted.
 - With a horizon, a step that's so brief that an angle's change is lost in rounding is a pause for
   that angle, even in a steady turn.

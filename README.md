@@ -51,7 +51,7 @@ demo/main.stet is a longer example.
 | `orientation` | extra/space's `Quat<F64>`, which turns the body's axes to the world's. It may have either sign, and any length but zero. |
 | `is_stop` | The curve comes to rest at this key. |
 | `extra_turns` | Full turns to add to the step that arrives at this key. They're about the step's own axis, so 1 goes on round once more, and -1 takes the longer way. |
-| `turn_axis` | A world axis for those turns instead. It's needed if the step ends where it began. |
+| `turn_axis` | A world axis for those turns instead. It's needed if the step is less than 1e-3 radians (0.057 degrees), which could be just rounding. |
 
 ## How it moves
 - With no horizon, a step without extra turns goes the shorter way, and never overshoots or turns
@@ -128,7 +128,7 @@ top, is nothing special.
   does if they're equal.
 - Extra turns add to the heading. A `turn_axis` gives their direction, and has to be within 1e-6
   radians of up or down (`:tilted_turn_axis`). Without one, positive turns go on the way that the
-  heading already moves, which takes a change of at least 1e-6 radians (`:no_heading_change`).
+  heading already moves, which takes a change of at least 1e-3 radians (`:no_heading_change`).
 - A key that's banked by more than 89 degrees either way is refused (`:too_banked`).
 
 ## A key every so often

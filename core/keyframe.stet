@@ -6,8 +6,8 @@ import ./rotation { Quat, Vec3 }
 const max_time = 1e100
 const min_time_gap = 1e-100
 
-// In radians. A smaller step may be just rounding in 32-bit quaternions, with a random axis.
-const min_angle_for_axis = 1e-6
+// In radians. A smaller step may be just a key's rounding to four places, with a random axis.
+const min_angle_for_axis = 1e-3
 
 // In radians, with a horizon. Heading and pitch turn about the same line at a bank of 90 degrees.
 const max_bank = 89.0.to_radians()
@@ -112,12 +112,12 @@ spec fn vertical_axis_of(turn_axis: Vec3?, up: Vec3, heading_change: F64) -> Vec
     return if axis.cross(up).length() <= 1e-6 + 1e-13 { axis } else { none }
   }
 
-  if heading_change.abs() < 1e-6 - 1e-13 { none } else { up * heading_change.sign() }
+  if heading_change.abs() < 1e-3 - 1e-13 { none } else { up * heading_change.sign() }
 }
 
 spec fn axis_of(turn_axis: Vec3?, arc: Vec3) -> Vec3? {
   if turn_axis is some(given) { return (given / given.max_abs_component()).normalize() }
-  if arc.length() < 1e-6 { none } else { arc / arc.length() }
+  if arc.length() < 1e-3 { none } else { arc / arc.length() }
 }
 
 // Whether a refusal names the first key that has no knot.

@@ -65,13 +65,13 @@ test "with a horizon, a turn axis has to be within 1e-6 of up or down" {
   expect to_knots(keys, z_up()) succeeds
 }
 
-test "without one, the heading has to change by 1e-6" (heading: i8) {
+test "without one, the heading has to change by 1e-3" (heading: i8) {
   (start, sign) = (F64(heading), each(1.0, -1.0))
-  var keys = posed([(start, 0.0, 0.0), (start + 1e-6 * sign, 0.3, 1.0)])
+  var keys = posed([(start, 0.0, 0.0), (start + 1e-3 * sign, 0.3, 1.0)])
   keys[1].extra_turns = 2
   expect to_knots(keys, z_up())[1].spin == Spin { axis: vec3(0.0, 0.0, sign), turns: 2.0 }
 
-  keys[1].orientation = Quat.from_euler(:zxy, start + 0.999e-6 * sign, 0.3, 1.0)
+  keys[1].orientation = Quat.from_euler(:zxy, start + 0.999e-3 * sign, 0.3, 1.0)
   expect to_knots(keys, z_up()) fails :no_heading_change(1)
 }
 

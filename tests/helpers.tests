@@ -95,7 +95,7 @@ fn after_step(from: Quat, step: DrawnStep, drawn: Quat) -> Quat {
 
 // Leaves out turns that would have no axis, which are refused.
 fn with_turns(plain: Keyframe, turns: DrawnTurns, previous: Keyframe) -> Keyframe {
-  has_own_axis = angle(unit(previous.orientation), unit(plain.orientation)) > 1e-5
+  has_own_axis = angle(unit(previous.orientation), unit(plain.orientation)) > 1e-3 + 1e-14
   match turns {
     :along(extra_turns) if has_own_axis => Keyframe { ..plain, extra_turns }
     :about(extra_turns, [x, y, z]) if [x, y, z] != [0; 3] => {

@@ -25,11 +25,14 @@ fn wander(seed: u32, count: u8) -> List<Keyframe> {
     velocity = velocity + vec3(rng.normal(), rng.normal(), rng.normal()) * 0.3
     orientation = Quat.from_rotation_vector(velocity * gap).times(orientation)
     shake = about_x(rng.normal() * if rng.chance(0.01) { 1.0 } else { 0.001 })
+    shaken = shake.times(orientation)
+    needs_axis = samples.last() is some(last) and angle(last.orientation, shaken) <= 1e-3 + 1e-14
     samples.push(Keyframe {
       time,
-      orientation: shake.times(orientation),
+      orientation: shaken,
       is_stop: rng.chance(0.01),
       extra_turns: if index > 0 and rng.chance(0.01) { 1 } else { 0 },
+      turn_axis: if needs_axis { vec3(0.0, 0.0, 1.0) } else { none },
     })
   }
 

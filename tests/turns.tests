@@ -44,15 +44,18 @@ test "any number of turns arrives at its key" {
 test "turns with no step or no axis to go by are refused" {
   start = key(0.0, about_z(0.0))
   expect Curve.new([spun(0.0, about_z(0.0), 1, vec3(0.0, 0.0, 1.0))]) fails :turns_on_first_key
-  expect Curve.new([start, spun(1.0, about_z(each(0.0, tau, 9e-7)), 1)]) fails :needs_turn_axis(1)
+  expect Curve.new([
+    start,
+    spun(1.0, about_z(each(0.0, tau, 9e-7, 0.999e-3)), 1),
+  ]) fails :needs_turn_axis(1)
 
   axis = vec3(0.0, each(0.0, F64.nan(), F64.infinity()), 0.0)
   expect Curve.new([start, spun(1.0, about_z(1.0), 1, axis)]) fails :bad_turn_axis(1)
 }
 
 test "a step just large enough to have an axis takes turns about it" {
-  curve = Curve.new([key(0.0, about_z(0.0)), spun(1.0, about_z(1.1e-6), 1)])
-  expect is_near(curve.at(0.5).angular_velocity, vec3(0.0, 0.0, tau + 1.1e-6))
+  curve = Curve.new([key(0.0, about_z(0.0)), spun(1.0, about_z(1.001e-3), 1)])
+  expect is_near(curve.at(0.5).angular_velocity, vec3(0.0, 0.0, tau + 1.001e-3))
 }
 
 fn expect_no_way_to_turn(from: Quat, to: Quat) {
