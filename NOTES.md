@@ -12,7 +12,8 @@
    the velocity that I'm told is the one at which the orientation really turns.
 3. Negating any of my quaternions never changes the motion.
 4. Each step takes the shorter way, however uneven my times are, unless I ask for extra turns. Then
-   I get exactly that many. With a horizon, it's the shorter way that a gimbal can take.
+   I get exactly that many. With a horizon, it's the shorter way that a gimbal can take. Within 1e-9
+   radians of half a turn, the way that an exact half turn goes counts as the shorter.
 5. At a stop, nothing is turning.
 6. Thinned keys are some of my own keys, in their order, with the first and the last among them.
 7. Every sample that thinning drops is within my angle of the curve through the keys that it kept.
@@ -33,15 +34,10 @@
   angles from the curve through all the samples.
 - A gap is the later time minus the earlier, with no allowance for rounding. So with samples at 0,
   0.1, 0.2 and so on, a longest gap of 0.3 doesn't reach from 0.1 to 0.4.
-- Without a horizon, a step of exactly half a turn goes about the world axis whose first nonzero
-  component is positive. So does one that's too near it for rounding to tell which way is shorter,
-  about 2e-15 radians.
-- Without a horizon, extra turns without a `turn_axis` are refused on a step of less than 1e-3
-  radians, whose own axis could be rounding noise.
 - A `turn_axis` without extra turns means nothing, and isn't checked.
 - With a horizon, "to within rounding" is 1e-13 radians between level keys. Heading and pitch get
-  harder to tell apart as the bank grows, so it grows too, to 6e-12 at 89 degrees. It settles half
-  turns, which change is the larger, and whether a step would go the longer way round.
+  harder to tell apart as the bank grows, so it grows too, to 6e-12 at 89 degrees. It settles which
+  change is the larger.
 - A horizon's limits of 89 degrees, 1e-3 and 1e-6 radians allow 1e-13 radians for rounding, so a key
   that's meant to be right at one is accepted.
 - With a horizon, a step that's so brief that an angle's change is lost in rounding is a pause for

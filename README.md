@@ -58,7 +58,10 @@ demo/main.stet is a longer example.
   back about its own axis. To meet its neighbors smoothly it may lean to the side, by at most 45
   degrees, and at most three quarters of its own angle.
 - Two keys with the same orientation make a pause.
-- A `turn_axis` doesn't choose the way of an exact half turn, with or without a horizon. It only
+- Half a turn goes about the world axis whose first nonzero component is positive, such as +z. So
+  does a step within 1e-9 radians of half a turn, which counts as the shorter way, and still ends
+  on its key. A component within 1e-9 of zero counts as zero. With a horizon, see below.
+- A `turn_axis` doesn't choose the way of such a half turn, with or without a horizon. It only
   directs the extra turns. To choose the way, put a key in between.
 - Orientation and angular velocity are continuous from the first key to the last. Acceleration may
   jump at a key. To start and end at rest, make the ends stops.
@@ -125,7 +128,8 @@ top, is nothing special.
   all the keys keeps that rate between them, unless there's a stop.
 - Heading and pitch each change the shorter way, and half a turn is positive. If the two together
   would carry a banked camera the longer way round, the larger change goes its other way, or heading
-  does if they're equal.
+  does if they're equal. A change or a whole step that's within 1e-9 radians of half a turn goes the
+  way that an exact one does, which counts as the shorter way.
 - Extra turns add to the heading. A `turn_axis` gives their direction, and has to be within 1e-6
   radians of up or down (`:tilted_turn_axis`). Without one, positive turns go on the way that the
   heading already moves, which takes a change of at least 1e-3 radians (`:no_heading_change`).
@@ -183,7 +187,8 @@ fn main() {
 - A list is accepted exactly when all of these hold:
   - It has a key, and its first key has no extra turns.
   - Its quaternions are finite and not zero.
-  - Its times rise, and its times and extra turns keep to NOTES.md's limits.
+  - Its times rise, and keep to NOTES.md's limits.
+  - With no horizon, extra turns have a `turn_axis`, or a step of at least 1e-3 radians.
   - Each `turn_axis` that it uses can be scaled to unit length.
   - With a horizon, its banks and extra turns keep to the limits under "Keeping a camera level".
 - A refusal names the first key at fault. Thinning refuses just the lists that building refuses,
@@ -202,7 +207,7 @@ tested, over the whole range of times and sizes.
   key's time, and all of it at the next key's. What it does in between, and the axis and direction
   of its extra turns, are only tested.
 - *The shorter way.* With no horizon, each step is built from the shorter of the two turns to its
-  next key. Which way it goes within 2e-14 radians of half a turn is only tested. So are how far and
+  next key. Which way it goes within 1e-9 radians of half a turn is only tested. So are how far and
   which way heading and pitch go with a horizon.
 - *The bank, with a horizon.* At every instant of a step, the gimbal is set to a bank between its
   two keys' banks, to within 1e-12 radians. That the orientation which you get really has that bank

@@ -1,7 +1,7 @@
 // The two directions that say what level means, and the angles that they give to a step.
 import math { pi, tau }
 import ./gimbal { Angles, Gimbal }
-import ./rotation { Quat, Vec3 }
+import ./rotation { Quat, Vec3, half_turn_margin }
 
 // In radians. It's the most that rounding is taken to add to an angle of a level key.
 pub const rounding = 1e-13
@@ -42,19 +42,20 @@ internal fn Horizon.change_between(self, from: Quat, to: Quat) -> Angles {
   (start, end) = (@gimbal_at(from), @gimbal_at(to))
   (start_bank, end_bank) = (start.bank(), end.bank())
 
-  // As the side axis nears the vertical, heading and pitch get harder to tell apart.
-  noise = rounding / max(start_bank.abs(), end_bank.abs()).cos()
-
   // A camera that pitches one way sees the world's up go round its side axis the other way.
   shorter = Angles {
-    heading: turn_about(@up, start.side, end.side, noise),
+    heading: turn_about(@up, start.side, end.side),
     bank: end_bank - start_bank,
-    pitch: turn_about(@side, to.inverse().rotate(@up), from.inverse().rotate(@up), noise),
+    pitch: turn_about(@side, to.inverse().rotate(@up), from.inverse().rotate(@up)),
   }
 
   // A rotation's real part is negative if it takes a quaternion to the farther sign of another.
-  if not (start.rotation(shorter).parts[3] < -noise) { return shorter }
-  if shorter.pitch.abs() > shorter.heading.abs() + noise {
+  exact = Angles { ..shorter, heading: snapped(shorter.heading), pitch: snapped(shorter.pitch) }
+  if not (start.rotation(exact).parts[3] < -half_turn_margin / 2.0) { return shorter }
+
+  // As the side axis nears the vertical, heading and pitch get harder to tell apart.
+  noise = rounding / max(start_bank.abs(), end_bank.abs()).cos()
+  if exact.pitch.abs() > exact.heading.abs() + noise {
     Angles { ..shorter, pitch: other_way(shorter.pitch) }
   } else {
     Angles { ..shorter, heading: other_way(shorter.heading) }
@@ -62,11 +63,16 @@ internal fn Horizon.change_between(self, from: Quat, to: Quat) -> Angles {
 }
 
 // Returns the shorter turn about a unit axis from one direction to another, as seen along that
-// axis. One that's within the noise of half a turn is positive.
-fn turn_about(axis: Vec3, from: Vec3, to: Vec3, noise: F64) -> F64 {
+// axis. One that's within the margin of half a turn is positive.
+fn turn_about(axis: Vec3, from: Vec3, to: Vec3) -> F64 {
   (first, second) = (from.cross(axis), to.cross(axis))
   angle = first.cross(second).dot(axis).atan2(first.dot(second))
-  if angle <= noise - pi { other_way(angle) } else { angle }
+  if angle <= half_turn_margin - pi { other_way(angle) } else { angle }
+}
+
+// Returns the change that decides which way a step goes. Nearly half a turn counts as exactly half.
+fn snapped(change: F64) -> F64 {
+  if change >= pi - half_turn_margin { pi } else { change }
 }
 
 fn other_way(angle: F64) -> F64 {

@@ -40,8 +40,8 @@ test "half a turn is positive, whatever rounding makes of it" (heading: i8, pitc
   expect_change(pose(h, b, p), pose(h + half, -b, p + half), 180.0, -2.0 * b, 180.0)
 }
 
-test "a hair under half a turn still goes the shorter way" {
-  nearly = -180.0 + 1e-10
+test "just over 1e-9 radians under half a turn still goes the shorter way" {
+  nearly = -180.0 + 1.001e-9.to_degrees()
   expect_change(pose(0.0, 0.0, 0.0), pose(nearly, 0.0, nearly), nearly, 0.0, nearly)
 }
 

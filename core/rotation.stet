@@ -1,12 +1,16 @@
 // What this package needs of quaternions, beyond what extra/space has.
 part rotation_lemmas
 
-import math { pi }
+import math { pi, tau }
 import vectors { vec4 }
 import extra/space
 
 pub type Quat = space.Quat<F64>
 pub type Vec3 = vectors.Vec3<F64>
+
+// In radians. A caller's rounding mustn't choose which way half a turn goes, so a turn that's this
+// near to one goes the way that an exact one does.
+pub const half_turn_margin = 1e-9
 
 // Returns the other quaternion for the same rotation.
 pub fn negated(q: Quat) -> Quat { map_parts(q, part => -part) }
@@ -26,7 +30,7 @@ pub fn standardize(q: Quat) -> Quat? {
 pub fn direction_of(v: Vec3) -> Vec3? { (v / v.max_abs_component()).normalize() }
 
 // Returns the rotation vector, in world axes, that turns one unit quaternion to another by the
-// shorter way. An exact half turn goes about the axis whose first nonzero component is positive.
+// shorter way. Half a turn goes about the axis whose first nonzero component is positive.
 pub fn shorter_turn(from: Quat, to: Quat) -> Vec3 {
   claim if is_bounded(as_vector(from)) and is_bounded(as_vector(to)) {
     is_shorter_turn(result, from, to)
@@ -34,68 +38,41 @@ pub fn shorter_turn(from: Quat, to: Quat) -> Vec3 {
 
   // The product below can be off by a rounding error, and a pause should be perfectly still.
   if from == to { return Vec3.zero() }
-  turn = with_standard_sign(turn_between(from, to))
+  turn = with_standard_sign(to.times(from.inverse()))
   prove if is_bounded(as_vector(from)) and is_bounded(as_vector(to)) {
     is_shorter_way(turn, from, to)
   } by {
     product_is_finite(to, from)
   }
 
-  turn.to_rotation_vector()
+  arc = turn.to_rotation_vector()
+  is_half_turn = turn.parts[3] <= half_turn_margin / 2.0
+  if is_half_turn and has_negative_axis(turn) { other_way(arc) } else { arc }
 }
 
+// A half turn's vector part is its unit axis, whose zeros get the same margin as its angle.
+fn has_negative_axis(half_turn: Quat) -> Bool {
+  half_turn.parts[..3].first_where(part => part.abs() > half_turn_margin) is some(leading)
+    and leading < 0.0
+}
+
+// Returns the turn that gets to the same place by going the other way round.
+fn other_way(arc: Vec3) -> Vec3 { arc * (1.0 - tau / arc.length()) }
+
+// Within 1e-9 of half a turn, both ways count as the shorter, and the choice is left to the tests.
 pub spec fn is_shorter_turn(arc: Vec3, from: Quat, to: Quat) -> Bool {
   if from == to { return arc == Vec3.zero() }
   any turn: Quat {
-    is_shorter_way(turn, from, to) and identical(arc, turn.to_rotation_vector())
+    is_shorter_way(turn, from, to)
+      and (identical(arc, turn.to_rotation_vector())
+        or (turn.parts[3] <= 0.5e-9 and identical(arc, other_way(turn.to_rotation_vector()))))
   }
 }
 
-// A quaternion's real part is the cosine of half its angle, so it's negative for the longer way. At
-// half a turn, where both ways are as short, this leaves the choice between them to the tests.
+// A quaternion's real part is the cosine of half its angle, so it's negative for the longer way.
 spec fn is_shorter_way(turn: Quat, from: Quat, to: Quat) -> Bool {
   product = to.times(from.inverse())
-  if turn.parts[3] == 0.0 {
-    return is_near(turn, product) or is_near(turn, negated(product))
-  }
-
-  turn.parts[3] > 0.0 and (turn == product or turn == negated(product))
-}
-
-spec fn is_near(a: Quat, b: Quat) -> Bool {
-  every i in 0..4 { is_same_but_for_noise(a.parts[i], b.parts[i]) }
-}
-
-spec fn is_same_but_for_noise(cleared: F64, part: F64) -> Bool {
-  cleared == part or (cleared == 0.0 and part.abs() <= 1e-14)
-}
-
-// Returns to * from.inverse(). In a half turn, it clears the parts that are only rounding errors,
-// or they would choose which way it goes.
-fn turn_between(from: Quat, to: Quat) -> Quat {
-  turn = to.times(from.inverse())
-  [x, y, z, w] = from.parts
-  if without_noise(turn.parts[3], to, vec4(x, y, z, w)) != 0.0 { return turn }
-
-  Quat {
-    parts: [
-      without_noise(turn.parts[0], to, vec4(w, z, y, x)),
-      without_noise(turn.parts[1], to, vec4(z, w, x, y)),
-      without_noise(turn.parts[2], to, vec4(y, x, w, z)),
-      0.0,
-    ],
-  }
-}
-
-// The sum is of q's parts times these factors, with any signs. Returns 0 if it's within what
-// normalizing and multiplying could have added, which is eight roundings of each product.
-fn without_noise(sum: F64, q: Quat, factors: vectors.Vec4<F64>) -> F64 {
-  claim if is_bounded(as_vector(q)) and is_bounded(factors) and not sum.is_nan() {
-    is_same_but_for_noise(result, sum)
-  }
-
-  proof noise_is_small(as_vector(q).abs(), factors.abs())
-  if sum.abs() <= 4.0 * F64.epsilon() * as_vector(q).abs().dot(factors.abs()) { 0.0 } else { sum }
+  turn.parts[3] >= 0.0 and (turn == product or turn == negated(product))
 }
 
 // Returns the angle of the shorter turn between two unit quaternions, from 0 to pi. It goes by the

@@ -1,4 +1,4 @@
-// Bounds the parts of quaternions, to show that a half turn clears nothing but rounding errors.
+// Bounds the parts of quaternions, to show that the turn between two of them has no NaN.
 part of rotation
 
 // It's all that the proofs need to know of a unit quaternion.
@@ -11,10 +11,6 @@ proof fn product_is_finite(a: Quat, b: Quat) {
 
   spec v = as_vector(a.times(b.inverse()))
   claim v.x.abs() <= 5.0 and v.y.abs() <= 5.0 and v.z.abs() <= 5.0 and v.w.abs() <= 5.0
-}
-
-proof fn noise_is_small(a: vectors.Vec4<F64>, b: vectors.Vec4<F64>) {
-  claim if is_bounded(a) and is_bounded(b) { 4.0 * F64.epsilon() * a.dot(b) <= 1e-14 }
 }
 
 proof fn share_of_largest(part: F64, largest: F64) {

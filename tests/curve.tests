@@ -101,9 +101,8 @@ test "rounding doesn't choose the way of an exact half turn" {
   expect_half_turn_by_the_rule([3, 19, 30, 4], [0, 0, 1])
 }
 
-test "the least hair under half a turn still goes the shorter way" {
+test "the least hair under half a turn goes the way that an exact one does" {
   // As a float, pi is a little less than half a turn.
-  turned = each(pi, -pi)
-  curve = Curve.new([key(0.0, about_z(0.0)), key(1.0, about_z(turned))])
-  expect is_near(curve.at(0.5).angular_velocity, vec3(0.0, 0.0, turned))
+  curve = Curve.new([key(0.0, about_z(0.0)), key(1.0, about_z(each(pi, -pi)))])
+  expect is_near(curve.at(0.5).angular_velocity, vec3(0.0, 0.0, pi))
 }

@@ -76,9 +76,15 @@ test "each step twists steadily the shorter way, and swings only a little" (draw
     if to.extra_turns != 0 { continue }  // turns.tests counts those.
 
     start = curve.orientation_at(from.time)
-    shorter = angle(unit(from.orientation), unit(to.orientation))
     whole = curve.orientation_at(to.time).times(start.inverse())
     axis = vector_part(whole).normalize_or_zero()
+
+    // Within 1e-9 of half a turn, a step goes about the axis that starts positive.
+    least = angle(unit(from.orientation), unit(to.orientation))
+    is_past_half = least >= pi - 1e-9 - rounding
+      and whole.parts[3] < 0.0
+      and (whole.parts.first_where(part => part.abs() > 1e-9) else never) > 0.0
+    shorter = if is_past_half { tau - least } else { least }
 
     var twist = 0.0
     for tick in 1..=16 {

@@ -104,11 +104,11 @@ test "an axis with no turns means nothing, even a bad one" {
   expect is_near(curve.at(0.5).angular_velocity, vec3(0.0, 0.0, 1.0))
 }
 
-// Returns the shorter turn of a step. At half a turn both ways are as short, and extra turns have
-// to follow the one that's taken without them, which curve.tests checks.
+// Returns the shorter turn of a step. Near half a turn both ways count as that, and extra turns
+// have to follow the one that's taken without them, which half_turns.tests checks.
 fn arc_of(from: Keyframe, to: Keyframe) -> Vec3 {
   arc = turn(unit(from.orientation), unit(to.orientation))
-  if arc.length() < pi - 1e-14 { return arc }
+  if arc.length() < pi - 1e-9 - 1e-14 { return arc }
   plain = Curve.new([key(0.0, from.orientation), key(1.0, to.orientation)])
   arc * if plain.at(0.5).angular_velocity.dot(arc) > 0.0 { 1.0 } else { -1.0 }
 }
