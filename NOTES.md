@@ -23,7 +23,8 @@
    rounding. So between level keys, my camera is level at every instant.
 10. When I give a longest gap, I get a key at least that often, wherever I have the samples for it.
     Two neighboring keys are further apart only if I gave no sample between them.
-11. Programs that give no longest gap run unedited, with the same answers and speed.
+11. I needn't give a longest gap when I call a thinning function, pass it by name, or store it as in
+    `thin(_, _)`. But a variable that's set to the bare name, with no type, takes the gap too.
 12. A shake that repeats doesn't turn seconds of thinning into minutes.
 
 ## Other rules

@@ -172,6 +172,25 @@ fn main() {
     then set off a long run of keys. That can happen with no gap too, but a gap changes the luck.
 - A million samples still take seconds, whether the gap is short or long.
 
+## Keeping a thinning call in a variable
+Write `_` for each argument that you'll pass later. The same goes for all four calls.
+
+```stet
+import local/turnpath { Keyframe, Quat }
+
+fn main() {
+  still = List.filled_by(81, i => Keyframe { time: F64(i) / 8.0, orientation: Quat.identity() })
+  with_no_gap = turnpath.thin(_, _)
+  with_set_gap = turnpath.thin(_, _, 3.0)
+  with_any_gap = turnpath.thin(_, _, _)
+  answers = [with_no_gap(still, 0.01), with_set_gap(still, 0.01), with_any_gap(still, 0.01, 5.0)]
+  Console.print("{answers.map(keys => keys.size)} keys")  // [2, 5, 3] keys
+}
+```
+In Stet, a stored function has no optional arguments, so a plain `thinner = turnpath.thin` has to be
+given a gap too. If you wrote that before there was a longest gap, change it to
+`thinner = turnpath.thin(_, _)`, or with a horizon to `turnpath.thin_with_horizon(_, _, _)`.
+
 ## What's proved, checked and tested
 **Proved,** for every input, with or without a horizon or a longest gap:
 - No call panics, and every call ends, so long as the time that you ask for isn't NaN, `max_angle`

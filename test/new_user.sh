@@ -28,6 +28,7 @@ run_example() {
 run_example 1 'keys are enough'
 run_example 2 'leans by 0.0 degrees'
 run_example 3 '21 keys, 30 seconds apart'
+run_example 4 '2, 5, 3] keys'
 
 # A gap that isn't more than zero panics, as a negative angle does.
 cat >src/main.stet <<'END'

@@ -1,7 +1,7 @@
 // Thinning with a longest gap.
 import math { tau }
 import random
-import turnpath { Horizon, Keyframe, MaxGap, Quat, Vec3 }
+import turnpath { Horizon, KeyError, Keyframe, MaxAngle, MaxGap, Quat, Vec3 }
 import ./helpers { DrawnKeys, about_z, direction, key, pose, worst_error, z_up }
 import ./moves { Rig, Shots }
 
@@ -50,6 +50,24 @@ test "a gap that covers the whole shot adds no key" {
   expect kept_with_gap(still(), each(10.0, F64.infinity())) == [0, 80]
   expect turnpath.kept_indexes(still(), tenth_of_a_degree) == [0, 80]
   expect turnpath.thin(still(), tenth_of_a_degree) == [still()[0], still()[80]]
+}
+
+fn count_kept(thinner: fn([Keyframe], MaxAngle) -> List<Keyframe> fails KeyError) -> Int {
+  thinner(still(), tenth_of_a_degree).size
+}
+
+// This stops compiling if a call gains a parameter, even an optional one, as a caller's code would.
+test "each call can be stored, with a gap or without" {
+  (keys, indexes) = (turnpath.thin, turnpath.kept_indexes)
+  (level_keys, level_indexes) = (turnpath.thin_with_horizon, turnpath.kept_indexes_with_horizon)
+  expect keys(still(), 0.1, 3.0).size == 5 and indexes(still(), 0.1, 3.0).size == 5
+  expect level_keys(still(), 0.1, z_up(), 3.0).size == 5
+  expect level_indexes(still(), 0.1, z_up(), 3.0).size == 5
+
+  thinner = each(turnpath.thin(_, _), turnpath.thin(_, _, F64.infinity()))
+  level_thinner = turnpath.kept_indexes_with_horizon(_, _, _)
+  expect thinner(still(), 0.1).size == 2 and level_thinner(still(), 0.1, z_up()) == [0, 80]
+  expect count_kept(turnpath.thin) == 2
 }
 
 test "exactly the longest gap is fine, and any more isn't" {
