@@ -303,12 +303,25 @@ fn Selection.refine(edit self, excesses: [F64]) {
 
     proof split_keeps_gap(@samples, @max_gap, from, middle, to)
     @keep(middle, from, to)
-    for changed in [@previous[from], from, middle, to] {
-      if @can_wait(changed) { waiting.push(changed) } else { spans.push(changed) }
-    }
+    @requeue(@previous[from], edit spans, edit waiting)
+    @requeue(from, edit spans, edit waiting)
+    @requeue(middle, edit spans, edit waiting)
+    @requeue(to, edit spans, edit waiting)
   }
 
   never  // Each split keeps one more sample.
+}
+
+fn Selection.requeue(self, from: Int, edit spans: Worklist, edit waiting: Worklist) {
+  proved require @is_linked() and (from == -1 or @has(from))
+  proved require spans.is_queued.size == waiting.is_queued.size == @samples.size
+  claim spans.is_queued.size == waiting.is_queued.size == @samples.size
+  claim every i in 0..@samples.size {
+    (spans.is_queued[i] or waiting.is_queued[i])
+      == (i == from or (old spans).is_queued[i] or (old waiting).is_queued[i])
+  }
+
+  if @can_wait(from) { waiting.push(from) } else { spans.push(from) }
 }
 
 fn Selection.can_wait(self, from: Int) -> Bool {
