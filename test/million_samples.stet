@@ -19,6 +19,11 @@ fn slow_pan(frame: Int) -> Quat {
   Quat.from_rotation_vector(vec3(0.0, 0.0, F64(frame) / F64(sample_count)))
 }
 
+fn repeating_shake(frame: Int) -> Quat {
+  readings = [2.0, 1.0, 1.0, 5.0, 3.0, 1.0, 10.0, 8.0, 14.0]
+  Quat.from_rotation_vector(vec3(0.0, 0.0, readings[frame % 9] * max_angle / 8.5))
+}
+
 fn check(
   name: Str,
   most_keys: Int,
@@ -69,4 +74,7 @@ fn main() {
   check("wave with a long gap", sample_count / 10, none, wave, 3000.0)
   check("pan with a short gap", sample_count / 2 + 1, horizon, slow_pan, 0.025)
   check("pan with a long gap", 5, horizon, slow_pan, 3000.0)
+
+  check("shake", 20, none, repeating_shake)
+  check("shake with a gap", 700, horizon, repeating_shake, 30.0)
 }

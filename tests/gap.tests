@@ -167,6 +167,17 @@ test "so does a shaky recording" (rig: Rig, seed: u32, count: u8, tightness: u8,
   _ = soundly_thinned(samples, max_angle, max_gap, each(none, some(rig.horizon())))
 }
 
+// Its spans are too long for the search's quick look to see each blip, so some drops are undone.
+test "so does a slow swing with the odd blip" (seed: u32, has_horizon: Bool) {
+  var rng = random.new(seed)
+  samples = headings(700, 100.0, i => {
+    0.2 * (i / 150.0).sin() + if rng.chance(0.015) { 0.19 * (rng.float() - 0.5) } else { 0.0 }
+  })
+
+  horizon = if has_horizon { z_up() } else { none }
+  _ = soundly_thinned(samples, tenth_of_a_degree, 2.0 + 8.0 * rng.float(), horizon)
+}
+
 test "so do wild keys" (drawn: DrawnKeys, hundredths: u8, gap: i8) {
   max_gap = (F64(gap) / 14.0).exp2()
   _ = soundly_thinned(helpers.keys_of(drawn), F64(hundredths) / 70.0, max_gap, none)
