@@ -1,10 +1,9 @@
 # Notes
 
 ## Open questions about the spec
-- **What should a longest gap do at a dropout,** where two neighboring samples are themselves
-  further apart than it? A key there would have to be made up, which rule 6 forbids. So both samples
-  are kept, and those two keys are further apart than was asked, with no error. The other choice is
-  to refuse the list, but then one lost frame would stop a whole recording from being thinned.
+- **With a horizon, does the 1e-9 rule for half a turn cover a whole step,** as well as a change of
+  heading or pitch? It's built so that it does. Otherwise rounding in a banked camera's pitch would
+  choose which way half a turn of heading goes.
 
 ## Rules that must always hold
 1. The curve is at each key's orientation at that key's time.
@@ -22,7 +21,8 @@
 9. With a horizon, the bank during a step never leaves the range between its two keys' banks, beyond
    rounding. So between level keys, my camera is level at every instant.
 10. When I give a longest gap, I get a key at least that often, wherever I have the samples for it.
-    Two neighboring keys are further apart only if I gave no sample between them.
+    Two neighboring keys are further apart only if I gave no sample between them. At such a dropout,
+    both samples are kept, with no error.
 11. I needn't give a longest gap when I call a thinning function, pass it by name, or store it as in
     `thin(_, _)`. But a variable that's set to the bare name, with no type, takes the gap too.
 12. A shake that repeats doesn't turn seconds of thinning into minutes.
@@ -41,5 +41,7 @@
   change is the larger.
 - A horizon's limits of 89 degrees, 1e-3 and 1e-6 radians allow 1e-13 radians for rounding, so a key
   that's meant to be right at one is accepted.
+- With a horizon and a bank of more than about 78 degrees, rounding a key to four places can change
+  its heading by 1e-3 radians, and so direct extra turns that have no `turn_axis`.
 - With a horizon, a step that's so brief that an angle's change is lost in rounding is a pause for
   that angle, even in a steady turn.

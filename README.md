@@ -74,7 +74,7 @@ demo/main.stet is a longer example.
   near its middle. For a noisy recording, choose an angle above the noise's peaks.
 
 On one core, a million keys take about 0.3 s to build, a million lookups in order 0.2 s, and
-thinning a million samples 3 s. Thinning can take three times that if the noise is right at the
+thinning a million samples 3 s. Thinning can take four times that if the noise is right at the
 angle. With a horizon, each takes up to twice as long.
 
 ## Keeping a camera level
@@ -241,8 +241,8 @@ tested, over the whole range of times and sizes.
   turns back, and leans no more than "How it moves" says. With a horizon, a steady rate is kept.
 - The quaternions that come out have unit length and never flip sign.
 - The right axes and horizons are refused, and each refusal is the right kind of error.
-- Thinning leaves few keys and no spare one, and they come as late as a gap allows. The proofs would
-  let it keep them all.
+- Thinning leaves few keys and no spare one. They come as late as a gap allows if there's no shake,
+  and a gap costs few more if there is. The proofs would let it keep them all.
 - The times given above were measured on particular recordings, among them the slowest of thousands
   of drawn shakes that repeat.
 
