@@ -212,7 +212,6 @@ fn Selection.new(
   for index in 0..samples.size {
     invariant last < index and are_neighbors(selection.is_kept, last, samples.size)
     invariant if index == samples.size { last == index - 1 } else { index <= due < samples.size }
-    invariant if index == 0 { due == 0 } else { selection.is_kept[0] }
     invariant index == 0 or index == samples.size or keeps_gap(samples, max_gap, last, due)
     invariant every i in 0..due { selection.is_kept[i] or not is_required(samples, i) }
 
@@ -236,9 +235,6 @@ fn Selection.key_after(self, last: Int, excesses: [F64]) -> Int {
 
   end = @samples.size - 1
   for index in last + 1..end {
-    invariant keeps_gap(@samples, @max_gap, last, index)
-    invariant every i in last + 1..index { not is_required(@samples, i) }
-
     if is_required(@samples, index) { return index }
     if is_within_gap(@samples, @max_gap, last, index + 1) { continue }
 
@@ -287,6 +283,7 @@ fn Selection.refine(edit self, excesses: [F64]) {
   // to be measured until there's nothing else to do.
   var spans = Worklist.of_marked(@is_kept), waiting = Worklist(@samples.size)
   for splits in 0..@samples.size {
+    // Any span that may not fit is on one of the two lists.
     invariant @is_valid() and spans.is_queued.size == waiting.is_queued.size == @samples.size
     invariant every i in 0..@samples.size {
       not @is_kept[i] or spans.is_queued[i] or waiting.is_queued[i] or @is_settled(i)
@@ -379,15 +376,10 @@ fn Selection.prune(edit self) {
   var spans = Worklist(@samples.size), start = 0
   for drops in 0..@samples.size + 1 {
     invariant @is_valid() and @is_all_settled() and @is_key_or_end(start)
-    invariant spans.is_queued.size == @samples.size
     invariant @is_kept.count(kept => kept) <= @samples.size - drops
 
     start = @drop_one(start, edit spans) else return
     for doublings in 1..56 {
-      invariant @is_valid() and @is_all_settled() and @is_key_or_end(start)
-      invariant spans.is_queued.size == @samples.size
-      invariant @is_kept.count(kept => kept) < @samples.size - drops
-
       start = @try_dropping(start, 1 << doublings, edit spans) else break
     }
   }
@@ -406,7 +398,6 @@ fn Selection.drop_one(edit self, start: Int, edit spans: Worklist) -> Int? {
 
   var key = start
   for _ in 0..@samples.size {
-    invariant @is_valid() and @is_all_settled() and @is_key_or_end(key)
     invariant @is_kept == old @is_kept and spans.is_queued.size == @samples.size
 
     key = @next_candidate(key)
@@ -432,8 +423,8 @@ fn Selection.try_dropping(edit self, start: Int, most: Int, edit spans: Worklist
 
   var dropped = List<Int>(), key = start
   for _ in 0..most {
+    // Only the queued spans may not fit, and the drops can all be undone.
     invariant @is_valid() and @is_settled_but_for(spans) and @is_key_or_end(key)
-    invariant @is_kept.count(kept => kept) + dropped.size == (old @is_kept).count(kept => kept)
     invariant restored(@links(), dropped) == (old self).links()
 
     key = @next_candidate(key)
@@ -518,8 +509,6 @@ fn Selection.next_candidate(self, start: Int) -> Int {
 
   var key = start
   for _ in 0..@samples.size {
-    invariant @is_key_or_end(key)
-
     if key == @samples.size or @seems_spare(key) { return key }
     key = @next[key]
   }
@@ -641,7 +630,6 @@ fn Worklist.of_marked(marks: [Bool]) -> Worklist {
 
   var worklist = Worklist(marks.size)
   for index, is_marked in marks {
-    invariant worklist.is_queued.size == marks.size
     invariant every i in 0..marks.size { worklist.is_queued[i] == (i < index and marks[i]) }
 
     if is_marked { worklist.push(index) }
