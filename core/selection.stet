@@ -292,21 +292,38 @@ fn Selection.refine(edit self, excesses: [F64]) {
     invariant @is_kept.count(kept => not kept) < @samples.size - splits
 
     (from, worst) = (@next_miss(edit spans) else @next_miss(edit waiting)) else return
-    to = @next[from]
-    (before, after) = (@samples.get(@previous[from]), @samples.get(@next[to]))
-    piece = curve.join(@horizon, before, @samples[from], @samples[to], after)
-    middle =
-      from + split.choose(@samples[from..=to], excesses[from..=to], piece, worst - from, @max_angle)
-
-    proof split_keeps_gap(@samples, @max_gap, from, middle, to)
-    @keep(middle, from, to)
+    middle = @split_span(from, worst, excesses)
     @requeue(@previous[from], edit spans, edit waiting)
     @requeue(from, edit spans, edit waiting)
     @requeue(middle, edit spans, edit waiting)
-    @requeue(to, edit spans, edit waiting)
+    @requeue(@next[middle], edit spans, edit waiting)
   }
 
   never  // Each split keeps one more sample.
+}
+
+// Keeps one more sample in a span that doesn't fit, and returns it. That changes four spans.
+fn Selection.split_span(edit self, from: Int, worst: Int, excesses: [F64]) -> Int {
+  require excesses.size == @samples.size
+  proved require @is_valid() and keyframe.are_in_order(@samples)
+  proved require @has(from) and from < worst < @next[from] < @samples.size
+  claim @is_valid() and from < result < @samples.size - 1 and @has(@next[result])
+  claim not (old @is_kept)[result] and @is_kept == (old @is_kept).with_item_at(result, true)
+  claim every i in 0..@samples.size {
+    if (old @is_kept)[i] and (old self).is_settled(i) {
+      i == @previous[from] or i == from or i == @next[result] or @is_settled(i)
+    }
+  }
+
+  to = @next[from]
+  (before, after) = (@samples.get(@previous[from]), @samples.get(@next[to]))
+  piece = curve.join(@horizon, before, @samples[from], @samples[to], after)
+  middle =
+    from + split.choose(@samples[from..=to], excesses[from..=to], piece, worst - from, @max_angle)
+
+  proof split_keeps_gap(@samples, @max_gap, from, middle, to)
+  @keep(middle, from, to)
+  middle
 }
 
 fn Selection.requeue(self, from: Int, edit spans: Worklist, edit waiting: Worklist) {
