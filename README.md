@@ -160,16 +160,16 @@ fn main() {
   are never made up, so both samples are kept, and there's no error.
 - On a still shot or a slow, steady pan, with no shake, stops or extra turns, each key comes as late
   as the gap allows, counting from the first.
-- On a shaky shot, a key comes a little earlier, at a sample near the shake's middle. If the shake is
-  fast and within the angle, expect about the keys that the shot needs with no gap, plus those that
-  the gap needs by itself, and up to twice that sum.
+- On a shaky shot, a key comes a little earlier, at a sample near the shake's middle. If the shake
+  is fast and within the angle, expect about the keys that the shot needs with no gap, plus those
+  that the gap needs by itself, and up to twice that sum.
 - **A gap can still cost more,** even many times more, if:
   - Some gaps have no sample near the middle in their later half. That happens with a gap of only a
     few samples, or a shake that circles its middle or jumps from peak to peak.
   - The shake is slow, so that a cycle takes longer than a gap, or more than about 500 samples.
-  - Its peaks all but reach the angle, which leaves the keys almost no room.
+  - Its peaks reach nine tenths of the angle, which leaves little room. Even then it's rare.
   - The camera turns about as fast as it shakes. A key that has to be on a peak, such as an end, can
-    then set off a long run of keys. That can happen with no gap too, but a gap changes the luck.
+    then set off a long run of keys, with a gap or without, and a gap may lengthen that run.
 - A million samples still take seconds, whether the gap is short or long.
 
 ## Keeping a thinning call in a variable
@@ -254,5 +254,5 @@ that tie or make half a turn. Turns are counted on every kind of step.
 that your `max_gap` is more than 0. Each mistake panics. To test a number first, use `MaxAngle.of`
 or `MaxGap.of`.
 
-A program that uses the package proves again that it can't panic, which adds about 15 s to its first
+A program that uses the package proves again that it can't panic, which adds about 25 s to its first
 `stet prove` or release.
