@@ -1,10 +1,5 @@
 # Notes
 
-## Open questions about the spec
-- **With a horizon, does the 1e-9 rule for half a turn cover a whole step,** as well as a change of
-  heading or pitch? It's built so that it does. Otherwise rounding in a banked camera's pitch would
-  choose which way half a turn of heading goes.
-
 ## Rules that must always hold
 1. The curve is at each key's orientation at that key's time.
 2. From the first key to the last, neither the orientation nor the angular velocity ever jumps, and
@@ -12,7 +7,8 @@
 3. Negating any of my quaternions never changes the motion.
 4. Each step takes the shorter way, however uneven my times are, unless I ask for extra turns. Then
    I get exactly that many. With a horizon, it's the shorter way that a gimbal can take. Within 1e-9
-   radians of half a turn, the way that an exact half turn goes counts as the shorter.
+   radians of half a turn, the way that an exact half turn goes counts as the shorter. With a
+   horizon, that margin covers a whole step, as well as a change of heading or pitch.
 5. At a stop, nothing is turning.
 6. Thinned keys are some of my own keys, in their order, with the first and the last among them.
 7. Every sample that thinning drops is within my angle of the curve through the keys that it kept.
