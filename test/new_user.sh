@@ -30,19 +30,27 @@ run_example 2 'leans by 0.0 degrees'
 run_example 3 '21 keys, 30 seconds apart'
 run_example 4 '2, 5, 3] keys'
 
-# A gap that isn't more than zero panics, as a negative angle does.
+# Each of a caller's mistakes panics.
 cat >src/main.stet <<'END'
-import local/turnpath { Keyframe, Quat }
+import local/turnpath { Curve, Keyframe, Quat }
 
 fn main() {
-  max_gap = Env.args()[0].to_float() else F64.nan()
-  keys = turnpath.thin([Keyframe { time: 0.0, orientation: Quat.identity() }], 0.1, max_gap)
-  Console.print("{keys.size} key")
+  numbers = Env.args().map(arg => arg.to_float() else F64.nan())
+  [max_angle, max_gap, time] = numbers else panic("this takes three numbers")
+  keys = turnpath.thin([Keyframe { time: 0.0, orientation: Quat.identity() }], max_angle, max_gap)
+  speed = Curve.new(keys).at(time).angular_velocity.length()
+  Console.print("{keys.size} key, at a speed of {speed}")
 }
 END
 
-stet build src/main.stet --dev -o ../with_gap
-../with_gap 3 | grep '1 key'
-for gap in 0 -1 NaN; do
-  if ../with_gap "$gap" 2>../refused || ! grep 'stopped: Where' ../refused; then exit 1; fi
-done
+stet build src/main.stet --dev -o ../caller
+../caller 0.1 3 0 | grep '1 key, at a speed of 0'
+
+# Takes the kind of panic, and then an angle, a gap and a time.
+expect_panic() {
+  if ../caller "$2" "$3" "$4" 2>../refused || ! grep "stopped: $1" ../refused; then exit 1; fi
+}
+
+for angle in -0.1 NaN; do expect_panic Where "$angle" 3 0; done
+for gap in 0 -1 NaN; do expect_panic Where 0.1 "$gap" 0; done
+expect_panic Requires 0.1 3 NaN

@@ -32,6 +32,8 @@ pub fn angle(from: Quat, to: Quat) -> F64 { turn(from, to).length() }
 
 pub fn vector_part(q: Quat) -> Vec3 { vec3(q.parts[0], q.parts[1], q.parts[2]) }
 
+pub fn in_degrees(velocity: Vec3) -> Vec3 { velocity.map(rate => rate.to_degrees()) }
+
 pub fn is_near(a: Vec3, b: Vec3, tolerance: F64 = 1e-12) -> Bool { (a - b).length() <= tolerance }
 
 pub fn unit(q: Quat) -> Quat {

@@ -1,7 +1,7 @@
 // Examples of curves with a horizon. Angles are in degrees.
 import turnpath { Curve, Horizon, Keyframe, Quat, Vec3 }
 import vectors { vec3 }
-import ./helpers { about_x, angle, is_near, key, pose, stop, z_up }
+import ./helpers { about_x, angle, in_degrees, is_near, key, pose, stop, z_up }
 
 fn expect_pose(curve: Curve, time: F64, heading: F64, bank: F64, pitch: F64) {
   expect angle(curve.orientation_at(time), pose(heading, bank, pitch)) < 1e-13
@@ -42,7 +42,7 @@ test "steady angles stay steady, whatever the lengths of the directions and the 
 
   curve = Curve.with_horizon(helpers.with_signs(keys, u16(each(0..8))), horizon)
   expect_pose(curve, 2.5, 75.0, 10.0, 12.5)
-  velocity = curve.at(2.5).angular_velocity.map(rate => rate.to_degrees())
+  velocity = in_degrees(curve.at(2.5).angular_velocity)
   expect is_near(velocity, vec3(-4.756, 1.274, 30.868), 0.001)
 }
 
@@ -64,6 +64,14 @@ test "looking straight down, and going over the top, are nothing special" {
   curve = Curve.with_horizon(keys, z_up())
   expect is_near(curve.orientation_at(1.0).rotate(vec3(1.0, 0.0, 0.0)), vec3(0.0, 0.0, -1.0))
   expect_pose(curve, 1.5, 60.0, 0.0, 105.0)
+}
+
+test "a pitched camera feels a change of heading about two of its own axes" {
+  keys = [key(0.0, pose(0.0, 0.0, 30.0)), key(1.0, pose(90.0, 0.0, 30.0))]
+  motion = Curve.with_horizon(keys, z_up()).at(0.5)
+  expect is_near(in_degrees(motion.angular_velocity), vec3(0.0, 0.0, 90.0), 1e-6)
+  in_body = in_degrees(motion.body_angular_velocity())
+  expect is_near(in_body, vec3(-45.0, 0.0, 45.0 * 3.0.sqrt()), 1e-6)
 }
 
 test "extra turns add to the heading" {
