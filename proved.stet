@@ -8,7 +8,7 @@ import ./core/keyframe { Keyframe }
 import ./core/rotation
 import ./core/segment
 import ./core/sweep
-import ./core/thinning { has_no_long_gap, is_within, pick }
+import ./core/thinning { has_no_long_gap, passes_near, pick }
 import ./core/zeros { is_zero_or_nan }
 import ./turnpath {
   MaxAngle, MaxGap, kept_indexes, kept_indexes_with_horizon, thin, thin_with_horizon,
@@ -92,7 +92,7 @@ proof fn one_sign_is_standardized_away(key: Keyframe) {
 pub proof fn dropped_samples_are_near(samples: [Keyframe], max_angle: MaxAngle, max_gap: MaxGap) {
   claim if kept_indexes(samples, max_angle, max_gap) returns kept {
     Curve.new(pick(samples, kept)) returns thinned
-      and every i in 0..samples.size { kept.has(i) or is_within(thinned, samples[i], max_angle) }
+      and every i in 0..samples.size { kept.has(i) or passes_near(thinned, samples[i], max_angle) }
   }
 }
 
@@ -104,7 +104,7 @@ pub proof fn dropped_samples_are_near_with_a_horizon(
 ) {
   claim if kept_indexes_with_horizon(samples, max_angle, level, max_gap) returns kept {
     Curve.with_horizon(pick(samples, kept), level) returns thinned
-      and every i in 0..samples.size { kept.has(i) or is_within(thinned, samples[i], max_angle) }
+      and every i in 0..samples.size { kept.has(i) or passes_near(thinned, samples[i], max_angle) }
   }
 }
 

@@ -2,7 +2,7 @@
 part easing_lemmas
 
 import ./cubic { Weights, max_speed_ratio }
-import ./zeros { is_within }
+import ./ranges { is_between_or_nan }
 
 // In radians. It's more than rounding can add to the change of an angle, at any bank.
 const max_noise = 1e-11
@@ -46,7 +46,7 @@ fn slope_between(before: Leg, after: Leg) -> F64 {
 
 // An angle's pace at each end of a step, as a multiple of its mean rate.
 pub type Easing { leaving: F64, arriving: F64 }
-  claim is_within(@leaving, 0.0, 3.0) and is_within(@arriving, 0.0, 3.0)
+  claim is_between_or_nan(@leaving, 0.0, 3.0) and is_between_or_nan(@arriving, 0.0, 3.0)
 
 // A rate is none at a first or last key that isn't a stop, since that follows its neighbor.
 pub fn Easing.new(leg: Leg, leaving_rate: F64?, arriving_rate: F64?) -> Easing {
@@ -62,9 +62,9 @@ pub fn Easing.new(leg: Leg, leaving_rate: F64?, arriving_rate: F64?) -> Easing {
 
 // Dividing by the top rate, and not by the mean, keeps rounding from taking it past the limit.
 fn pace_of(leg: Leg, rate: F64) -> F64 {
-  claim if leg.allows(rate) { is_within(result, 0.0, 3.0) }
+  claim if leg.allows(rate) { is_between_or_nan(result, 0.0, 3.0) }
 
-  proof zeros.share_is_at_most_1(rate, leg.top_rate())
+  proof ranges.share_is_at_most_1(rate, leg.top_rate())
   if rate == 0.0 { 0.0 } else { max_speed_ratio * (rate / leg.top_rate()) }
 }
 

@@ -10,9 +10,9 @@ pub spec fn Easing.arrives_at(self, leg: Leg, rate: F64) -> Bool {
 }
 
 pub proof fn never_overshoots(easing: Easing, fraction: F64) {
-  require is_within(fraction, 0.0, 1.0)
+  require is_between_or_nan(fraction, 0.0, 1.0)
 
-  claim is_within(easing.progress(cubic.hermite(fraction)), -1e-13, 1.0 + 1e-13)
+  claim is_between_or_nan(easing.progress(cubic.hermite(fraction)), -1e-13, 1.0 + 1e-13)
 
   if fraction.is_nan() or easing.leaving.is_nan() or easing.arriving.is_nan() { return }
   cubic_is_bounded(easing, fraction)

@@ -8,8 +8,9 @@ import ./easing { Easing, Leg }
 import ./gimbal { Angles, Gimbal }
 import ./horizon { Horizon }
 import ./keyframe { Knot }
+import ./ranges { is_between_or_nan }
 import ./rotation { Quat, Vec3 }
-import ./zeros { is_or_nan, is_within, is_zero_or_nan }
+import ./zeros { is_or_nan, is_zero_or_nan }
 
 pub const at_rest = Angles { heading: 0.0, bank: 0.0, pitch: 0.0 }
 

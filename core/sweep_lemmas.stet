@@ -88,7 +88,11 @@ pub spec fn Sweep.its_bank_change(self) -> F64 { @step.change.bank }
 
 // Whether the bank that the gimbal is set to is between the two keys' banks, to within 1e-12.
 pub spec fn Sweep.banks_between(self, time: F64, first: F64, second: F64) -> Bool {
-  is_within(first + @change_at(time).bank, min(first, second) - 1e-12, max(first, second) + 1e-12)
+  is_between_or_nan(
+    first + @change_at(time).bank,
+    min(first, second) - 1e-12,
+    max(first, second) + 1e-12,
+  )
 }
 
 pub proof fn bank_never_overshoots(
@@ -108,7 +112,7 @@ pub proof fn bank_never_overshoots(
 
   prove 0.0 <= time - from <= to - from
 
-  zeros.share_is_at_most_1(time - from, to - from)
+  ranges.share_is_at_most_1(time - from, to - from)
   easing.never_overshoots(sweep.bank, sweep.fraction_at(time))
   progress = sweep.bank.progress(hermite(sweep.fraction_at(time)))
   if not progress.is_nan() { blend_is_between(first, second, progress) }

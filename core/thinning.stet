@@ -40,8 +40,9 @@ pub fn kept_indexes(
   }
 
   claim if succeeds {
-    curve.build(pick(samples, result), horizon) returns thinned
-      and every i in 0..samples.size { result.has(i) or is_within(thinned, samples[i], max_angle) }
+    curve.build(pick(samples, result), horizon) returns thinned and every i in 0..samples.size {
+      result.has(i) or passes_near(thinned, samples[i], max_angle)
+    }
   }
 
   knots = keyframe.to_knots(samples, horizon)
@@ -55,7 +56,9 @@ pub fn kept_indexes(
   proof kept_keys_make_the_same_knots(samples, horizon, knots, is_kept, kept)
   spec thinned = curve.build(pick(samples, kept), horizon)
   spec kept_knots = keyframe.to_knots(pick(samples, kept), horizon)
-  prove every i in 0..samples.size { is_kept[i] or is_within(thinned, samples[i], max_angle) } by {
+  prove every i in 0..samples.size {
+    is_kept[i] or passes_near(thinned, samples[i], max_angle)
+  } by {
     dropped_knot_is_near(knots, max_angle, horizon, is_kept, kept, kept_knots, thinned, i)
   }
 
@@ -87,7 +90,7 @@ pub fn pick(samples: [Keyframe], indexes: [Int]) -> List<Keyframe> {
 }
 
 // Only claims call this. It's ordinary code so that it can be tested.
-pub fn is_within(curve: Curve, sample: Keyframe, max_angle: F64) -> Bool {
+pub fn passes_near(curve: Curve, sample: Keyframe, max_angle: F64) -> Bool {
   claim never panics
   claim terminates
 

@@ -1,14 +1,10 @@
-// Lemmas that follow an exact zero, or a range, through arithmetic.
+// Lemmas that follow an exact zero through arithmetic.
 //
 // Zero times an infinity is a NaN, and the prover can't follow the trigonometry that rules
 // infinities out. So these say "zero or NaN", and the tests show that there are no NaNs.
 import ./rotation { Quat, Vec3 }
 
 pub spec fn is_or_nan(number: F64, expected: F64) -> Bool { number == expected or number.is_nan() }
-
-pub spec fn is_within(number: F64, low: F64, high: F64) -> Bool {
-  low <= number <= high or number.is_nan()
-}
 
 pub spec fn is_zero_or_nan(v: Vec3) -> Bool {
   opaque
@@ -40,8 +36,4 @@ pub proof fn multiplied(zero: Vec3, v: Vec3) {
 pub proof fn rotated(zero: Vec3, q: Quat) {
   require is_zero_or_nan(zero)
   claim is_zero_or_nan(q.rotate(zero))
-}
-
-pub proof fn share_is_at_most_1(part: F64, whole: F64) {
-  claim if 0.0 <= part <= whole or whole <= part <= 0.0 { is_within(part / whole, 0.0, 1.0) }
 }
