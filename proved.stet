@@ -88,7 +88,8 @@ proof fn one_sign_is_standardized_away(key: Keyframe) {
   claim identical(keyframe.standardize(key), keyframe.standardize(negated(key)))
 }
 
-// Rule 7. As claims on the calls themselves, these two would stop a user's proof of `thin`.
+// Each dropped sample is within the angle of the curve through the kept ones. As claims on the
+// calls themselves, this law and the next would stop a user's proof of `thin`.
 pub proof fn dropped_samples_are_near(samples: [Keyframe], max_angle: MaxAngle, max_gap: MaxGap) {
   claim if kept_indexes(samples, max_angle, max_gap) returns kept {
     Curve.new(pick(samples, kept)) returns thinned
@@ -108,7 +109,7 @@ pub proof fn dropped_samples_are_near_with_a_horizon(
   }
 }
 
-// Rule 10, with or without a horizon.
+// Keys are within the longest gap, wherever there are samples for it, with or without a horizon.
 pub proof fn only_a_dropout_is_longer_than_the_gap(
   samples: [Keyframe],
   max_angle: MaxAngle,
@@ -143,7 +144,7 @@ spec fn come_every(keys: [Keyframe], max_gap: F64) -> Bool {
   every i in 1..keys.size { keys[i].time - keys[i - 1].time <= max_gap }
 }
 
-// Rule 5. At a key, `at` reads the step that leaves it, so the one that arrives has its own claim.
+// At a key, `at` reads the step that leaves it, so the one that arrives has its own claim.
 pub proof fn nothing_turns_at_a_stop(keys: [Keyframe], level: Horizon?, index: Int) {
   require curve.build(keys, level) succeeds, 0 <= index < keys.size, keys[index].is_stop
 
@@ -157,7 +158,8 @@ pub proof fn nothing_turns_at_a_stop(keys: [Keyframe], level: Horizon?, index: I
   curve.rests_at_a_stop(built, keyframe.to_knots(keys, level), level, index)
 }
 
-// Rule 4, for the step that arrives at a key.
+// The step that arrives at a key takes the shorter way, plus just the extra turns that were asked
+// for.
 pub proof fn a_step_turns_as_it_was_asked(keys: [Keyframe], index: Int) {
   require Curve.new(keys) succeeds, 0 < index < keys.size
 
@@ -202,7 +204,7 @@ pub proof fn the_curve_plays_each_step(keys: [Keyframe], level: Horizon?, index:
   curve.finds_its_piece(built, knots, level, index - 1, time)
 }
 
-// Part of rule 2: the two steps that meet at a key are given the same velocity there.
+// The velocity mustn't jump, so the two steps that meet at a key are given the same one there.
 pub proof fn steps_meet_at_one_velocity(keys: [Keyframe], index: Int) {
   require Curve.new(keys) succeeds, 0 < index < keys.size - 1
 
@@ -214,7 +216,8 @@ pub proof fn steps_meet_at_one_velocity(keys: [Keyframe], index: Int) {
   curve.shares_a_velocity(Curve.new(keys), keyframe.to_knots(keys, none), index)
 }
 
-// Rule 4 with a horizon. Which way `change_between` takes each angle is left to the tests.
+// With a horizon, a step also makes just the extra turns that were asked for. Which way
+// `change_between` takes each angle is left to the tests.
 pub proof fn a_gimbal_step_turns_as_it_was_asked(keys: [Keyframe], level: Horizon, index: Int) {
   require Curve.with_horizon(keys, level) succeeds, 0 < index < keys.size
 
@@ -243,7 +246,7 @@ pub proof fn a_gimbal_step_turns_as_it_was_asked(keys: [Keyframe], level: Horizo
   if path is :on_gimbal(piece) { sweep.makes_its_step_once(piece, from.time, to.time) }
 }
 
-// Part of rule 2 with a horizon: the two steps that meet at a key give each angle the same rate.
+// With a horizon, the two steps that meet at a key give each angle the same rate.
 pub proof fn gimbal_steps_meet_at_the_same_rates(keys: [Keyframe], level: Horizon, index: Int) {
   require Curve.with_horizon(keys, level) succeeds, 0 < index < keys.size - 1
 
@@ -255,7 +258,7 @@ pub proof fn gimbal_steps_meet_at_the_same_rates(keys: [Keyframe], level: Horizo
   curve.shares_its_rates(built, keyframe.to_knots(keys, level), level, index)
 }
 
-// Rule 9, for the step that arrives at a key.
+// All through the step that arrives at a key, the bank is between its two keys' banks.
 pub proof fn the_bank_stays_between_its_keys(
   keys: [Keyframe],
   level: Horizon,

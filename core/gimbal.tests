@@ -1,6 +1,6 @@
 import vectors { vec3 }
 
-// The ticket's (h, b, p), in radians, with up +z and side +y.
+// Takes radians, with up +z and side +y.
 fn pose(heading: F64, bank: F64, pitch: F64) -> Quat { Quat.from_euler(:zxy, heading, bank, pitch) }
 
 fn holding(orientation: Quat) -> Gimbal {

@@ -1,4 +1,4 @@
-// The curve's rules from NOTES.md, tried on generated keys.
+// The rules of a curve with no horizon, tried on generated keys.
 import math { pi, tau }
 import turnpath { Curve, Keyframe, Quat, Vec3 }
 import ./helpers { DrawnKeys, angle, is_near, keys_of, turn, unit, vector_part }
