@@ -144,7 +144,6 @@ fn free_segment(before: Knot?, from: Knot, to: Knot, after: Knot?) -> Segment {
   leaving = velocity_at(from, before.map(knot => Step.between(knot, from)), step)
   arriving = velocity_at(to, step, after.map(knot => Step.between(to, knot)))
   Segment(
-    from.time,
     from.orientation,
     step,
     leaving else velocity.at_end(step, arriving else step.mean_velocity()),

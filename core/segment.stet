@@ -8,49 +8,42 @@
 part segment_lemmas
 
 import ./cubic { Weights, hermite, hermite_slope }
+import ./interval { fraction_goes_from_0_to_1 }
 import ./rotation { Quat, Vec3 }
 import ./step { Step }
 import ./zeros { is_or_nan, is_zero_or_nan }
 
-pub type Segment { start_time: F64, start: Quat, step: Step, leaving: Slope, arriving: Slope }
+pub type Segment { start: Quat, step: Step, leaving: Slope, arriving: Slope }
 
 // How fast the progress and the sway change at one end, per duration of the step. The sway is a
 // Gibbs vector, which is the vector part of a quaternion whose real part is 1.
 data Slope { progress: F64, sway: Vec3 }
 
-pub fn Segment.new(
-  start_time: F64,
-  start: Quat,
-  step: Step,
-  start_velocity: Vec3,
-  end_velocity: Vec3,
-) -> Segment {
+pub fn Segment.new(start: Quat, step: Step, start_velocity: Vec3, end_velocity: Vec3) -> Segment {
   leaving = slope_for(step, start_velocity)
   arriving = slope_for(step, end_velocity)
-  Segment { start_time, start, step, leaving, arriving }
+  Segment { start, step, leaving, arriving }
 }
 
 fn slope_for(step: Step, velocity: Vec3) -> Slope {
-  turn = velocity * step.duration
+  turn = velocity * step.duration()
   Slope { progress: step.share_of(turn), sway: step.sideways_part(turn) / 2.0 }
 }
 
 pub fn Segment.orientation_at(self, time: F64) -> Quat {
-  (progress, sway) = @blend(hermite(@fraction_at(time)))
+  (progress, sway) = @blend(hermite(@step.interval.fraction_at(time)))
   gibbs_rotation(sway).times(@step.rotation_at(progress)).times(@start)
 }
 
 // Returns the exact derivative of `orientation_at`, as an angular velocity in world axes.
 pub fn Segment.velocity_at(self, time: F64) -> Vec3 {
-  fraction = @fraction_at(time)
+  fraction = @step.interval.fraction_at(time)
   (progress, sway) = @blend(hermite(fraction))
   (progress_slope, sway_slope) = @blend(hermite_slope(fraction))
   from_sway = (sway_slope + sway.cross(sway_slope)) * (2.0 / (1.0 + sway.length_squared()))
   from_step = gibbs_rotation(sway).rotate(@step.slope_at(progress) * progress_slope)
-  (from_sway + from_step) / @step.duration
+  (from_sway + from_step) / @step.duration()
 }
-
-fn Segment.fraction_at(self, time: F64) -> F64 { (time - @start_time) / @step.duration }
 
 // Returns the progress and the sway, or their slopes if it's given the weights' slopes.
 fn Segment.blend(self, weights: Weights) -> (F64, Vec3) {

@@ -1,4 +1,5 @@
 import vectors { vec3 }
+import ./interval { Interval }
 
 // Tenths, from -12.8 to 12.7 on each axis.
 fn vector_of(tenths: [i8; 3]) -> Vec3 {
@@ -8,7 +9,8 @@ fn vector_of(tenths: [i8; 3]) -> Vec3 {
 test "a segment meets both keys at the velocities that it's given" (tenths: [[i8; 3]; 4]) {
   (start, arc) = (Quat.from_rotation_vector(vector_of(tenths[0])), vector_of(tenths[1]))
   (start_velocity, end_velocity) = (vector_of(tenths[2]), vector_of(tenths[3]))
-  segment = Segment(3.0, start, Step { duration: 0.5, arc }, start_velocity, end_velocity)
+  step = Step { interval: Interval.between(3.0, 3.5), arc }
+  segment = Segment(start, step, start_velocity, end_velocity)
 
   expect segment.orientation_at(3.0) == start
   end = Quat.from_rotation_vector(arc).times(start)
@@ -20,7 +22,8 @@ test "a segment meets both keys at the velocities that it's given" (tenths: [[i8
 test "its velocity is the rate at which its orientation changes" (tenths: [[i8; 3]; 3], at: u8) {
   arc = vector_of(tenths[0])
   (start_velocity, end_velocity) = (vector_of(tenths[1]), vector_of(tenths[2]))
-  segment = Segment(0.0, Quat.identity(), Step { duration: 2.0, arc }, start_velocity, end_velocity)
+  step = Step { interval: Interval.between(0.0, 2.0), arc }
+  segment = Segment(Quat.identity(), step, start_velocity, end_velocity)
   time = F64(at) / 128.0
 
   change = segment.orientation_at(time + 1e-6).times(segment.orientation_at(time - 1e-6).inverse())
@@ -28,8 +31,8 @@ test "its velocity is the rate at which its orientation changes" (tenths: [[i8; 
 }
 
 test "at the step's own velocity, it's plain spherical interpolation" {
-  step = Step { duration: 4.0, arc: vec3(1.0, -2.0, 0.5) }
-  segment = Segment(0.0, Quat.identity(), step, step.mean_velocity(), step.mean_velocity())
+  step = Step { interval: Interval.between(0.0, 4.0), arc: vec3(1.0, -2.0, 0.5) }
+  segment = Segment(Quat.identity(), step, step.mean_velocity(), step.mean_velocity())
   time = F64(each(0..=4))
   expected = Quat.identity().slerp(Quat.from_rotation_vector(step.arc), time / 4.0)
   expect rotation.angle_between(segment.orientation_at(time), expected) < 1e-14

@@ -1,19 +1,22 @@
-// How far the curve has to turn from one key to the next, and in how long.
+// How far the curve has to turn from one key to the next, and when.
 import math { tau }
+import ./interval { Interval }
 import ./keyframe { Knot, Spin }
 import ./rotation { Quat, Vec3 }
 
 // The arc is the shorter turn between the two keys, as a rotation vector in world axes. The spin
 // happens at the same time, and carries the arc round with it.
-pub data Step { duration: F64, arc: Vec3, spin: Spin? = none }
+pub data Step { interval: Interval, arc: Vec3, spin: Spin? = none }
 
 pub fn Step.between(from: Knot, to: Knot) -> Step {
   Step {
-    duration: to.time - from.time,
+    interval: Interval.between(from.time, to.time),
     arc: rotation.shorter_turn(from.orientation, to.orientation),
     spin: to.spin,
   }
 }
+
+pub fn Step.duration(self) -> F64 { @interval.duration }
 
 // Returns all of the step's turning, as a rotation vector. It's also `slope_at` both keys, where
 // the spin has made whole turns.
@@ -22,7 +25,7 @@ pub fn Step.turn(self) -> Vec3 {
   spin_vector(spin) + @arc
 }
 
-pub fn Step.mean_velocity(self) -> Vec3 { @turn() / @duration }
+pub fn Step.mean_velocity(self) -> Vec3 { @turn() / @duration() }
 
 // Returns the multiple of the step's turn that a vector holds. The rest of it is sideways.
 pub fn Step.share_of(self, vector: Vec3) -> F64 {

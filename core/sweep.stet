@@ -7,6 +7,7 @@ import ./cubic { Weights, hermite, hermite_slope }
 import ./easing { Easing, Leg }
 import ./gimbal { Angles, Gimbal }
 import ./horizon { Horizon }
+import ./interval { Interval, fraction_goes_from_0_to_1 }
 import ./keyframe { Knot }
 import ./ranges { is_between_or_nan }
 import ./rotation { Quat, Vec3 }
@@ -15,7 +16,6 @@ import ./zeros { is_or_nan, is_zero_or_nan }
 pub const at_rest = Angles { heading: 0.0, bank: 0.0, pitch: 0.0 }
 
 pub type Sweep {
-  start_time: F64,
   start: Quat,
   gimbal: Gimbal,
   step: GimbalStep,
@@ -24,9 +24,9 @@ pub type Sweep {
   pitch: Easing,
 }
 
-// How far the angles have to change from one key to the next, and in how long. The extra turns are
+// How far the angles have to change from one key to the next, and when. The extra turns are
 // about up, and add to the heading.
-data GimbalStep { duration: F64, change: Angles, turns: F64 }
+data GimbalStep { interval: Interval, change: Angles, turns: F64 }
 
 fn GimbalStep.between(horizon: Horizon, from: Knot, to: Knot) -> GimbalStep {
   turns = match to.spin {
@@ -35,13 +35,13 @@ fn GimbalStep.between(horizon: Horizon, from: Knot, to: Knot) -> GimbalStep {
   }
 
   change = horizon.change_between(from.orientation, to.orientation)
-  GimbalStep { duration: to.time - from.time, change, turns }
+  GimbalStep { interval: Interval.between(from.time, to.time), change, turns }
 }
 
 fn GimbalStep.heading(self) -> Leg { @leg(@change.heading + tau * @turns) }
 fn GimbalStep.bank(self) -> Leg { @leg(@change.bank) }
 fn GimbalStep.pitch(self) -> Leg { @leg(@change.pitch) }
-fn GimbalStep.leg(self, change: F64) -> Leg { Leg { change, duration: @duration } }
+fn GimbalStep.leg(self, change: F64) -> Leg { Leg { change, duration: @interval.duration } }
 
 // Joins one knot to the next, and depends on no others but their two neighbors.
 pub fn Sweep.new(horizon: Horizon, before: Knot?, from: Knot, to: Knot, after: Knot?) -> Sweep {
@@ -49,7 +49,6 @@ pub fn Sweep.new(horizon: Horizon, before: Knot?, from: Knot, to: Knot, after: K
   leaving = rates_at(from, before.map(knot => GimbalStep.between(horizon, knot, from)), step)
   arriving = rates_at(to, step, after.map(knot => GimbalStep.between(horizon, to, knot)))
   Sweep {
-    start_time: from.time,
     start: from.orientation,
     gimbal: horizon.gimbal_at(from.orientation),
     step,
@@ -76,12 +75,12 @@ pub fn Sweep.orientation_at(self, time: F64) -> Quat {
 
 // Returns the exact derivative of `orientation_at`, as an angular velocity in world axes.
 pub fn Sweep.velocity_at(self, time: F64) -> Vec3 {
-  @gimbal.velocity(@change_at(time), @slopes_at(time)) / @step.duration
+  @gimbal.velocity(@change_at(time), @slopes_at(time)) / @step.interval.duration
 }
 
 // Returns how far the angles have changed since the first key.
 fn Sweep.change_at(self, time: F64) -> Angles {
-  progress = @progress(hermite(@fraction_at(time)))
+  progress = @progress(hermite(@step.interval.fraction_at(time)))
 
   // A quaternion repeats every two turns. Leaving those out lands on the key exactly, however many
   // turns there are.
@@ -95,7 +94,7 @@ fn Sweep.change_at(self, time: F64) -> Angles {
 
 // Returns how fast the angles are changing, per duration of the step.
 fn Sweep.slopes_at(self, time: F64) -> Angles {
-  pace = @progress(hermite_slope(@fraction_at(time)))
+  pace = @progress(hermite_slope(@step.interval.fraction_at(time)))
   Angles {
     heading: @step.heading().change * pace.heading,
     bank: @step.change.bank * pace.bank,
@@ -110,5 +109,3 @@ fn Sweep.progress(self, weights: Weights) -> Angles {
     pitch: @pitch.progress(weights),
   }
 }
-
-fn Sweep.fraction_at(self, time: F64) -> F64 { (time - @start_time) / @step.duration }

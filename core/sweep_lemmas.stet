@@ -1,10 +1,6 @@
 // What a sweep does at its two ends, and how far it banks between them.
 part of sweep
 
-pub spec fn Sweep.lasts(self, from: F64, to: F64) -> Bool {
-  identical(@start_time, from) and identical(@step.duration, to - from)
-}
-
 pub spec fn Sweep.leaves_at(self, rates: Angles) -> Bool {
   @heading.leaves_at(@step.heading(), rates.heading)
     and @bank.leaves_at(@step.bank(), rates.bank)
@@ -17,40 +13,36 @@ pub spec fn Sweep.arrives_at(self, rates: Angles) -> Bool {
     and @pitch.arrives_at(@step.pitch(), rates.pitch)
 }
 
-proof fn fraction_goes_from_0_to_1(sweep: Sweep, from: F64, to: F64) {
-  require sweep.lasts(from, to)
-
-  claim is_or_nan(sweep.fraction_at(from), 0.0)
-  claim is_or_nan(sweep.fraction_at(to), 1.0)
-}
-
 pub proof fn leaves_from_rest(sweep: Sweep, from: F64, to: F64) {
-  require sweep.lasts(from, to), sweep.leaves_at(at_rest)
+  require sweep.step.interval.lasts(from, to), sweep.leaves_at(at_rest)
 
   claim is_zero_or_nan(sweep.velocity_at(from))
 
-  fraction_goes_from_0_to_1(sweep, from, to)
+  fraction_goes_from_0_to_1(sweep.step.interval, from, to)
   no_slope_is_rest(sweep, from)
 }
 
 pub proof fn arrives_at_rest(sweep: Sweep, from: F64, to: F64) {
-  require sweep.lasts(from, to), sweep.arrives_at(at_rest)
+  require sweep.step.interval.lasts(from, to), sweep.arrives_at(at_rest)
 
   claim is_zero_or_nan(sweep.velocity_at(to))
 
-  fraction_goes_from_0_to_1(sweep, from, to)
+  fraction_goes_from_0_to_1(sweep.step.interval, from, to)
   no_slope_is_rest(sweep, to)
 }
 
 proof fn no_slope_is_rest(sweep: Sweep, time: F64) {
-  require gimbal.are_all_or_nan(sweep.progress(hermite_slope(sweep.fraction_at(time))), 0.0)
+  require gimbal.are_all_or_nan(
+    sweep.progress(hermite_slope(sweep.step.interval.fraction_at(time))),
+    0.0,
+  )
 
   claim is_zero_or_nan(sweep.velocity_at(time))
 
   gimbal.rests_with_its_angles(sweep.gimbal, sweep.change_at(time), sweep.slopes_at(time))
   zeros.scaled(
     sweep.gimbal.velocity(sweep.change_at(time), sweep.slopes_at(time)),
-    sweep.step.duration,
+    sweep.step.interval.duration,
   )
 }
 
@@ -72,16 +64,16 @@ pub spec fn Sweep.its_turns(self) -> F64 { @step.turns }
 
 // Whether each angle has made this share of its change.
 pub spec fn Sweep.is_at(self, time: F64, expected: F64) -> Bool {
-  gimbal.are_all_or_nan(@progress(hermite(@fraction_at(time))), expected)
+  gimbal.are_all_or_nan(@progress(hermite(@step.interval.fraction_at(time))), expected)
 }
 
 // Whatever its neighbors make of its paces, a sweep makes each change just once.
 pub proof fn makes_its_step_once(sweep: Sweep, from: F64, to: F64) {
-  require sweep.lasts(from, to)
+  require sweep.step.interval.lasts(from, to)
 
   claim sweep.is_at(from, 0.0) and sweep.is_at(to, 1.0)
 
-  fraction_goes_from_0_to_1(sweep, from, to)
+  fraction_goes_from_0_to_1(sweep.step.interval, from, to)
 }
 
 pub spec fn Sweep.its_bank_change(self) -> F64 { @step.change.bank }
@@ -103,7 +95,7 @@ pub proof fn bank_never_overshoots(
   first: F64,
   second: F64,
 ) {
-  require sweep.lasts(from, to), -1e100 <= from <= time <= to <= 1e100
+  require sweep.step.interval.lasts(from, to), -1e100 <= from <= time <= to <= 1e100
   require first.abs() <= 2.0,
     second.abs() <= 2.0,
     identical(sweep.its_bank_change(), second - first)
@@ -113,8 +105,8 @@ pub proof fn bank_never_overshoots(
   prove 0.0 <= time - from <= to - from
 
   ranges.share_is_at_most_1(time - from, to - from)
-  easing.never_overshoots(sweep.bank, sweep.fraction_at(time))
-  progress = sweep.bank.progress(hermite(sweep.fraction_at(time)))
+  easing.never_overshoots(sweep.bank, sweep.step.interval.fraction_at(time))
+  progress = sweep.bank.progress(hermite(sweep.step.interval.fraction_at(time)))
   if not progress.is_nan() { blend_is_between(first, second, progress) }
 }
 

@@ -15,8 +15,8 @@ pub fn between(before: Step, after: Step) -> Vec3 {
   (arriving, leaving) = (before.mean_velocity(), after.mean_velocity())
 
   // This is the slope of a parabola through three keys, so it's exact for steady acceleration.
-  total = before.duration + after.duration
-  var velocity = arriving * (after.duration / total) + leaving * (before.duration / total)
+  total = before.duration() + after.duration()
+  var velocity = arriving * (after.duration() / total) + leaving * (before.duration() / total)
 
   slower_speed = min(arriving.length(), leaving.length())
   velocity = velocity * scale_to_fit(velocity.length(), max_speed_ratio * slower_speed)
@@ -44,5 +44,5 @@ fn without_backward_part(velocity: Vec3, step: Step) -> Vec3 {
 }
 
 fn sideways_turn(velocity: Vec3, step: Step) -> F64 {
-  step.sideways_part(velocity * step.duration).length()
+  step.sideways_part(velocity * step.duration()).length()
 }

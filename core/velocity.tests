@@ -1,6 +1,9 @@
 import vectors { vec3 }
+import ./interval { Interval }
 
-fn about_z(angle: F64, duration: F64) -> Step { Step { duration, arc: vec3(0.0, 0.0, angle) } }
+fn about_z(angle: F64, duration: F64) -> Step {
+  Step { interval: Interval { start: 0.0, duration }, arc: vec3(0.0, 0.0, angle) }
+}
 
 test "steady acceleration gets its exact velocity at uneven times" {
   // The angle is time squared, at the times 0.5, 1 and 1.25.
@@ -26,14 +29,14 @@ data Drawn { arc: [i8; 3], log_duration: i8 }
 
 fn Drawn.step(self) -> Step {
   arc = vec3(F64(@arc[0]), F64(@arc[1]), F64(@arc[2])) / 10.0
-  Step { duration: (F64(@log_duration) / 2.0).exp2(), arc }
+  Step { interval: Interval { start: 0.0, duration: (F64(@log_duration) / 2.0).exp2() }, arc }
 }
 
 test "a key's velocity suits both of its steps" (before: Drawn, after: Drawn) {
   velocity = between(before.step(), after.step())
   for step in [before.step(), after.step()] {
     for at_key in [velocity, at_end(step, velocity)] {
-      expect -1e-12 <= step.share_of(at_key * step.duration) <= 3.0 + 1e-12
+      expect -1e-12 <= step.share_of(at_key * step.duration()) <= 3.0 + 1e-12
       expect sideways_turn(at_key, step) <= pi + 1e-12
     }
   }
