@@ -29,6 +29,10 @@ pub fn standardize(q: Quat) -> Quat? {
 // Returns the unit vector along one of any length, or none if it's zero or isn't finite.
 pub fn direction_of(v: Vec3) -> Vec3? { (v / v.max_abs_component()).normalize() }
 
+// Returns the angle of this many turns, less any pairs of them, since a quaternion repeats every
+// two turns. Leaving those out lands a step on its key exactly, however many turns it makes.
+pub fn angle_of_turns(turns: F64) -> F64 { tau * turns.floor_mod(2.0) }
+
 // Returns the rotation vector, in world axes, that turns one unit quaternion to another by the
 // shorter way. Half a turn goes about the axis whose first nonzero component is positive.
 pub fn shorter_turn(from: Quat, to: Quat) -> Vec3 {

@@ -44,3 +44,8 @@ test "half a turn measures the same for either sign, and never more than pi" (pa
   expect pi - 1e-14 <= angle_between(a, b) <= pi
   expect angle_between(negated(a), b) == angle_between(a, b)
 }
+
+test "pairs of turns are left out of an angle exactly" {
+  pairs = each(0.0, 2.0, -2.0, 1e15)
+  expect angle_of_turns(pairs) == 0.0 and angle_of_turns(pairs + 1.5) == 3.0 * pi
+}

@@ -51,8 +51,6 @@ pub fn Step.slope_at(self, progress: F64) -> Vec3 {
 
 fn spin_vector(spin: Spin) -> Vec3 { spin.axis * (tau * spin.turns) }
 
-// A quaternion repeats every two turns. Leaving those out lands on the key exactly, however many
-// turns there are.
 fn spin_rotation(spin: Spin, progress: F64) -> Quat {
-  Quat.from_rotation_vector(spin.axis * (tau * (spin.turns * progress).floor_mod(2.0)))
+  Quat.from_rotation_vector(spin.axis * rotation.angle_of_turns(spin.turns * progress))
 }

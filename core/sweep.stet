@@ -81,10 +81,7 @@ pub fn Sweep.velocity_at(self, time: F64) -> Vec3 {
 // Returns how far the angles have changed since the first key.
 fn Sweep.change_at(self, time: F64) -> Angles {
   progress = @progress(hermite(@step.interval.fraction_at(time)))
-
-  // A quaternion repeats every two turns. Leaving those out lands on the key exactly, however many
-  // turns there are.
-  spun = tau * (@step.turns * progress.heading).floor_mod(2.0)
+  spun = rotation.angle_of_turns(@step.turns * progress.heading)
   Angles {
     heading: @step.change.heading * progress.heading + spun,
     bank: @step.change.bank * progress.bank,
