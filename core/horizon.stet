@@ -36,6 +36,7 @@ pub spec fn bank_of(horizon: Horizon, orientation: Quat) -> F64 {
 }
 
 // Returns how the angles change in a step between two unit quaternions, before any extra turns.
+// Heading and pitch each go the shorter way, unless together they'd go the longer way round.
 internal fn Horizon.change_between(self, from: Quat, to: Quat) -> Angles {
   claim identical(result.bank, bank_of(self, to) - bank_of(self, from))
 
@@ -49,18 +50,46 @@ internal fn Horizon.change_between(self, from: Quat, to: Quat) -> Angles {
     pitch: turn_about(@side, to.inverse().rotate(@up), from.inverse().rotate(@up)),
   }
 
-  // A rotation's real part is negative if it takes a quaternion to the farther sign of another.
-  exact = Angles { ..shorter, heading: snapped(shorter.heading), pitch: snapped(shorter.pitch) }
-  if not (start.rotation(exact).parts[3] < -half_turn_margin / 2.0) { return shorter }
-
-  // As the side axis nears the vertical, heading and pitch get harder to tell apart.
-  noise = rounding / max(start_bank.abs(), end_bank.abs()).cos()
-  if exact.pitch.abs() > exact.heading.abs() + noise {
-    Angles { ..shorter, pitch: other_way(shorter.pitch) }
+  if goes_the_longer_way(start, shorter) {
+    with_larger_change_reversed(shorter, max(start_bank.abs(), end_bank.abs()))
   } else {
-    Angles { ..shorter, heading: other_way(shorter.heading) }
+    shorter
   }
 }
+
+// Whether the changes together take the camera past half a turn, by more than the margin. That can
+// happen to a banked camera, even though heading and pitch each go the shorter way.
+fn goes_the_longer_way(start: Gimbal, change: Angles) -> Bool {
+  // A quaternion's real part is the cosine of half its angle, so just past half a turn, it's below
+  // zero by half the excess.
+  start.rotation(with_exact_half_turns(change)).parts[3] < -half_turn_margin / 2.0
+}
+
+// Sends the larger change of heading and pitch its other way, or heading if they're equal.
+fn with_larger_change_reversed(change: Angles, steepest_bank: F64) -> Angles {
+  exact = with_exact_half_turns(change)
+
+  // As the side axis nears the vertical, heading and pitch get harder to tell apart.
+  noise = rounding / steepest_bank.cos()
+  if exact.pitch.abs() > exact.heading.abs() + noise {
+    Angles { ..change, pitch: other_way(change.pitch) }
+  } else {
+    Angles { ..change, heading: other_way(change.heading) }
+  }
+}
+
+// A change that's within the margin of half a turn has to go the way that an exact one does. So the
+// way is chosen from these angles, though the step still makes its real ones, to end on its key.
+fn with_exact_half_turns(change: Angles) -> Angles {
+  Angles {
+    ..change,
+    heading: if is_half_turn(change.heading) { pi } else { change.heading },
+    pitch: if is_half_turn(change.pitch) { pi } else { change.pitch },
+  }
+}
+
+// It takes a change from `turn_about`, so half a turn is positive, and never past the margin.
+fn is_half_turn(change: F64) -> Bool { change >= pi - half_turn_margin }
 
 // Returns the shorter turn about a unit axis from one direction to another, as seen along that
 // axis. One that's within the margin of half a turn is positive.
@@ -68,11 +97,6 @@ fn turn_about(axis: Vec3, from: Vec3, to: Vec3) -> F64 {
   (first, second) = (from.cross(axis), to.cross(axis))
   angle = first.cross(second).dot(axis).atan2(first.dot(second))
   if angle <= half_turn_margin - pi { other_way(angle) } else { angle }
-}
-
-// Returns the change that decides which way a step goes. Nearly half a turn counts as exactly half.
-fn snapped(change: F64) -> F64 {
-  if change >= pi - half_turn_margin { pi } else { change }
 }
 
 fn other_way(angle: F64) -> F64 {

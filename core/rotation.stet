@@ -34,7 +34,8 @@ pub fn direction_of(v: Vec3) -> Vec3? { (v / v.max_abs_component()).normalize() 
 pub fn angle_of_turns(turns: F64) -> F64 { tau * turns.floor_mod(2.0) }
 
 // Returns the rotation vector, in world axes, that turns one unit quaternion to another by the
-// shorter way. Half a turn goes about the axis whose first nonzero component is positive.
+// shorter way. Within `half_turn_margin` of half a turn, it goes about the axis whose first nonzero
+// component is positive, even if that way is a little longer.
 pub fn shorter_turn(from: Quat, to: Quat) -> Vec3 {
   claim if is_bounded(as_vector(from)) and is_bounded(as_vector(to)) {
     is_shorter_turn(result, from, to)
