@@ -79,30 +79,3 @@ test "a stop in the middle of a steady turn brings it to rest there" {
   expect curve.at(1.0).angular_velocity == Vec3.zero()
   expect is_near(curve.at(each(0.0, 2.0)).angular_velocity, vec3(0.0, 0.0, 1.5))
 }
-
-// Whole parts multiply exactly, so the second key is exactly half a turn from the first.
-fn expect_half_turn_by_the_rule(parts: [i8; 4], axis: [i8; 3]) {
-  leading = axis.first_where(component => component != 0) else return
-  if parts == [0; 4] { return }
-
-  [x, y, z] = [F64(axis[0]), F64(axis[1]), F64(axis[2])]
-  from = Quat { parts: [F64(parts[0]), F64(parts[1]), F64(parts[2]), F64(parts[3])] }
-  curve = Curve.new([key(0.0, from), key(1.0, Quat { parts: [x, y, z, 0.0] }.times(from))])
-  expected = vec3(x, y, z).normalize_or_zero() * if leading > 0 { pi } else { -pi }
-  expect is_near(curve.at(0.5).angular_velocity, expected)
-}
-
-test "half a turn goes about the axis that starts positive" (parts: [i8; 4], axis: [i8; 3]) {
-  expect_half_turn_by_the_rule(parts, axis)
-}
-
-test "rounding doesn't choose the way of an exact half turn" {
-  expect_half_turn_by_the_rule([0, 1, 0, 3], [1, 2, 0])
-  expect_half_turn_by_the_rule([3, 19, 30, 4], [0, 0, 1])
-}
-
-test "the least hair under half a turn goes the way that an exact one does" {
-  // As a float, pi is a little less than half a turn.
-  curve = Curve.new([key(0.0, about_z(0.0)), key(1.0, about_z(each(pi, -pi)))])
-  expect is_near(curve.at(0.5).angular_velocity, vec3(0.0, 0.0, pi))
-}

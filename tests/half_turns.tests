@@ -1,9 +1,56 @@
 // Steps of half a turn, or very nearly. Poses are in degrees.
 import math { pi }
-import turnpath { Curve, Quat, Vec3 }
+import turnpath { Curve, Keyframe, Quat, Vec3 }
 import vectors { vec3 }
-import ./helpers { angle, built, is_near, key, pose, with_signs, z_up }
+import ./helpers {
+  about_z, angle, built, expect_even_step, expect_pose, is_near, key, pose, with_signs, z_up,
+}
 import ./moves { Rig, Shot }
+
+// Whole parts multiply exactly, so the second key is exactly half a turn from the first.
+fn expect_half_turn_by_the_rule(parts: [i8; 4], axis: [i8; 3]) {
+  leading = axis.first_where(component => component != 0) else return
+  if parts == [0; 4] { return }
+
+  [x, y, z] = [F64(axis[0]), F64(axis[1]), F64(axis[2])]
+  from = Quat { parts: [F64(parts[0]), F64(parts[1]), F64(parts[2]), F64(parts[3])] }
+  curve = Curve.new([key(0.0, from), key(1.0, Quat { parts: [x, y, z, 0.0] }.times(from))])
+  expected = vec3(x, y, z).normalize_or_zero() * if leading > 0 { pi } else { -pi }
+  expect is_near(curve.at(0.5).angular_velocity, expected)
+}
+
+test "half a turn goes about the axis that starts positive" (parts: [i8; 4], axis: [i8; 3]) {
+  expect_half_turn_by_the_rule(parts, axis)
+}
+
+test "rounding doesn't choose the way of an exact half turn" {
+  expect_half_turn_by_the_rule([0, 1, 0, 3], [1, 2, 0])
+  expect_half_turn_by_the_rule([3, 19, 30, 4], [0, 0, 1])
+}
+
+test "the least hair under half a turn goes the way that an exact one does" {
+  // As a float, pi is a little less than half a turn.
+  curve = Curve.new([key(0.0, about_z(0.0)), key(1.0, about_z(each(pi, -pi)))])
+  expect is_near(curve.at(0.5).angular_velocity, vec3(0.0, 0.0, pi))
+}
+
+test "with a horizon, half a turn of heading is positive" {
+  expect_even_step((0.0, 0.0, 0.0), key(1.0, pose(-180.0, 0.0, 0.0)), 180.0, 0.0)
+}
+
+test "a turn axis doesn't choose the way of half a turn, but a key in between does" {
+  half = key(1.0, pose(-180.0, 0.0, 0.0))
+  (extra_turns, change) = each((0, 180.0), (1, -180.0))
+  expect_even_step(
+    (0.0, 0.0, 0.0),
+    Keyframe { ..half, extra_turns, turn_axis: vec3(0.0, 0.0, -1.0) },
+    change,
+    0.0,
+  )
+
+  keys = [key(0.0, pose(0.0, 0.0, 0.0)), key(0.5, pose(-90.0, 0.0, 0.0)), half]
+  expect_pose(Curve.with_horizon(keys, z_up()), 0.25, -45.0, 0.0, 0.0)
+}
 
 test "a spin that's keyed at each half turn keeps going forward" {
   (step, pitch) = (each(180.0, -180.0), each(0.0, 25.0))
@@ -47,7 +94,7 @@ test "no slip of up to 1e-9, in its angle or its axis, reverses a half turn" (
   expect_step(rig.pose(0.0, 0.0, 0.0), slipped * (pi + hair(slips[3])))
 }
 
-test "but any more is taken as meant" (rig: Rig) {
+test "a slip of more than 1e-9 from half a turn is taken as meant" (rig: Rig) {
   from = rig.pose(0.0, 0.0, 0.0)
   expect_step(from, vec3(0.0, 0.0, each(1.0, -1.0)) * (pi - 1.001e-9))
   expect_step(from, each(vec3(1.001e-9, 0.0, -1.0), vec3(0.0, 1.001e-9, -1.0)) * pi)
@@ -65,7 +112,7 @@ fn halfway(rig: Rig, from: Quat, to: Quat) -> Quat {
   curve.orientation_at(0.5)
 }
 
-test "no such slip reverses half a turn of heading or pitch" (
+test "no slip of up to 1e-9 reverses half a turn of heading or pitch" (
   rig: Rig,
   shots: [Shot; 2],
   slips: [i8; 2],
@@ -80,7 +127,11 @@ test "no such slip reverses half a turn of heading or pitch" (
   expect angle(slipped, exact) < 2e-9
 }
 
-test "nor does one in a banked camera's other angle" (rig: Rig, shot: Shot, drawn: i8) {
+test "no slip of up to 1e-9 in a banked camera's other angle reverses a half turn" (
+  rig: Rig,
+  shot: Shot,
+  drawn: i8,
+) {
   ([heading, bank, pitch], slip) = (shot.angles(), hair(drawn).to_degrees())
   (h, p) = each((180.0, slip), (slip, 180.0))
   middle = halfway(rig, rig.pose(heading, bank, pitch), rig.pose(heading + h, bank, pitch + p))

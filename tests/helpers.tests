@@ -36,6 +36,25 @@ pub fn in_degrees(velocity: Vec3) -> Vec3 { velocity.map(rate => rate.to_degrees
 
 pub fn is_near(a: Vec3, b: Vec3, tolerance: F64 = 1e-12) -> Bool { (a - b).length() <= tolerance }
 
+pub fn expect_pose(curve: Curve, time: F64, heading: F64, bank: F64, pitch: F64) {
+  expect angle(curve.orientation_at(time), pose(heading, bank, pitch)) < 1e-13
+}
+
+// With `z_up`, two keys alone are joined at even rates, so this tells each change from its other
+// way round. The angles are in degrees.
+pub fn expect_even_step(
+  start: (F64, F64, F64),
+  to: Keyframe,
+  heading_change: F64,
+  pitch_change: F64,
+) {
+  (heading, bank, pitch) = start
+  curve = Curve.with_horizon([key(0.0, pose(heading, bank, pitch)), to], z_up())
+  for time in [0.1, 0.37, 0.5, 0.9, 1.0] {
+    expect_pose(curve, time, heading + heading_change * time, bank, pitch + pitch_change * time)
+  }
+}
+
 pub fn unit(q: Quat) -> Quat {
   q.normalize() else panic("a test's quaternion isn't a rotation")
 }

@@ -1,19 +1,8 @@
 // Examples of curves with a horizon. Angles are in degrees.
 import turnpath { Curve, Horizon, Keyframe, Quat, Vec3 }
 import vectors { vec3 }
-import ./helpers { about_x, angle, in_degrees, is_near, key, pose, stop, z_up }
-
-fn expect_pose(curve: Curve, time: F64, heading: F64, bank: F64, pitch: F64) {
-  expect angle(curve.orientation_at(time), pose(heading, bank, pitch)) < 1e-13
-}
-
-// Two keys alone are joined at even rates, so this tells each change from its other way round.
-fn expect_even_step(start: (F64, F64, F64), to: Keyframe, heading_change: F64, pitch_change: F64) {
-  (heading, bank, pitch) = start
-  curve = Curve.with_horizon([key(0.0, pose(heading, bank, pitch)), to], z_up())
-  for time in [0.1, 0.37, 0.5, 0.9, 1.0] {
-    expect_pose(curve, time, heading + heading_change * time, bank, pitch + pitch_change * time)
-  }
+import ./helpers {
+  about_x, angle, expect_even_step, expect_pose, in_degrees, is_near, key, pose, stop, z_up,
 }
 
 test "between level keys the camera stays level, where it would lean 17.6 degrees" {
@@ -105,21 +94,6 @@ test "turns that aren't about up or down are refused" {
 test "heading and pitch go the shorter way, unless that's the longer way round" {
   expect_even_step((0.0, 0.0, 0.0), key(1.0, pose(170.0, 0.0, 160.0)), 170.0, 160.0)
   expect_even_step((0.0, 80.0, 0.0), key(1.0, pose(170.0, 80.0, 160.0)), -190.0, 160.0)
-  expect_even_step((0.0, 0.0, 0.0), key(1.0, pose(-180.0, 0.0, 0.0)), 180.0, 0.0)
-}
-
-test "a turn axis doesn't choose the way of half a turn, but a key in between does" {
-  half = key(1.0, pose(-180.0, 0.0, 0.0))
-  (extra_turns, change) = each((0, 180.0), (1, -180.0))
-  expect_even_step(
-    (0.0, 0.0, 0.0),
-    Keyframe { ..half, extra_turns, turn_axis: vec3(0.0, 0.0, -1.0) },
-    change,
-    0.0,
-  )
-
-  keys = [key(0.0, pose(0.0, 0.0, 0.0)), key(0.5, pose(-90.0, 0.0, 0.0)), half]
-  expect_pose(Curve.with_horizon(keys, z_up()), 0.25, -45.0, 0.0, 0.0)
 }
 
 test "a key that's banked by more than 89 degrees is refused" {
