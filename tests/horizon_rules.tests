@@ -1,14 +1,13 @@
 // The rules of a curve with a horizon, tried on generated moves.
 import turnpath { Curve, Keyframe, Vec3 }
-import ./helpers { angle, is_near, turn }
+import ./curve_checks {
+  expect_only_near_steps_change, expect_signs_change_nothing, expect_true_velocity, time_in,
+}
+import ./helpers { angle, is_near }
 import ./moves { Rig, Shots }
 
 // In radians. The errors are largest at a bank of 89 degrees, where they're 57 times a level key's.
 const rounding = 2e-13
-
-fn time_in(keys: [Keyframe], index: Int, fraction: F64) -> F64 {
-  keys[index - 1].time + (keys[index].time - keys[index - 1].time) * fraction
-}
 
 // Returns the most that the mean rates of a step's three angles could add up to.
 fn speed_scale(keys: [Keyframe], index: Int) -> F64 {
@@ -85,54 +84,42 @@ test "the curve meets each key without a jump, and rests at a stop" (rig: Rig, s
   }
 }
 
-test "the velocity is the rate at which the orientation turns" (rig: Rig, shots: Shots, at: u8) {
+test "with a horizon, the velocity is the rate at which the orientation turns" (
+  rig: Rig,
+  shots: Shots,
+  at: u8,
+) {
   keys = rig.keys(shots)
-  curve = Curve.with_horizon(keys, rig.horizon())
-  for index in 1..keys.size {
-    (time, speed) = (time_in(keys, index, (F64(at) + 1.0) / 257.0), speed_scale(keys, index))
-    reach = max(1e-4 / speed, time.nextafter(F64.infinity()) - time)
-    (early, late) = (time - reach, time + reach)
-    measured = turn(curve.orientation_at(early), curve.orientation_at(late)) / (late - early)
-
-    // A central difference is off by the square of its reach.
-    expect is_near(
-      curve.at(time).angular_velocity,
-      measured,
-      10.0 * (reach * speed).powi(2) * speed,
-    )
-  }
+  expect_true_velocity(
+    keys,
+    rig.horizon(),
+    at,
+    index => speed_scale(keys, index),
+    (index, reach) => {
+      // A central difference is off by the square of its reach.
+      speed = speed_scale(keys, index)
+      10.0 * (reach * speed).powi(2) * speed
+    },
+  )
 }
 
-test "negating any of the quaternions changes nothing" (
+test "with a horizon, negating any of the quaternions changes nothing" (
   rig: Rig,
   shots: Shots,
   signs: u16,
   at: u8,
 ) {
-  keys = rig.keys(shots)
-  curve = Curve.with_horizon(keys, rig.horizon())
-  other = Curve.with_horizon(helpers.with_signs(keys, signs), rig.horizon())
-  for index in 1..keys.size {
-    time = time_in(keys, index, F64(at) / 255.0)
-    expect other.at(time) == curve.at(time)
-  }
+  expect_signs_change_nothing(rig.keys(shots), rig.horizon(), signs, at)
 }
 
-test "a key affects only the two steps on each side of it" (rig: Rig, shots: Shots, pick: u8) {
+test "with a horizon, a key affects only the two steps on each side of it" (
+  rig: Rig,
+  shots: Shots,
+  pick: u8,
+) {
   keys = rig.keys(shots)
-  changed = Int(pick) % keys.size
-  var others = copy keys
-  others[changed].is_stop = not keys[changed].is_stop
-  others[changed].orientation = rig.pose(101.0, 7.0, -52.0)
-
-  (curve, other) =
-    (Curve.with_horizon(keys, rig.horizon()), Curve.with_horizon(others, rig.horizon()))
-  for index in 1..keys.size {
-    if changed - 1 <= index <= changed + 2 { continue }
-    middle = time_in(keys, index, 0.5)
-    expect other.at(middle).angular_velocity == curve.at(middle).angular_velocity
-    expect angle(other.orientation_at(middle), curve.orientation_at(middle)) < 1e-14
-  }
+  moved = rig.pose(101.0, 7.0, -52.0)
+  expect_only_near_steps_change(keys, rig.horizon(), Int(pick) % keys.size, moved)
 }
 
 // Whole notches never give these. Extra turns are left off, since their axes would be refused.

@@ -1,7 +1,10 @@
 // The rules of a curve with no horizon, tried on generated keys.
 import math { pi, tau }
 import turnpath { Curve, Keyframe, Quat, Vec3 }
-import ./helpers { DrawnKeys, angle, is_near, keys_of, turn, unit, vector_part }
+import ./curve_checks {
+  expect_only_near_steps_change, expect_signs_change_nothing, expect_true_velocity, time_in,
+}
+import ./helpers { DrawnKeys, angle, is_near, keys_of, unit, vector_part }
 
 // In radians. It's all that a test allows for rounding, so that a tiny step can't hide in it.
 const rounding = 1e-14
@@ -51,19 +54,17 @@ test "neither the quaternion nor the velocity jumps at a key" (drawn: DrawnKeys)
 
 test "the velocity is the rate at which the orientation turns" (drawn: DrawnKeys, at: u8) {
   keys = keys_of(drawn)
-  curve = Curve.new(keys)
-  for index in 1..keys.size {
-    duration = keys[index].time - keys[index - 1].time
-    time = keys[index - 1].time + duration * (F64(at) + 1.0) / 257.0
-    speed = speed_scale(keys, index)
-    reach = max(1e-4 / speed, time.nextafter(F64.infinity()) - time)
-    (early, late) = (time - reach, time + reach)
-    measured = turn(curve.orientation_at(early), curve.orientation_at(late)) / (late - early)
-
-    // A central difference is off by the square of its reach, or else by rounding.
-    tolerance = max(100.0 * (reach * speed).powi(2) * mean_speed(keys, index), rounding / reach)
-    expect is_near(curve.at(time).angular_velocity, measured, tolerance)
-  }
+  expect_true_velocity(
+    keys,
+    none,
+    at,
+    index => speed_scale(keys, index),
+    (index, reach) => {
+      // A central difference is off by the square of its reach, or else by rounding.
+      curving = 100.0 * (reach * speed_scale(keys, index)).powi(2) * mean_speed(keys, index)
+      max(curving, rounding / reach)
+    },
+  )
 }
 
 // This splits the rotation since the step's start into a twist about the step's axis, and a swing
@@ -112,28 +113,14 @@ test "nothing is turning at a stop" (drawn: DrawnKeys) {
 }
 
 test "negating any of the quaternions changes nothing" (drawn: DrawnKeys, signs: u16, at: u8) {
-  keys = keys_of(drawn)
-  (curve, other) = (Curve.new(keys), Curve.new(helpers.with_signs(keys, signs)))
-  for index in 1..keys.size {
-    time = keys[index - 1].time + (keys[index].time - keys[index - 1].time) * F64(at) / 255.0
-    expect other.at(time) == curve.at(time)
-  }
+  expect_signs_change_nothing(keys_of(drawn), none, signs, at)
 }
 
 test "a key affects only the two steps on each side of it" (drawn: DrawnKeys, pick: u8) {
   keys = keys_of(drawn)
   changed = Int(pick) % keys.size
-  var others = copy keys
-  others[changed].is_stop = not keys[changed].is_stop
-  others[changed].orientation = helpers.about_x(0.123).times(unit(keys[changed].orientation))
-
-  (curve, other) = (Curve.new(keys), Curve.new(others))
-  for index in 1..keys.size {
-    if changed - 1 <= index <= changed + 2 { continue }
-    middle = (keys[index - 1].time + keys[index].time) / 2.0
-    expect other.at(middle).angular_velocity == curve.at(middle).angular_velocity
-    expect angle(other.orientation_at(middle), curve.orientation_at(middle)) < 1e-14
-  }
+  moved = helpers.about_x(0.123).times(unit(keys[changed].orientation))
+  expect_only_near_steps_change(keys, none, changed, moved)
 }
 
 test "only the gaps between times matter, and not where the clock began" (
@@ -146,7 +133,7 @@ test "only the gaps between times matter, and not where the clock began" (
   curve = Curve.new(keys)
   from_zero = Curve.new(keys.map(key => Keyframe { ..key, time: key.time - start }))
   for index in 1..keys.size {
-    time = keys[index - 1].time + (keys[index].time - keys[index - 1].time) * F64(at) / 255.0
+    time = time_in(keys, index, F64(at) / 255.0)
     expect curve.at(time) == from_zero.at(time - start)
   }
 }
