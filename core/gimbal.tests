@@ -1,7 +1,5 @@
 import vectors { vec3 }
-
-// Takes radians, with up +z and side +y.
-fn pose(heading: F64, bank: F64, pitch: F64) -> Quat { Quat.from_euler(:zxy, heading, bank, pitch) }
+import /tests/helpers { pose_in_radians }
 
 fn holding(orientation: Quat) -> Gimbal {
   Gimbal { up: vec3(0.0, 0.0, 1.0), side: orientation.rotate(vec3(0.0, 1.0, 0.0)) }
@@ -15,13 +13,13 @@ fn angles_of(drawn: [i8; 3]) -> Angles {
 
 test "the bank doesn't depend on the heading or the pitch" (drawn: [i8; 3]) {
   Angles { heading, bank, pitch } = angles_of(drawn)
-  expect holding(pose(heading, bank, pitch)).bank().is_near(bank, 1e-14)
+  expect holding(pose_in_radians(heading, bank, pitch)).bank().is_near(bank, 1e-14)
 }
 
 test "a gimbal's rotation adds to each angle" (drawn: [i8; 3], drawn_change: [i8; 3]) {
   (Angles { heading, bank, pitch }, change) = (angles_of(drawn), angles_of(drawn_change))
-  start = pose(heading, bank, pitch)
-  end = pose(heading + change.heading, bank + change.bank, pitch + change.pitch)
+  start = pose_in_radians(heading, bank, pitch)
+  end = pose_in_radians(heading + change.heading, bank + change.bank, pitch + change.pitch)
   expect rotation.angle_between(holding(start).rotation(change).times(start), end) < 1e-13
 }
 
@@ -31,7 +29,7 @@ fn after_time(rates: Angles, time: F64) -> Angles {
 
 test "its velocity is the rate at which that rotation changes" (drawn: [[i8; 3]; 2]) {
   (Angles { heading, bank, pitch }, rates) = (angles_of(drawn[0]), angles_of(drawn[1]))
-  gimbal = holding(pose(heading, bank, pitch))
+  gimbal = holding(pose_in_radians(heading, bank, pitch))
   early = gimbal.rotation(after_time(rates, 1.0 - 1e-6))
   late = gimbal.rotation(after_time(rates, 1.0 + 1e-6))
   measured = late.times(early.inverse()).to_rotation_vector() / 2e-6

@@ -1,12 +1,9 @@
 import vectors { vec3 }
+import /tests/helpers { pose, z_up }
 
-// These are all in degrees, with up +z and side +y.
-fn pose(heading: F64, bank: F64, pitch: F64) -> Quat {
-  Quat.from_euler(:zxy, heading.to_radians(), bank.to_radians(), pitch.to_radians())
-}
-
+// The changes are in degrees, as poses are.
 fn expect_change(from: Quat, to: Quat, heading: F64, bank: F64, pitch: F64) {
-  change = Horizon(vec3(0.0, 0.0, 1.0), vec3(0.0, 1.0, 0.0)).change_between(from, to)
+  change = z_up().change_between(from, to)
   expect change.heading.to_degrees().is_near(heading, 1e-10)
   expect change.bank.to_degrees().is_near(bank, 1e-10)
   expect change.pitch.to_degrees().is_near(pitch, 1e-10)

@@ -1,4 +1,5 @@
 import vectors { vec3 }
+import /tests/helpers { pose_in_radians, z_up }
 
 fn keys_at(times: [F64]) -> List<Keyframe> {
   times.map(time => Keyframe { time, orientation: Quat.identity() })
@@ -31,13 +32,11 @@ test "a quaternion that isn't a rotation is refused" {
 
 expect "{KeyError.bad_time(3)}" == "key 3's time isn't a number within 1e+100 of 0"
 
-fn z_up() -> Horizon { Horizon(vec3(0.0, 0.0, 1.0), vec3(0.0, 1.0, 0.0)) }
-
 // Returns keys a second apart, from their headings, banks and pitches in radians.
 fn posed(poses: [(F64, F64, F64)]) -> List<Keyframe> {
   List.filled_by(poses.size, i => {
     (heading, bank, pitch) = poses[i]
-    Keyframe { time: F64(i), orientation: Quat.from_euler(:zxy, heading, bank, pitch) }
+    Keyframe { time: F64(i), orientation: pose_in_radians(heading, bank, pitch) }
   })
 }
 
@@ -71,7 +70,7 @@ test "without one, the heading has to change by 1e-3" (heading: i8) {
   keys[1].extra_turns = 2
   expect to_knots(keys, z_up())[1].spin == Spin { axis: vec3(0.0, 0.0, sign), turns: 2.0 }
 
-  keys[1].orientation = Quat.from_euler(:zxy, start + 0.999e-3 * sign, 0.3, 1.0)
+  keys[1].orientation = pose_in_radians(start + 0.999e-3 * sign, 0.3, 1.0)
   expect to_knots(keys, z_up()) fails :no_heading_change(1)
 }
 

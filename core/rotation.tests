@@ -1,7 +1,6 @@
 import math { pi }
 import vectors { vec3 }
-
-fn about_z(angle: F64) -> Quat { Quat.from_rotation_vector(vec3(0.0, 0.0, angle)) }
+import /tests/helpers { about_z }
 
 test "a quaternion of any size is scaled to a unit one" {
   size = each(5e-324, 1e-160, 1.0, -7.0, 1e200, F64.max_value())

@@ -12,7 +12,11 @@ pub fn z_up() -> Horizon { Horizon(vec3(0.0, 0.0, 1.0), vec3(0.0, 1.0, 0.0)) }
 
 // Takes the angles of that horizon, in degrees.
 pub fn pose(heading: F64, bank: F64, pitch: F64) -> Quat {
-  Quat.from_euler(:zxy, heading.to_radians(), bank.to_radians(), pitch.to_radians())
+  pose_in_radians(heading.to_radians(), bank.to_radians(), pitch.to_radians())
+}
+
+pub fn pose_in_radians(heading: F64, bank: F64, pitch: F64) -> Quat {
+  Quat.from_euler(:zxy, heading, bank, pitch)
 }
 
 pub fn key(time: F64, orientation: Quat) -> Keyframe { Keyframe { time, orientation } }
