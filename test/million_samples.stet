@@ -1,6 +1,7 @@
 // Thins a million samples, which is nearly three hours at 100 a second, and plays them back.
 import turnpath { Curve, Horizon, Keyframe, MaxGap, Quat }
 import vectors { vec3 }
+import ./support/recordings { record, thin }
 
 const sample_count = 1_000_000
 const max_angle = 0.001
@@ -31,17 +32,9 @@ fn check(
   motion: fn(Int) -> Quat,
   max_gap: MaxGap = F64.infinity(),
 ) {
-  samples = List.filled_by(sample_count, frame => {
-    Keyframe { time: F64(frame) / 100.0, orientation: motion(frame) }
-  })
-
+  samples = record(sample_count, 100.0, (frame, _) => motion(frame))
   started = Clock.monotonic()
-  keys = if horizon is some(level) {
-    turnpath.thin_with_horizon(samples, max_angle, level, max_gap)
-  } else {
-    turnpath.thin(samples, max_angle, max_gap)
-  }
-
+  keys = thin(samples, max_angle, horizon, max_gap)
   thinned = Clock.monotonic()
   if keys.size > most_keys { panic("too many keys were kept") }
   for i in 1..keys.size {

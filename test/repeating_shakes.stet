@@ -3,10 +3,13 @@
 import random
 import turnpath { Horizon, Keyframe, MaxGap, Quat, Vec3 }
 import vectors { vec3 }
+import ./support/recordings { record, time_to_thin }
 
 // At this size, a search that's quadratic is hundreds of times slower.
 const sample_count = 62_500
 const max_slowdown = 25
+
+const hundredth = 0.01.to_radians()
 
 // A loop of rotation vectors, the angle to thin it at, and how far the camera pans in each frame.
 // All are in hundredths of a degree.
@@ -16,24 +19,15 @@ fn about_z(headings: [Int], max_angle: F64) -> Shake {
   Shake { readings: headings.map(heading => vec3(0.0, 0.0, F64(heading))), max_angle }
 }
 
-fn time_to_thin(shake: Shake, count: Size, horizon: Horizon?, max_gap: MaxGap) -> Duration {
-  hundredth = 0.01.to_radians()
-  samples = List.filled_by(count, frame => {
-    reading = shake.readings[frame % shake.readings.size] * hundredth
-    panned = Quat.from_rotation_vector(vec3(0.0, 0.0, shake.pan * hundredth * F64(frame)))
-    orientation = panned.times(Quat.from_rotation_vector(reading))
-    Keyframe { time: F64(frame) / 100.0, orientation }
+fn Shake.samples(self, count: Size) -> List<Keyframe> {
+  record(count, 100.0, (frame, _) => {
+    reading = @readings[frame % @readings.size] * hundredth
+    panned = Quat.from_rotation_vector(vec3(0.0, 0.0, @pan * hundredth * F64(frame)))
+    panned.times(Quat.from_rotation_vector(reading))
   })
-
-  started = Clock.monotonic()
-  _ = if horizon is some(level) {
-    turnpath.thin_with_horizon(samples, shake.max_angle * hundredth, level, max_gap)
-  } else {
-    turnpath.thin(samples, shake.max_angle * hundredth, max_gap)
-  }
-
-  Clock.monotonic() - started
 }
+
+fn Shake.radians(self) -> F64 { @max_angle * hundredth }
 
 // Draws a loop on one to three axes, with an angle that only some of its readings keep the rest in.
 fn draw(edit rng: random.Rng) -> Shake {
@@ -74,7 +68,7 @@ fn slowest_drawn(horizon: Horizon?) -> List<Shake> {
   var rng = random.new(1)
   timed = List.filled_by(2000, _ => {
     shake = draw(edit rng)
-    (time_to_thin(shake, 1500, horizon, F64.infinity()), shake)
+    (time_to_thin(shake.samples(1500), shake.radians(), horizon), shake)
   })
 
   timed.sorted_by(((took, _)) => took).last_items(4).map(((_, shake)) => shake)
@@ -85,11 +79,11 @@ fn check(shakes: [Shake], horizon: Horizon?) {
     vec3((0.013 * F64(frame)).sin(), 0.6 * (0.021 * F64(frame)).cos(), 0.0) * 5000.0
   })
 
-  usual =
-    time_to_thin(Shake { readings: wave, max_angle: 50.0 }, wave.size, horizon, F64.infinity())
+  smooth = Shake { readings: wave, max_angle: 50.0 }
+  usual = time_to_thin(smooth.samples(sample_count), smooth.radians(), horizon)
   for shake in shakes {
     for max_gap in [F64.infinity(), 30.0, 600.0] {
-      took = time_to_thin(shake, sample_count, horizon, max_gap)
+      took = time_to_thin(shake.samples(sample_count), shake.radians(), horizon, max_gap)
       Console.print("a loop of {shake.readings.size} took {took}, and a smooth recording {usual}")
       if took > usual * max_slowdown { panic("a repeating shake was slow to thin") }
     }

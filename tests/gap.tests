@@ -2,6 +2,7 @@
 import math { tau }
 import random
 import turnpath { Horizon, KeyError, Keyframe, MaxAngle, MaxGap, Quat, Vec3 }
+import /test/support/recordings { record }
 import ./helpers { DrawnKeys, about_z, direction, key, pose, worst_error, z_up }
 import ./moves { Rig, Shots }
 
@@ -27,11 +28,7 @@ fn kept_with_gap(samples: [Keyframe], max_gap: F64) -> List<Int> {
   thinned(samples, tenth_of_a_degree, max_gap, each(none, some(z_up())))
 }
 
-fn record(count: Size, rate: F64, motion: fn(F64) -> Quat) -> List<Keyframe> {
-  List.filled_by(count, i => key(F64(i) / rate, motion(F64(i) / rate)))
-}
-
-fn still() -> List<Keyframe> { record(81, 8.0, _ => pose(30.0, 0.0, 10.0)) }
+fn still() -> List<Keyframe> { record(81, 8.0, (_, _) => pose(30.0, 0.0, 10.0)) }
 
 // It turns by 10 degrees a second.
 fn pan_at(times: [F64]) -> List<Keyframe> {
@@ -87,7 +84,7 @@ test "a pan's gaps go by its times, however uneven they are" {
 }
 
 test "a level pan and tilt gets each key as late as the gap allows" {
-  samples = record(641, 64.0, time => pose(12.0 * time, 0.0, 3.0 * time))
+  samples = record(641, 64.0, (_, time) => pose(12.0 * time, 0.0, 3.0 * time))
   expect thinned(samples, tenth_of_a_degree, 4.0, z_up()) == [0, 256, 512, 640]
 }
 
@@ -155,7 +152,7 @@ fn soundly_thinned(
 }
 
 test "a swing keeps to its gap and its angle, with no key to spare" {
-  samples = record(1921, 64.0, time => about_z(60.0.to_radians() * (0.7 * time).sin()))
+  samples = record(1921, 64.0, (_, time) => about_z(60.0.to_radians() * (0.7 * time).sin()))
   kept = soundly_thinned(samples, tenth_of_a_degree, 0.5, each(none, some(z_up())))
   expect are_at_most_apart(kept, 32)
 }
@@ -215,7 +212,7 @@ test "any still shot or slow pan gets each key as late as the gap allows" (
 
 // Takes each sample's turn about z, in degrees.
 fn headings(count: Size, rate: F64, heading_at: fn(F64) -> F64) -> List<Keyframe> {
-  List.filled_by(count, i => key(F64(i) / rate, about_z(heading_at(F64(i)).to_radians())))
+  record(count, rate, (frame, _) => about_z(heading_at(F64(frame)).to_radians()))
 }
 
 fn expect_at_most(most_keys: Int, samples: [Keyframe], max_gap: F64) {

@@ -1,4 +1,5 @@
 import turnpath { Horizon, Keyframe, kept_indexes_with_horizon, thin_with_horizon }
+import /test/support/recordings { record }
 import ./helpers { key, pose, worst_error, z_up }
 import ./moves { Rig, Shots }
 
@@ -18,10 +19,7 @@ fn expect_sound_thinning(samples: [Keyframe], max_angle: F64, horizon: Horizon) 
 }
 
 fn steady_pan() -> List<Keyframe> {
-  List.filled_by(601, frame => {
-    time = F64(frame) / 60.0
-    key(time, pose(12.0 * time, 0.0, 3.0 * time))
-  })
+  record(601, 60.0, (_, time) => pose(12.0 * time, 0.0, 3.0 * time))
 }
 
 test "a steady pan and tilt needs only its ends" {

@@ -1,45 +1,34 @@
 // Answers that follow from the rules, but would surprise a user. Angles are in degrees.
 import turnpath { Horizon, Keyframe, Quat, Vec3 }
 import vectors { vec3 }
+import /test/support/recordings { record, thin }
 import ./helpers { about_x, angle, built, in_degrees, is_near, key, pose, z_up }
 
-fn kept_of(samples: [Keyframe], degrees: F64, horizon: Horizon?, max_gap: F64) -> List<Keyframe> {
-  if horizon is some(level) {
-    turnpath.thin_with_horizon(samples, degrees.to_radians(), level, max_gap)
-  } else {
-    turnpath.thin(samples, degrees.to_radians(), max_gap)
-  }
-}
-
 test "a dropout of more than half a turn plays backward" {
-  spin = List.filled_by(501, i => key(F64(i) / 100.0, pose(2.0 * F64(i), 0.0, 0.0)))
+  spin = record(501, 100.0, (frame, _) => pose(2.0 * F64(frame), 0.0, 0.0))
   curve = built(spin[..=200] + spin[300..], each(none, some(z_up())))
   (time, speed) = each((2.0, 0.0), (2.5, -240.0), (3.0, 0.0))
   expect is_near(in_degrees(curve.at(time).angular_velocity), vec3(0.0, 0.0, speed), 1e-6)
 }
 
 test "repeated frames make a steady pan stutter" {
-  samples = List.filled_by(120, i => key(F64(i) / 60.0, pose(F64(i / 2), 0.0, 0.0)))
+  samples = record(120, 60.0, (frame, _) => pose(F64(frame / 2), 0.0, 0.0))
   curve = built(samples, each(none, some(z_up())))
   (frame, speed) = each((60.5, 0.0), (61.5, 90.0))
   expect is_near(in_degrees(curve.at(frame / 60.0).angular_velocity), vec3(0.0, 0.0, speed), 1e-6)
 }
 
 test "a gap of a whole number of frames needs a little slack" {
-  still = List.filled_by(1001, i => key(F64(i) / 10.0, Quat.identity()))
+  still = record(1001, 10.0, (_, _) => Quat.identity())
   (max_gap, count) = each((0.2, 749), (0.2001, 501))
-  expect kept_of(still, 0.1, each(none, some(z_up())), max_gap).size == count
+  expect thin(still, 0.1.to_radians(), each(none, some(z_up())), max_gap).size == count
 }
 
 test "thinning the thinned keys doesn't keep the angle to the recording" {
-  swing = List.filled_by(6001, i => {
-    time = F64(i) / 100.0
-    key(time, pose(60.0 * (0.7 * time).sin(), 0.0, 0.0))
-  })
-
+  swing = record(6001, 100.0, (_, time) => pose(60.0 * (0.7 * time).sin(), 0.0, 0.0))
   horizon = each(none, some(z_up()))
-  once = kept_of(swing, 0.5, horizon, F64.infinity())
-  twice = kept_of(once, 0.5, horizon, F64.infinity())
+  once = thin(swing, 0.5.to_radians(), horizon)
+  twice = thin(once, 0.5.to_radians(), horizon)
   expect once.size == 73 and twice.size == 59
 
   curve = built(twice, horizon)

@@ -2,12 +2,9 @@ import math { pi }
 import random
 import turnpath { Curve, Keyframe, Quat, kept_indexes, thin }
 import vectors { vec3 }
+import /test/support/recordings { record }
 import ./helpers {
   DrawnKeys, about_x, about_z, angle, direction, is_required, key, keys_of, worst_error,
-}
-
-fn record(count: Size, motion: fn(F64) -> Quat) -> List<Keyframe> {
-  List.filled_by(count, i => key(F64(i) / 100.0, motion(F64(i) / 100.0)))
 }
 
 fn wave(time: F64) -> Quat {
@@ -80,16 +77,17 @@ test "a key is tried again when the third key from it has gone" {
 
 test "ten seconds of smooth motion need only a few of their thousand samples" {
   (max_angle, most_keys) = each((0.1, 18), (0.01, 36), (0.001, 70))
-  expect thin(record(1000, wave), max_angle).size <= most_keys
+  expect thin(record(1000, 100.0, (_, time) => wave(time)), max_angle).size <= most_keys
 }
 
 test "noise that's within the angle is left out" {
-  samples = record(1001, time => about_z(0.01 * (time * 50.0 * pi).sin()))
+  samples = record(1001, 100.0, (_, time) => about_z(0.01 * (time * 50.0 * pi).sin()))
   expect kept_indexes(samples, 0.011) == [0, 1000]
 }
 
 test "a vibration that's within the angle is left out of a pan" {
-  samples = record(2006, time => about_z((time / 20.0).powi(2) + 0.007 * (47.0 * time).sin()))
+  samples =
+    record(2006, 100.0, (_, time) => about_z((time / 20.0).powi(2) + 0.007 * (47.0 * time).sin()))
   expect worst_error(samples, [0, 127, 996, 1878, 2005]) <= 0.01
   expect thin(samples, 0.01).size <= 20
 }
@@ -101,7 +99,7 @@ type Shake = hum | hiss_on_one_axis | hiss
 fn shaky_pan(shake: Shake, edit rng: random.Rng) -> (List<Keyframe>, List<Int>) {
   (sweep, drift, axis) = (direction(edit rng), direction(edit rng), direction(edit rng))
   (pace, pitch) = (0.05 + 0.15 * rng.float(), 30.0 + 70.0 * rng.float())
-  var samples = record(2000, time => {
+  var samples = record(2000, 100.0, (_, time) => {
     Quat.from_rotation_vector(sweep * (pace * time).sin() + drift * (0.02 * time))
   })
 
@@ -136,20 +134,21 @@ test "a shake that's within the angle costs few keys" (seed: u32) {
 }
 
 test "one or two samples are all kept" {
-  samples = record(each(1, 2), wave)
+  samples = record(each(1, 2), 100.0, (_, time) => wave(time))
   expect thin(samples, 1.0) == samples
 }
 
 test "a still recording needs only its ends, even with no error allowed" {
-  expect kept_indexes(record(500, _ => wave(1.0)), 0.0) == [0, 499]
+  expect kept_indexes(record(500, 100.0, (_, _) => wave(1.0)), 0.0) == [0, 499]
 }
 
 test "a steady turn of under half a circle needs only its ends" {
-  expect kept_indexes(record(301, about_z), 1e-12) == [0, 300]
+  expect kept_indexes(record(301, 100.0, (_, time) => about_z(time)), 1e-12) == [0, 300]
 }
 
 test "an angle of half a circle or more allows anything" {
-  expect kept_indexes(record(500, wave), each(pi, 10.0, F64.infinity())) == [0, 499]
+  expect kept_indexes(record(500, 100.0, (_, time) => wave(time)), each(pi, 10.0, F64.infinity()))
+    == [0, 499]
 }
 
 test "half a circle allows a sample that's exactly that far away" {
@@ -172,19 +171,19 @@ test "a sample half a turn away measures the same in the search as on the curve"
 }
 
 test "whole turns in a recording survive, though its ends are the same" {
-  curve = Curve.new(thin(record(501, time => about_z(2.0 * pi * time)), 0.01))
+  curve = Curve.new(thin(record(501, 100.0, (_, time) => about_z(2.0 * pi * time)), 0.01))
   expect curve.at(each(0.0, 1.234, 5.0)).angular_velocity.z.is_near(2.0 * pi, 1e-9)
 }
 
 test "a glitch in one sample is kept" {
-  var samples = record(300, _ => about_z(0.0))
+  var samples = record(300, 100.0, (_, _) => about_z(0.0))
   samples[123].orientation = about_x(0.1)
   expect kept_indexes(samples, 0.01).has(123)
   expect_sound_thinning(samples, 0.01)
 }
 
 test "a bad sample is refused, even where it could have been dropped" {
-  var samples = record(9, about_z)
+  var samples = record(9, 100.0, (_, time) => about_z(time))
   samples[4].time = 0.0
   expect thin(samples, 1.0) fails :out_of_order(4)
   expect thin([], 1.0) fails :no_keys
