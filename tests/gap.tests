@@ -3,29 +3,15 @@ import math { tau }
 import random
 import turnpath { Horizon, KeyError, Keyframe, MaxAngle, MaxGap, Quat, Vec3 }
 import /test/support/recordings { record }
-import ./helpers { DrawnKeys, about_z, direction, key, pose, worst_error, z_up }
+import ./helpers { DrawnKeys, about_z, direction, key, pose, z_up }
 import ./moves { Rig, Shots }
+import ./thinning_checks { soundly_thinned, thinned, thinned_within_limits }
 
 const tenth_of_a_degree = 0.1.to_radians()
 
-// Returns the kept indexes, and checks that the call for keys agrees.
-fn thinned(samples: [Keyframe], max_angle: F64, max_gap: F64, horizon: Horizon?) -> List<Int> {
-  (keys, kept) = if horizon is some(level) {
-    (
-      turnpath.thin_with_horizon(samples, max_angle, level, max_gap),
-      turnpath.kept_indexes_with_horizon(samples, max_angle, level, max_gap),
-    )
-  } else {
-    (turnpath.thin(samples, max_angle, max_gap), turnpath.kept_indexes(samples, max_angle, max_gap))
-  }
-
-  expect keys == kept.map(index => samples[index])
-  kept
-}
-
 // A test that calls this runs with and without a horizon.
 fn kept_with_gap(samples: [Keyframe], max_gap: F64) -> List<Int> {
-  thinned(samples, tenth_of_a_degree, max_gap, each(none, some(z_up())))
+  thinned(samples, tenth_of_a_degree, each(none, some(z_up())), max_gap)
 }
 
 fn still() -> List<Keyframe> { record(81, 8.0, (_, _) => pose(30.0, 0.0, 10.0)) }
@@ -85,10 +71,10 @@ test "a pan's gaps go by its times, however uneven they are" {
 
 test "a level pan and tilt gets each key as late as the gap allows" {
   samples = record(641, 64.0, (_, time) => pose(12.0 * time, 0.0, 3.0 * time))
-  expect thinned(samples, tenth_of_a_degree, 4.0, z_up()) == [0, 256, 512, 640]
+  expect thinned(samples, tenth_of_a_degree, z_up(), 4.0) == [0, 256, 512, 640]
 }
 
-test "so does a ten-minute pan that goes round many times" {
+test "a ten-minute pan that goes round many times gets each key as late as the gap allows" {
   samples = pan_at(List.filled_by(2401, frame => F64(frame) / 4.0))
   expect kept_with_gap(samples, 15.0) == List.filled_by(41, i => 60 * i)
 }
@@ -124,65 +110,56 @@ test "a bad list is refused as it is without a gap" {
 
 expect MaxGap.of(each(0.0, -0.0, -1.0, -F64.infinity(), F64.nan())) is none
 
-// Checks every rule of thinning, and returns the kept indexes.
-fn soundly_thinned(
-  samples: [Keyframe],
-  max_angle: F64,
-  max_gap: F64,
-  horizon: Horizon?,
-) -> List<Int> {
-  kept = thinned(samples, max_angle, max_gap, horizon)
-  expect worst_error(samples, kept, horizon) <= max_angle + 1e-14
-  expect thinned(helpers.with_signs(samples, 0x6b2d), max_angle, max_gap, horizon) == kept
-  for index in 0..samples.size {
-    expect kept.has(index) or not helpers.is_required(samples, index)
-  }
-
-  times = kept.map(index => samples[index].time)
-  for i in 1..kept.size {
-    expect kept[i - 1] < kept[i]
-    expect times[i] - times[i - 1] <= max_gap or kept[i] == kept[i - 1] + 1
-
-    // No key is spare.
-    if helpers.is_required(samples, kept[i]) or times[i + 1] - times[i - 1] > max_gap { continue }
-    expect worst_error(samples, kept.filter(index => index != kept[i]), horizon) > max_angle - 1e-14
-  }
-
-  kept
-}
-
 test "a swing keeps to its gap and its angle, with no key to spare" {
   samples = record(1921, 64.0, (_, time) => about_z(60.0.to_radians() * (0.7 * time).sin()))
-  kept = soundly_thinned(samples, tenth_of_a_degree, 0.5, each(none, some(z_up())))
+  kept = soundly_thinned(samples, tenth_of_a_degree, each(none, some(z_up())), 0.5)
   expect are_at_most_apart(kept, 32)
 }
 
 // Its samples are 0.001 to 0.031 apart, so the shorter gaps make dropouts.
-test "so does a shaky recording" (rig: Rig, seed: u32, count: u8, tightness: u8, gap: u8) {
+test "a shaky recording keeps every rule of thinning with a gap" (
+  rig: Rig,
+  seed: u32,
+  count: u8,
+  tightness: u8,
+  gap: u8,
+) {
   samples = rig.wander(seed, Int(count) / 4)
   (max_angle, max_gap) = ((-F64(tightness % 10)).exp2(), 0.01 * F64(1 + gap % 32))
-  _ = soundly_thinned(samples, max_angle, max_gap, each(none, some(rig.horizon())))
+  _ = soundly_thinned(samples, max_angle, each(none, some(rig.horizon())), max_gap)
 }
 
 // Its spans are too long for the search's quick look to see each blip, so some drops are undone.
-test "so does a slow swing with the odd blip" (seed: u32, has_horizon: Bool) {
+test "a slow swing with the odd blip keeps every rule of thinning with a gap" (
+  seed: u32,
+  has_horizon: Bool,
+) {
   var rng = random.new(seed)
   samples = headings(700, 100.0, i => {
     0.2 * (i / 150.0).sin() + if rng.chance(0.015) { 0.19 * (rng.float() - 0.5) } else { 0.0 }
   })
 
   horizon = if has_horizon { z_up() } else { none }
-  _ = soundly_thinned(samples, tenth_of_a_degree, 2.0 + 8.0 * rng.float(), horizon)
+  _ = soundly_thinned(samples, tenth_of_a_degree, horizon, 2.0 + 8.0 * rng.float())
 }
 
-test "so do wild keys" (drawn: DrawnKeys, hundredths: u8, gap: i8) {
+test "wild keys keep every rule of thinning with a gap" (
+  drawn: DrawnKeys,
+  hundredths: u8,
+  gap: i8,
+) {
   max_gap = (F64(gap) / 14.0).exp2()
-  _ = soundly_thinned(helpers.keys_of(drawn), F64(hundredths) / 70.0, max_gap, none)
+  _ = soundly_thinned(helpers.keys_of(drawn), F64(hundredths) / 70.0, none, max_gap)
 }
 
-test "and wild keys with a horizon" (rig: Rig, shots: Shots, hundredths: u8, gap: i8) {
+test "wild keys keep every rule of thinning with a gap and a horizon" (
+  rig: Rig,
+  shots: Shots,
+  hundredths: u8,
+  gap: i8,
+) {
   max_gap = (F64(gap) / 14.0).exp2()
-  _ = soundly_thinned(rig.keys(shots), F64(hundredths) / 70.0, max_gap, rig.horizon())
+  _ = soundly_thinned(rig.keys(shots), F64(hundredths) / 70.0, rig.horizon(), max_gap)
 }
 
 // A plain model: after each key comes the last sample within the gap, or else the next sample.
@@ -217,25 +194,20 @@ fn headings(count: Size, rate: F64, heading_at: fn(F64) -> F64) -> List<Keyframe
 
 fn expect_at_most(most_keys: Int, samples: [Keyframe], max_gap: F64) {
   horizon = each(none, some(z_up()))
-  kept = thinned(samples, tenth_of_a_degree, max_gap, horizon)
-  expect kept.size <= most_keys
-  expect worst_error(samples, kept, horizon) <= tenth_of_a_degree + 1e-14
-  for i in 1..kept.size {
-    expect samples[kept[i]].time - samples[kept[i - 1]].time <= max_gap
-  }
+  expect thinned_within_limits(samples, tenth_of_a_degree, horizon, max_gap).size <= most_keys
 }
 
 test "a gap costs few keys on a shaky still shot" {
   expect_at_most(64, headings(60_001, 100.0, i => 0.09 * i.sin()), 30.0)
 }
 
-test "and on a pan whose shake repeats" {
+test "a gap costs few keys on a pan whose shake repeats" {
   samples = headings(14_400, 24.0, i => 0.2 * i / 24.0 + 0.07 * (tau * i / 7.0).sin())
   (max_gap, most_keys) = each((30.0, 46), (5.0, 246))
   expect_at_most(most_keys, samples, max_gap)
 }
 
-test "and on a pan whose shake is seldom sampled near its middle" {
+test "a gap costs few keys on a pan whose shake is seldom sampled near its middle" {
   samples = headings(14_401, 24.0, i => 0.2 * i / 24.0 + 0.07 * (2.1 * i).sin())
   (max_gap, most_keys) = each((30.0, 58), (5.0, 258))
   expect_at_most(most_keys, samples, max_gap)
@@ -243,7 +215,7 @@ test "and on a pan whose shake is seldom sampled near its middle" {
 
 test "a smooth swing needs few keys with no gap" {
   samples = headings(6001, 100.0, i => 60.0 * (0.7 * i / 100.0).sin())
-  expect thinned(samples, 0.5.to_radians(), F64.infinity(), each(none, some(z_up()))).size <= 80
+  expect thinned(samples, 0.5.to_radians(), each(none, some(z_up()))).size <= 80
 }
 
 type Shake = hum | two_hums | hiss | lopsided_loop
@@ -277,7 +249,7 @@ test "a gap on any fast shake costs about its own keys, on top of the shot's" (
   })
 
   horizon = each(none, some(z_up()))
-  for_shot = thinned(samples, tenth_of_a_degree, F64.infinity(), horizon).size
+  for_shot = thinned(samples, tenth_of_a_degree, horizon).size
   for_gap = latest_keys(samples.map(sample => sample.time), max_gap).size
-  expect thinned(samples, tenth_of_a_degree, max_gap, horizon).size <= 2 * (for_shot + for_gap)
+  expect thinned(samples, tenth_of_a_degree, horizon, max_gap).size <= 2 * (for_shot + for_gap)
 }

@@ -138,25 +138,3 @@ pub fn with_signs(keys: [Keyframe], bits: u16) -> List<Keyframe> {
     Keyframe { ..keys[i], orientation: Quat { parts: [x * sign, y * sign, z * sign, w * sign] } }
   })
 }
-
-// Whether thinning has to keep a sample.
-pub fn is_required(samples: [Keyframe], index: Int) -> Bool {
-  index == 0
-    or index == samples.size - 1
-    or samples[index].is_stop
-    or samples[index..=index + 1].any(sample => sample.extra_turns != 0)
-}
-
-// Returns the largest angle between a dropped sample and the curve through the kept ones.
-pub fn worst_error(samples: [Keyframe], kept: [Int], horizon: Horizon? = none) -> F64 {
-  curve = built(kept.map(index => samples[index]), horizon)
-  var worst = 0.0
-  for index, sample in samples {
-    if kept.has(index) { continue }
-    error = angle(curve.orientation_at(sample.time), unit(sample.orientation))
-    expect not error.is_nan()
-    worst = max(worst, error)
-  }
-
-  worst
-}

@@ -3,9 +3,8 @@ import random
 import turnpath { Curve, Keyframe, Quat, kept_indexes, thin }
 import vectors { vec3 }
 import /test/support/recordings { record }
-import ./helpers {
-  DrawnKeys, about_x, about_z, angle, direction, is_required, key, keys_of, worst_error,
-}
+import ./helpers { DrawnKeys, about_x, about_z, angle, direction, key, keys_of }
+import ./thinning_checks { soundly_thinned, thinned_within_limits, worst_error }
 
 fn wave(time: F64) -> Quat {
   about_z((1.3 * time).sin()).times(about_x(0.6 * (2.1 * time).cos()))
@@ -36,43 +35,28 @@ fn wander(seed: u32, count: u8) -> List<Keyframe> {
   samples
 }
 
-fn expect_sound_thinning(samples: [Keyframe], max_angle: F64) {
-  kept = kept_indexes(samples, max_angle)
-  expect thin(samples, max_angle) == kept.map(index => samples[index])
-  for i in 1..kept.size { expect kept[i - 1] < kept[i] }
-  for index in 0..samples.size { expect kept.has(index) or not is_required(samples, index) }
-  expect worst_error(samples, kept) <= max_angle + 1e-14
-  expect kept_indexes(helpers.with_signs(samples, 0x6b2d), max_angle) == kept
-}
-
 test "a shaky recording is thinned within its angle" (seed: u32, count: u8, tightness: u8) {
-  expect_sound_thinning(wander(seed, count), (-F64(tightness % 14)).exp2())
+  _ = thinned_within_limits(wander(seed, count), (-F64(tightness % 14)).exp2(), none)
 }
 
-test "so are wild keys" (drawn: DrawnKeys, hundredths: u8) {
-  expect_sound_thinning(keys_of(drawn), F64(hundredths) / 70.0)
+test "wild keys keep every rule of thinning" (drawn: DrawnKeys, hundredths: u8) {
+  _ = soundly_thinned(keys_of(drawn), F64(hundredths) / 70.0, none)
 }
 
-test "and at an angle as tight as their smallest steps" (drawn: DrawnKeys, tightness: u8) {
-  expect_sound_thinning(keys_of(drawn), each(0.0, 0.1.powi(Int(tightness) % 18)))
+test "wild keys keep every rule at an angle as tight as their smallest steps" (
+  drawn: DrawnKeys,
+  tightness: u8,
+) {
+  _ = soundly_thinned(keys_of(drawn), each(0.0, 0.1.powi(Int(tightness) % 18)), none)
 }
 
-fn expect_no_spare_key(seed: u32, count: u8, tightness: u8) {
-  (samples, max_angle) = (wander(seed, count / 4), (-F64(tightness % 10)).exp2())
-  kept = kept_indexes(samples, max_angle)
-  for spare in kept {
-    if is_required(samples, spare) { continue }
-    expect worst_error(samples, kept.filter(index => index != spare)) > max_angle - 1e-14
-  }
-}
-
-test "no kept key could be dropped as well" (seed: u32, count: u8, tightness: u8) {
-  expect_no_spare_key(seed, count, tightness)
+test "a short shaky recording keeps every rule of thinning" (seed: u32, count: u8, tightness: u8) {
+  _ = soundly_thinned(wander(seed, count / 4), (-F64(tightness % 10)).exp2(), none)
 }
 
 // Generated recordings seldom have such a key.
 test "a key is tried again when the third key from it has gone" {
-  expect_no_spare_key(1998465297, 136, 248)
+  _ = soundly_thinned(wander(1998465297, 34), 1.0 / 256.0, none)
 }
 
 test "ten seconds of smooth motion need only a few of their thousand samples" {
@@ -167,7 +151,7 @@ test "a sample half a turn away measures the same in the search as on the curve"
     key(2.0, held),
   ]
   expect kept_indexes(samples, pi) == [0, 1, 3]
-  expect_sound_thinning(samples, pi.nextafter(0.0))
+  _ = soundly_thinned(samples, pi.nextafter(0.0), none)
 }
 
 test "whole turns in a recording survive, though its ends are the same" {
@@ -179,7 +163,7 @@ test "a glitch in one sample is kept" {
   var samples = record(300, 100.0, (_, _) => about_z(0.0))
   samples[123].orientation = about_x(0.1)
   expect kept_indexes(samples, 0.01).has(123)
-  expect_sound_thinning(samples, 0.01)
+  _ = soundly_thinned(samples, 0.01, none)
 }
 
 test "a bad sample is refused, even where it could have been dropped" {
