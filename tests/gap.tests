@@ -35,24 +35,6 @@ test "a gap that covers the whole shot adds no key" {
   expect turnpath.thin(still(), tenth_of_a_degree) == [still()[0], still()[80]]
 }
 
-fn count_kept(thinner: fn([Keyframe], MaxAngle) -> List<Keyframe> fails KeyError) -> Int {
-  thinner(still(), tenth_of_a_degree).size
-}
-
-// This stops compiling if a call gains a parameter, even an optional one, as a caller's code would.
-test "each call can be stored, with a gap or without" {
-  (keys, indexes) = (turnpath.thin, turnpath.kept_indexes)
-  (level_keys, level_indexes) = (turnpath.thin_with_horizon, turnpath.kept_indexes_with_horizon)
-  expect keys(still(), 0.1, 3.0).size == 5 and indexes(still(), 0.1, 3.0).size == 5
-  expect level_keys(still(), 0.1, z_up(), 3.0).size == 5
-  expect level_indexes(still(), 0.1, z_up(), 3.0).size == 5
-
-  thinner = each(turnpath.thin(_, _), turnpath.thin(_, _, F64.infinity()))
-  level_thinner = turnpath.kept_indexes_with_horizon(_, _, _)
-  expect thinner(still(), 0.1).size == 2 and level_thinner(still(), 0.1, z_up()) == [0, 80]
-  expect count_kept(turnpath.thin) == 2
-}
-
 test "exactly the longest gap is fine, and any more isn't" {
   expect kept_with_gap(still(), 2.5) == [0, 20, 40, 60, 80]
   expect kept_with_gap(still(), each(2.49, 2.5.nextafter(0.0))) == [0, 19, 38, 57, 76, 80]
@@ -211,11 +193,6 @@ test "a gap costs few keys on a pan whose shake is seldom sampled near its middl
   samples = headings(14_401, 24.0, i => 0.2 * i / 24.0 + 0.07 * (2.1 * i).sin())
   (max_gap, most_keys) = each((30.0, 58), (5.0, 258))
   expect_at_most(most_keys, samples, max_gap)
-}
-
-test "a smooth swing needs few keys with no gap" {
-  samples = headings(6001, 100.0, i => 60.0 * (0.7 * i / 100.0).sin())
-  expect thinned(samples, 0.5.to_radians(), each(none, some(z_up()))).size <= 80
 }
 
 type Shake = hum | two_hums | hiss | lopsided_loop

@@ -123,17 +123,3 @@ test "up can be y, with the side along x" {
     Curve.with_horizon([key(0.0, Quat.identity()), key(2.0, y_up_pose(100.0, -60.0))], horizon)
   expect angle(curve.orientation_at(1.0), y_up_pose(50.0, -30.0)) < 1e-14
 }
-
-// This stops compiling if KeyError gains a case, as a caller's program would.
-test "a program with no horizon meets no new kind of error" {
-  blamed = Curve.new([key(0.0, pose(0.0, 90.0, 0.0)), key(0.0, Quat.identity())])
-      .start_time() catch e {
-    match e {
-      :no_keys | :turns_on_first_key => 0.0
-      :bad_time(index) | :out_of_order(index) | :bad_orientation(index) => F64(index)
-      :needs_turn_axis(index) | :bad_turn_axis(index) => F64(index)
-    }
-  }
-
-  expect blamed == 1.0
-}

@@ -4,7 +4,7 @@ import turnpath { Curve, Keyframe, Quat, kept_indexes, thin }
 import vectors { vec3 }
 import /test/support/recordings { record }
 import ./helpers { DrawnKeys, about_x, about_z, angle, direction, key, keys_of }
-import ./thinning_checks { soundly_thinned, thinned_within_limits, worst_error }
+import ./thinning_checks { soundly_thinned, thinned, thinned_within_limits, worst_error }
 
 fn wave(time: F64) -> Quat {
   about_z((1.3 * time).sin()).times(about_x(0.6 * (2.1 * time).cos()))
@@ -62,6 +62,15 @@ test "a key is tried again when the third key from it has gone" {
 test "ten seconds of smooth motion need only a few of their thousand samples" {
   (max_angle, most_keys) = each((0.1, 18), (0.01, 36), (0.001, 70))
   expect thin(record(1000, 100.0, (_, time) => wave(time)), max_angle).size <= most_keys
+}
+
+test "a smooth swing needs few keys" {
+  samples = record(
+    6001,
+    100.0,
+    (frame, _) => about_z((60.0 * (0.7 * F64(frame) / 100.0).sin()).to_radians()),
+  )
+  expect thinned(samples, 0.5.to_radians(), each(none, some(helpers.z_up()))).size <= 80
 }
 
 test "noise that's within the angle is left out" {
