@@ -27,7 +27,7 @@ fn after_time(rates: Angles, time: F64) -> Angles {
   Angles { heading: rates.heading * time, bank: rates.bank * time, pitch: rates.pitch * time }
 }
 
-test "its velocity is the rate at which that rotation changes" (drawn: [[i8; 3]; 2]) {
+test "a gimbal's velocity is the rate at which its rotation changes" (drawn: [[i8; 3]; 2]) {
   (Angles { heading, bank, pitch }, rates) = (angles_of(drawn[0]), angles_of(drawn[1]))
   gimbal = holding(pose_in_radians(heading, bank, pitch))
   early = gimbal.rotation(after_time(rates, 1.0 - 1e-6))

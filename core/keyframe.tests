@@ -64,7 +64,7 @@ test "with a horizon, a turn axis has to be within 1e-6 of up or down" {
   expect to_knots(keys, z_up()) succeeds
 }
 
-test "without one, the heading has to change by 1e-3" (heading: i8) {
+test "with a horizon, turns with no axis need the heading to change by 1e-3" (heading: i8) {
   (start, sign) = (F64(heading), each(1.0, -1.0))
   var keys = posed([(start, 0.0, 0.0), (start + 1e-3 * sign, 0.3, 1.0)])
   keys[1].extra_turns = 2

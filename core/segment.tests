@@ -19,7 +19,10 @@ test "a segment meets both keys at the velocities that it's given" (tenths: [[i8
   expect (segment.velocity_at(3.5) - end_velocity).length() < 1e-13
 }
 
-test "its velocity is the rate at which its orientation changes" (tenths: [[i8; 3]; 3], at: u8) {
+test "a segment's velocity is the rate at which its orientation changes" (
+  tenths: [[i8; 3]; 3],
+  at: u8,
+) {
   arc = vector_of(tenths[0])
   (start_velocity, end_velocity) = (vector_of(tenths[1]), vector_of(tenths[2]))
   step = Step { interval: Interval.between(0.0, 2.0), arc }

@@ -11,7 +11,7 @@ import ./interval { Interval, fraction_goes_from_0_to_1 }
 import ./keyframe { Knot }
 import ./ranges { is_between_or_nan }
 import ./rotation { Quat, Vec3 }
-import ./zeros { is_or_nan, is_zero_or_nan }
+import ./zeros { is_zero_or_nan }
 
 pub const at_rest = Angles { heading: 0.0, bank: 0.0, pitch: 0.0 }
 

@@ -1,5 +1,5 @@
 // Thins a million samples, which is nearly three hours at 100 a second, and plays them back.
-import turnpath { Curve, Horizon, Keyframe, MaxGap, Quat }
+import turnpath { Curve, Horizon, MaxGap, Quat }
 import vectors { vec3 }
 import ./support/recordings { record, thin }
 

@@ -1,7 +1,7 @@
 // Checks that awkward recordings thin about as fast as a smooth one of the same size. That one sets
 // the limit, so that the machine's speed doesn't matter.
 import random
-import turnpath { Horizon, Keyframe, MaxAngle, MaxGap, Quat, Vec3 }
+import turnpath { Horizon, Keyframe, MaxGap, Quat, Vec3 }
 import vectors { vec3 }
 import ./support/recordings { record, time_to_thin }
 

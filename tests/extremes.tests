@@ -56,7 +56,7 @@ test "extreme keys give finite answers, and exact rest at a stop" (drawn: Extrem
   expect_finite_answers(Curve.new(keys), keys, at)
 }
 
-test "so do they with an extreme horizon" (
+test "extreme keys give finite answers with an extreme horizon" (
   drawn: ExtremeKeys,
   directions: [ExtremeKey; 2],
   at: u8,

@@ -1,7 +1,7 @@
 // Thinning with a longest gap.
 import math { tau }
 import random
-import turnpath { Horizon, KeyError, Keyframe, MaxAngle, MaxGap, Quat, Vec3 }
+import turnpath { Keyframe, MaxGap, Quat, Vec3 }
 import /test/support/recordings { record }
 import ./helpers { DrawnKeys, about_z, direction, key, pose, z_up }
 import ./moves { Rig, Shots }

@@ -71,7 +71,7 @@ test "extra turns add to the heading" {
   expect_even_step((0.0, 0.0, 30.0), to, change, 0.0)
 }
 
-test "they go on the way that the heading moves, even if that's its longer way" {
+test "extra turns go on the way that the heading moves, even if that's its longer way" {
   to = Keyframe { time: 1.0, orientation: pose(170.0, 80.0, 160.0), extra_turns: 1 }
   expect_even_step((0.0, 80.0, 0.0), to, -550.0, 160.0)
 }

@@ -1,4 +1,4 @@
-import turnpath { Horizon, Keyframe, kept_indexes_with_horizon, thin_with_horizon }
+import turnpath { Keyframe, kept_indexes_with_horizon, thin_with_horizon }
 import /test/support/recordings { record }
 import ./helpers { key, pose, z_up }
 import ./moves { Rig, Shots }

@@ -1,5 +1,5 @@
 // Answers that follow from the rules, but would surprise a user. Angles are in degrees.
-import turnpath { Horizon, Keyframe, Quat, Vec3 }
+import turnpath { Quat }
 import vectors { vec3 }
 import /test/support/recordings { record, thin }
 import ./helpers { about_x, angle, built, in_degrees, is_near, key, pose, z_up }
