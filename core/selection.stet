@@ -6,12 +6,10 @@
 // It starts from keys that are as far apart as the longest gap allows, but off the peaks of any
 // shake. Splitting a span only makes its gaps shorter, so they needn't be checked again until a key
 // is to be dropped.
-import ./curve
-import ./horizon { Horizon }
-import ./keyframe { Knot }
-import ./piece { Piece }
-import ./rotation
+import ./keyframe
+import ./request { Request, is_required, split_keeps_gap }
 import ./shake
+import ./span { Miss, Span, error_at }
 import ./split
 import ./worklist { Worklist }
 
@@ -26,17 +24,14 @@ const max_suspects = 32
 data Suspect { index: Size, after_start: Size, before_end: Size }
 
 // The kept samples are a doubly linked list of indexes. Its ends link to -1 and to samples.size,
-// and a dropped sample's links are left as they were. A span goes from one kept sample to the next.
+// and a dropped sample's links are left as they were.
 type Selection {
-  samples: [Knot],
-  max_angle: F64,
-  horizon: Horizon?,
-  max_gap: F64,
+  request: Request,
   is_kept: List<Bool>,
   previous: List<Int>,
   next: List<Int>,
   suspects: List<Suspect> = [],
-} where samples.size == is_kept.size == previous.size == next.size
+} where request.samples.size == is_kept.size == previous.size == next.size
 
 // Whether nothing is kept between two samples that are. The places just past the ends count as
 // kept.
@@ -47,27 +42,21 @@ pub spec fn are_neighbors(is_kept: [Bool], first: Int, second: Int) -> Bool {
     and every i in first + 1..second { not is_kept[i] }
 }
 
-spec fn Selection.has(self, index: Int) -> Bool { 0 <= index < @samples.size and @is_kept[index] }
+spec fn Selection.has(self, index: Int) -> Bool { 0 <= index < @is_kept.size and @is_kept[index] }
 
-spec fn Selection.is_key_or_end(self, index: Int) -> Bool { @has(index) or index == @samples.size }
+spec fn Selection.is_key_or_end(self, index: Int) -> Bool { @has(index) or index == @is_kept.size }
 
 spec fn Selection.is_linked(self) -> Bool {
-  every i in 0..@samples.size {
+  every i in 0..@is_kept.size {
     if @is_kept[i] {
       are_neighbors(@is_kept, @previous[i], i) and are_neighbors(@is_kept, i, @next[i])
     }
   }
 }
 
-// Whether two keys are within the gap, or have no sample between them that could shorten it.
-pub spec fn keeps_gap(samples: [Knot], max_gap: F64, from: Int, to: Int) -> Bool {
-  0 <= from < to < samples.size
-    and (to == from + 1 or samples[to].time - samples[from].time <= max_gap)
-}
-
 spec fn Selection.is_spaced(self) -> Bool {
-  every i in 0..@samples.size {
-    if @is_kept[i] and @next[i] < @samples.size { keeps_gap(@samples, @max_gap, i, @next[i]) }
+  every i in 0..@is_kept.size {
+    if @is_kept[i] and @next[i] < @is_kept.size { @request.keeps_gap(i, @next[i]) }
   }
 }
 
@@ -75,55 +64,30 @@ spec fn Selection.is_valid(self) -> Bool {
   @is_linked()
     and @is_spaced()
     and @has(0)
-    and @has(@samples.size - 1)
-    and every i in 0..@samples.size { @is_kept[i] or not is_required(@samples, i) }
-}
-
-// Whether each sample between `from` and `to` is near the piece that joins them, when those keys
-// have these neighbors.
-pub spec fn span_fits(
-  samples: [Knot],
-  max_angle: F64,
-  horizon: Horizon?,
-  before: Int,
-  from: Int,
-  to: Int,
-  after: Int,
-) -> Bool {
-  opaque
-
-  0 <= from < to < samples.size and every i in from + 1..to {
-    miss(
-      curve.join(horizon, samples.get(before), samples[from], samples[to], samples.get(after)),
-      samples[i],
-    ) <= max_angle
-  }
+    and @has(@is_kept.size - 1)
+    and every i in 0..@is_kept.size { @is_kept[i] or not is_required(@request.samples, i) }
 }
 
 // Whether the span that starts at a kept sample fits. The last sample starts none.
 spec fn Selection.is_settled(self, from: Int) -> Bool {
-  require 0 <= from < @samples.size
+  require 0 <= from < @is_kept.size
 
   after = @next.get(@next[from]) else return true
-  span_fits(@samples, @max_angle, @horizon, @previous[from], from, @next[from], after)
+  Span { before: @previous[from], from, to: @next[from], after }.fits(@request)
 }
 
 spec fn Selection.is_all_settled(self) -> Bool {
-  every i in 0..@samples.size { not @is_kept[i] or @is_settled(i) }
+  every i in 0..@is_kept.size { not @is_kept[i] or @is_settled(i) }
 }
 
 spec fn Selection.is_settled_but_for(self, spans: Worklist) -> Bool {
-  spans.is_queued.size == @samples.size
-    and every i in 0..@samples.size { not @is_kept[i] or spans.is_queued[i] or @is_settled(i) }
+  spans.is_queued.size == @is_kept.size
+    and every i in 0..@is_kept.size { not @is_kept[i] or spans.is_queued[i] or @is_settled(i) }
 }
 
 // Whether the span between each two kept samples fits, given the kept samples on either side of it.
-pub spec fn all_spans_fit(
-  samples: [Knot],
-  max_angle: F64,
-  horizon: Horizon?,
-  is_kept: [Bool],
-) -> Bool {
+pub spec fn all_spans_fit(request: Request, is_kept: [Bool]) -> Bool {
+  samples = request.samples
   every before in -1..samples.size {
     every from in 0..samples.size {
       every to in 0..samples.size {
@@ -131,7 +95,7 @@ pub spec fn all_spans_fit(
           if are_neighbors(is_kept, before, from)
               and are_neighbors(is_kept, from, to)
               and are_neighbors(is_kept, to, after) {
-            span_fits(samples, max_angle, horizon, before, from, to, after)
+            Span { before, from, to, after }.fits(request)
           }
         }
       }
@@ -140,70 +104,42 @@ pub spec fn all_spans_fit(
 }
 
 // Returns whether to keep each sample.
-pub fn choose(samples: [Knot], max_angle: F64, horizon: Horizon?, max_gap: F64) -> List<Bool> {
-  require not samples.is_empty()
-  proved require keyframe.are_in_order(samples)
+pub fn choose(request: Request) -> List<Bool> {
+  require not request.samples.is_empty()
+  proved require keyframe.are_in_order(request.samples)
 
   claim never panics
   claim terminates
-  claim result.size == samples.size
-  claim every i in 0..samples.size { result[i] or not is_required(samples, i) }
-  claim all_spans_fit(samples, max_angle, horizon, result)
-  claim every from in 0..samples.size {
-    every to in 0..samples.size {
-      if are_neighbors(result, from, to) { keeps_gap(samples, max_gap, from, to) }
+  claim result.size == request.samples.size
+  claim every i in 0..result.size { result[i] or not is_required(request.samples, i) }
+  claim all_spans_fit(request, result)
+  claim every from in 0..result.size {
+    every to in 0..result.size {
+      if are_neighbors(result, from, to) { request.keeps_gap(from, to) }
     }
   }
 
   // If the latest keys that the gap allows are enough, no others could be fewer.
-  latest = Selection(samples, max_angle, horizon, max_gap, List.filled(samples.size, 0.0))
+  latest = Selection(request, List.filled(request.samples.size, 0.0))
   if latest.fits() { return latest.is_kept }
 
-  excesses = shake.excesses(samples, max_angle)
-  var selection = Selection(samples, max_angle, horizon, max_gap, excesses)
+  excesses = shake.excesses(request.samples, request.max_angle)
+  var selection = Selection(request, excesses)
   selection.refine(excesses)
   selection.prune()
   selection.is_kept
 }
 
-// The two ends have to stay, and so does what the caller asked for by hand: each stop, and both
-// keys of a step with extra turns.
-pub fn is_required(samples: [Knot], index: Int) -> Bool {
-  require 0 <= index < samples.size
-
-  index == 0
-    or index == samples.size - 1
-    or samples[index].is_stop
-    or samples[index].spin is not none
-    or samples[index + 1].spin is not none
-}
-
-fn is_within_gap(samples: [Knot], max_gap: F64, from: Int, to: Int) -> Bool {
-  require 0 <= from < to < samples.size
-
-  samples[to].time - samples[from].time <= max_gap
-}
-
 // Keeps the required samples, and between them, those that the gap calls for.
-fn Selection.new(
-  samples: [Knot],
-  max_angle: F64,
-  horizon: Horizon?,
-  max_gap: F64,
-  excesses: [F64],
-) -> Selection {
-  require not samples.is_empty(), excesses.size == samples.size
-  proved require keyframe.are_in_order(samples)
+fn Selection.new(request: Request, excesses: [F64]) -> Selection {
+  require not request.samples.is_empty(), excesses.size == request.samples.size
+  proved require keyframe.are_in_order(request.samples)
 
-  claim result.is_valid()
-  claim identical(result.samples, samples) and identical(result.max_angle, max_angle)
-  claim identical(result.horizon, horizon) and identical(result.max_gap, max_gap)
+  claim result.is_valid() and identical(result.request, request)
 
+  samples = request.samples
   var selection = Selection {
-    samples,
-    max_angle,
-    horizon,
-    max_gap,
+    request,
     is_kept: List.filled(samples.size, false),
     previous: List.filled(samples.size, -1),
     next: List.filled(samples.size, samples.size),
@@ -213,7 +149,7 @@ fn Selection.new(
   for index in 0..samples.size {
     invariant last < index and are_neighbors(selection.is_kept, last, samples.size)
     invariant if index == samples.size { last == index - 1 } else { index <= due < samples.size }
-    invariant index == 0 or index == samples.size or keeps_gap(samples, max_gap, last, due)
+    invariant index == 0 or index == samples.size or request.keeps_gap(last, due)
     invariant every i in 0..due { selection.is_kept[i] or not is_required(samples, i) }
 
     if index < due { continue }
@@ -228,16 +164,16 @@ fn Selection.new(
 // Returns the next required sample, or else the last within the gap, or a calmer one in the gap's
 // later half. Where even the next sample is beyond the gap, it returns that one.
 fn Selection.key_after(self, last: Int, excesses: [F64]) -> Int {
-  require 0 <= last < @samples.size - 1, excesses.size == @samples.size
-  proved require keyframe.are_in_order(@samples)
+  require 0 <= last < @is_kept.size - 1, excesses.size == @is_kept.size
+  proved require keyframe.are_in_order(@request.samples)
 
-  claim keeps_gap(@samples, @max_gap, last, result)
-  claim every i in last + 1..result { not is_required(@samples, i) }
+  claim @request.keeps_gap(last, result)
+  claim every i in last + 1..result { not is_required(@request.samples, i) }
 
-  end = @samples.size - 1
+  end = @is_kept.size - 1
   for index in last + 1..end {
-    if is_required(@samples, index) { return index }
-    if is_within_gap(@samples, @max_gap, last, index + 1) { continue }
+    if is_required(@request.samples, index) { return index }
+    if @request.is_within_gap(last, index + 1) { continue }
 
     // Coming early costs keys too, so it isn't done for a shake that's light just here.
     following = min(index + (index - last), end)
@@ -248,7 +184,7 @@ fn Selection.key_after(self, last: Int, excesses: [F64]) -> Int {
     earliest = index - (index - last) / 2
     key = earliest + shake.calmest(excesses[earliest..=index], index - earliest)
     if key < index {
-      proof split_keeps_gap(@samples, @max_gap, last, key, index)
+      proof split_keeps_gap(@request, last, key, index)
     }
 
     return key
@@ -259,10 +195,10 @@ fn Selection.key_after(self, last: Int, excesses: [F64]) -> Int {
 
 // Whether a straight span would fit, with a tenth of the angle to spare for its bending.
 fn Selection.has_room(self, from: Int, to: Int) -> Bool {
-  require 0 <= from < to < @samples.size
+  require 0 <= from < to < @is_kept.size
 
-  piece = curve.join(@horizon, none, @samples[from], @samples[to], none)
-  @samples[from + 1..to].all(sample => miss(piece, sample) <= 0.9 * @max_angle)
+  piece = Span { before: -1, from, to, after: @is_kept.size }.piece(@request)
+  @request.samples[from + 1..to].all(sample => error_at(piece, sample) <= 0.9 * @request.max_angle)
 }
 
 fn Selection.fits(self) -> Bool {
@@ -276,24 +212,24 @@ fn Selection.fits(self) -> Bool {
 // Splits spans until all of them fit. This loop and prune's are counted so that `stet add`, which
 // doesn't use our claims, can see that they end.
 fn Selection.refine(edit self, excesses: [F64]) {
-  require excesses.size == @samples.size
-  proved require @is_valid() and keyframe.are_in_order(@samples)
+  require excesses.size == @is_kept.size
+  proved require @is_valid() and keyframe.are_in_order(@request.samples)
   claim @is_valid() and @is_all_settled()
 
   // A long span's neighbor may be split many times. So while that span still seems to fit, it waits
   // to be measured until there's nothing else to do.
-  var spans = Worklist.of_marked(@is_kept), waiting = Worklist(@samples.size)
-  for splits in 0..@samples.size {
+  var spans = Worklist.of_marked(@is_kept), waiting = Worklist(@is_kept.size)
+  for splits in 0..@is_kept.size {
     // Any span that may not fit is on one of the two lists.
-    invariant @is_valid() and spans.is_queued.size == waiting.is_queued.size == @samples.size
-    invariant every i in 0..@samples.size {
+    invariant @is_valid() and spans.is_queued.size == waiting.is_queued.size == @is_kept.size
+    invariant every i in 0..@is_kept.size {
       not @is_kept[i] or spans.is_queued[i] or waiting.is_queued[i] or @is_settled(i)
     }
 
-    invariant @is_kept.count(kept => not kept) < @samples.size - splits
+    invariant @is_kept.count(kept => not kept) < @is_kept.size - splits
 
-    (from, worst) = (@next_miss(edit spans) else @next_miss(edit waiting)) else return
-    middle = @split_span(from, worst, excesses)
+    miss = (@next_miss(edit spans) else @next_miss(edit waiting)) else return
+    (from, middle) = (miss.span.from, @split_span(miss, excesses))
     @requeue(@previous[from], edit spans, edit waiting)
     @requeue(from, edit spans, edit waiting)
     @requeue(middle, edit spans, edit waiting)
@@ -304,34 +240,39 @@ fn Selection.refine(edit self, excesses: [F64]) {
 }
 
 // Keeps one more sample in a span that doesn't fit, and returns it. That changes four spans.
-fn Selection.split_span(edit self, from: Int, worst: Int, excesses: [F64]) -> Int {
-  require excesses.size == @samples.size
-  proved require @is_valid() and keyframe.are_in_order(@samples)
-  proved require @has(from) and from < worst < @next[from] < @samples.size
-  claim @is_valid() and from < result < @samples.size - 1 and @has(@next[result])
+fn Selection.split_span(edit self, miss: Miss, excesses: [F64]) -> Int {
+  spec from = miss.span.from
+
+  require excesses.size == @is_kept.size
+  proved require @is_valid() and keyframe.are_in_order(@request.samples)
+  proved require @has_miss(miss)
+  claim @is_valid() and from < result < @is_kept.size - 1 and @has(@next[result])
   claim not (old @is_kept)[result] and @is_kept == (old @is_kept).with_item_at(result, true)
-  claim every i in 0..@samples.size {
+  claim every i in 0..@is_kept.size {
     if (old @is_kept)[i] and (old self).is_settled(i) {
       i == @previous[from] or i == from or i == @next[result] or @is_settled(i)
     }
   }
 
-  to = @next[from]
-  (before, after) = (@samples.get(@previous[from]), @samples.get(@next[to]))
-  piece = curve.join(@horizon, before, @samples[from], @samples[to], after)
-  middle =
-    from + split.choose(@samples[from..=to], excesses[from..=to], piece, worst - from, @max_angle)
+  (start, end) = (miss.span.from, miss.span.to)
+  middle = start + split.choose(
+    @request.samples[start..=end],
+    excesses[start..=end],
+    miss.piece,
+    miss.worst - start,
+    @request.max_angle,
+  )
 
-  proof split_keeps_gap(@samples, @max_gap, from, middle, to)
-  @keep(middle, from, to)
+  proof split_keeps_gap(@request, start, middle, end)
+  @keep(middle, start, end)
   middle
 }
 
 fn Selection.requeue(self, from: Int, edit spans: Worklist, edit waiting: Worklist) {
   proved require @is_linked() and (from == -1 or @has(from))
-  proved require spans.is_queued.size == waiting.is_queued.size == @samples.size
-  claim spans.is_queued.size == waiting.is_queued.size == @samples.size
-  claim every i in 0..@samples.size {
+  proved require spans.is_queued.size == waiting.is_queued.size == @is_kept.size
+  claim spans.is_queued.size == waiting.is_queued.size == @is_kept.size
+  claim every i in 0..@is_kept.size {
     (spans.is_queued[i] or waiting.is_queued[i])
       == (i == from or (old spans).is_queued[i] or (old waiting).is_queued[i])
   }
@@ -342,30 +283,35 @@ fn Selection.requeue(self, from: Int, edit spans: Worklist, edit waiting: Workli
 fn Selection.can_wait(self, from: Int) -> Bool {
   proved require @is_linked() and (from == -1 or @has(from))
 
-  to = @next.get(from) else return false
-  after = @next.get(to) else return false
-  to - from > short_span and @seems_to_fit(@previous[from], from, to, after)
+  span = @span_from(from) else return false
+  span.to - span.from > short_span and @seems_to_fit(span)
 }
 
-// Rounding can't make a part of a gap longer than the whole.
-proof fn split_keeps_gap(samples: [Knot], max_gap: F64, from: Int, middle: Int, to: Int) {
-  require keyframe.are_in_order(samples), from < middle < to, keeps_gap(samples, max_gap, from, to)
-
-  claim keeps_gap(samples, max_gap, from, middle) and keeps_gap(samples, max_gap, middle, to)
+// Returns the span that starts at a key. The last key starts none, and nor does the place before
+// the first.
+fn Selection.span_from(self, from: Int) -> Span? {
+  to = try @next.get(from)
+  Span { before: @previous[from], from, to, after: try @next.get(to) }
 }
 
-// Takes spans off the list until one doesn't fit, and returns its start and its worst sample.
-fn Selection.next_miss(self, edit spans: Worklist) -> (Int, Int)? {
-  proved require @is_valid() and spans.is_queued.size == @samples.size
-  claim spans.is_queued.size == @samples.size
-  claim if result is some((from, worst)) {
-    @has(from) and from < worst < @next[from] < @samples.size and every i in 0..@samples.size {
+// Whether a miss is inside one of the spans as they are now.
+spec fn Selection.has_miss(self, miss: Miss) -> Bool {
+  Span { from, to, .. } = miss.span
+  @has(from) and to == @next[from] and from < miss.worst < to < @is_kept.size
+}
+
+// Takes spans off the list until one doesn't fit.
+fn Selection.next_miss(self, edit spans: Worklist) -> Miss? {
+  proved require @is_valid() and spans.is_queued.size == @is_kept.size
+  claim spans.is_queued.size == @is_kept.size
+  claim if result is some(miss) {
+    @has_miss(miss) and every i in 0..@is_kept.size {
       if @is_kept[i] and (old spans).is_queued[i] {
-        i == from or spans.is_queued[i] or @is_settled(i)
+        i == miss.span.from or spans.is_queued[i] or @is_settled(i)
       }
     }
   } else {
-    every i in 0..@samples.size {
+    every i in 0..@is_kept.size {
       if @is_kept[i] and (old spans).is_queued[i] { @is_settled(i) }
     }
   }
@@ -374,9 +320,8 @@ fn Selection.next_miss(self, edit spans: Worklist) -> (Int, Int)? {
     decreases spans.queue.size
 
     if not @is_kept[from] { continue }
-    to = @next[from]
-    after = @next.get(to) else continue  // The last sample starts no span.
-    if @worst_miss(@previous[from], from, to, after) is some(worst) { return (from, worst) }
+    span = @span_from(from) else continue
+    if span.miss(@request) is some(miss) { return miss }
   }
 
   none
@@ -391,10 +336,10 @@ fn Selection.prune(edit self) {
   claim @is_valid() and @is_all_settled()
 
   // No key before `start` can go.
-  var spans = Worklist(@samples.size), start = 0
-  for drops in 0..@samples.size + 1 {
+  var spans = Worklist(@is_kept.size), start = 0
+  for drops in 0..@is_kept.size + 1 {
     invariant @is_valid() and @is_all_settled() and @is_key_or_end(start)
-    invariant @is_kept.count(kept => kept) <= @samples.size - drops
+    invariant @is_kept.count(kept => kept) <= @is_kept.size - drops
 
     start = @drop_one(start, edit spans) else return
     for doublings in 1..56 {
@@ -408,18 +353,18 @@ fn Selection.prune(edit self) {
 // Drops the first key from `start` on that really can go, and returns where to look next.
 fn Selection.drop_one(edit self, start: Int, edit spans: Worklist) -> Int? {
   proved require @is_valid() and @is_all_settled() and @is_key_or_end(start)
-  proved require spans.is_queued.size == @samples.size
-  claim @is_valid() and @is_all_settled() and spans.is_queued.size == @samples.size
+  proved require spans.is_queued.size == @is_kept.size
+  claim @is_valid() and @is_all_settled() and spans.is_queued.size == @is_kept.size
   claim if result is some(resume) {
     @is_key_or_end(resume) and @is_kept.count(kept => kept) < (old @is_kept).count(kept => kept)
   }
 
   var key = start
-  for _ in 0..@samples.size {
-    invariant @is_kept == old @is_kept and spans.is_queued.size == @samples.size
+  for _ in 0..@is_kept.size {
+    invariant @is_kept == old @is_kept and spans.is_queued.size == @is_kept.size
 
     key = @next_candidate(key)
-    if key == @samples.size { break }
+    if key == @is_kept.size { break }
     if @try_dropping(key, 1, edit spans) is some(resume) { return resume }
     key = @next[key]
   }
@@ -431,8 +376,8 @@ fn Selection.drop_one(edit self, start: Int, edit spans: Worklist) -> Int? {
 // span turns out not to fit, it leaves the keys as they were and returns none.
 fn Selection.try_dropping(edit self, start: Int, most: Int, edit spans: Worklist) -> Int? {
   proved require @is_valid() and @is_all_settled() and @is_key_or_end(start)
-  proved require spans.is_queued.size == @samples.size
-  claim @is_valid() and @is_all_settled() and spans.is_queued.size == @samples.size
+  proved require spans.is_queued.size == @is_kept.size
+  claim @is_valid() and @is_all_settled() and spans.is_queued.size == @is_kept.size
   claim if result is some(resume) {
     @is_key_or_end(resume) and @is_kept.count(kept => kept) < (old @is_kept).count(kept => kept)
   } else {
@@ -446,14 +391,14 @@ fn Selection.try_dropping(edit self, start: Int, most: Int, edit spans: Worklist
     invariant restored(@links(), dropped) == (old self).links()
 
     key = @next_candidate(key)
-    if key == @samples.size { break }
+    if key == @is_kept.size { break }
     dropped.push(key)
     key = @drop(key, edit spans)
   }
 
   if dropped.is_empty() { return none }
-  (from, worst) = @next_miss(edit spans) else return key
-  suspect = Suspect { index: worst, after_start: worst - from, before_end: @next[from] - worst }
+  Miss { span, worst, .. } = @next_miss(edit spans) else return key
+  suspect = Suspect { index: worst, after_start: worst - span.from, before_end: span.to - worst }
   @suspects.truncate(max_suspects - 1)
   @suspects.insert(0, suspect)
   @restore(dropped)
@@ -516,54 +461,77 @@ spec fn with_key(links: Links, key: Int) -> Links? {
 // Whether a key could go, but for the angle.
 spec fn Selection.may_lose(self, key: Int) -> Bool {
   @has(key)
-    and not is_required(@samples, key)
-    and keeps_gap(@samples, @max_gap, @previous[key], @next[key])
+    and not is_required(@request.samples, key)
+    and @request.keeps_gap(@previous[key], @next[key])
 }
 
 // Returns the first key from `start` on that seems spare, or else samples.size.
 fn Selection.next_candidate(self, start: Int) -> Int {
   proved require @is_valid() and @is_key_or_end(start)
-  claim result == @samples.size or @may_lose(result)
+  claim result == @is_kept.size or @may_lose(result)
 
   var key = start
-  for _ in 0..@samples.size {
-    if key == @samples.size or @seems_spare(key) { return key }
+  for _ in 0..@is_kept.size {
+    if key == @is_kept.size or @seems_spare(key) { return key }
     key = @next[key]
   }
 
-  @samples.size
+  @is_kept.size
 }
 
 fn Selection.seems_spare(self, key: Int) -> Bool {
   proved require @is_valid() and @has(key)
   claim if result { @may_lose(key) }
 
-  if is_required(@samples, key) { return false }
+  if is_required(@request.samples, key) { return false }
+  joined = @span_without(key)
+  @request.is_within_gap(joined.from, joined.to)
+    and @seems_to_fit(joined)
+    and (joined.after == @is_kept.size or @seems_to_fit(@span_after(joined)))
+    and (joined.before == -1 or @seems_to_fit(@span_before(joined)))
+}
+
+// Returns the span that dropping a key would leave in place of its two.
+fn Selection.span_without(self, key: Int) -> Span {
+  proved require @is_linked() and @has(key) and @has(@previous[key]) and @has(@next[key])
+
   (from, to) = (@previous[key], @next[key])
-  (before, after) = (@previous[from], @next[to])
-  is_within_gap(@samples, @max_gap, from, to)
-    and @seems_to_fit(before, from, to, after)
-    and (after == @samples.size or @seems_to_fit(from, to, after, @next[after]))
-    and (before == -1 or @seems_to_fit(@previous[before], before, from, to))
+  Span { before: @previous[from], from, to, after: @next[to] }
+}
+
+fn Selection.span_after(self, span: Span) -> Span {
+  proved require @has(span.after)
+
+  Span { before: span.from, from: span.to, to: span.after, after: @next[span.after] }
+}
+
+fn Selection.span_before(self, span: Span) -> Span {
+  proved require @has(span.before)
+
+  Span { before: @previous[span.before], from: span.before, to: span.from, after: span.to }
 }
 
 // Takes a quick look at a span, however long it is. It's never wrong about one that fits.
-fn Selection.seems_to_fit(self, before: Int, from: Int, to: Int, after: Int) -> Bool {
-  proved require 0 <= from < to < @samples.size
-  claim if span_fits(@samples, @max_angle, @horizon, before, from, to, after) { result }
+fn Selection.seems_to_fit(self, span: Span) -> Bool {
+  proved require span.lies_in(@request)
+  claim if span.fits(@request) { result }
 
+  Span { from, to, .. } = span
   inside = to - from - 1
   if inside == 0 { return true }
 
-  piece =
-    curve.join(@horizon, @samples.get(before), @samples[from], @samples[to], @samples.get(after))
+  piece = span.piece(@request)
   if to - from <= short_span {
-    return @samples[from + 1..to].all(sample => miss(piece, sample) <= @max_angle)
+    return @request.samples[from + 1..to].all(
+      sample => error_at(piece, sample) <= @request.max_angle
+    )
   }
 
   for suspect in @suspects {
     for index in [suspect.index, from + suspect.after_start, to - suspect.before_end] {
-      if from < index < to and miss(piece, @samples[index]) > @max_angle { return false }
+      if from < index < to and error_at(piece, @request.samples[index]) > @request.max_angle {
+        return false
+      }
     }
   }
 
@@ -571,54 +539,15 @@ fn Selection.seems_to_fit(self, before: Int, from: Int, to: Int, after: Int) -> 
     // Evenly spaced samples could all be at one phase of a shake, so a large prime scatters them.
     scattered = 1 + (probe * 2_654_435_761) % inside
     for index in [from + probe, to - probe, from + scattered, to - scattered] {
-      if miss(piece, @samples[index]) > @max_angle { return false }
+      if error_at(piece, @request.samples[index]) > @request.max_angle { return false }
     }
   }
 
   true
 }
 
-// Returns the sample between `from` and `to` that's farthest from the piece that joins them, when
-// those keys have these neighbors. Returns none if the span fits.
-fn Selection.worst_miss(self, before: Int, from: Int, to: Int, after: Int) -> Int? {
-  proved require 0 <= from < to < @samples.size
-  claim (result is none) == span_fits(@samples, @max_angle, @horizon, before, from, to, after)
-  claim if result is some(worst) { from < worst < to }
-
-  if to == from + 1 { return none }
-
-  piece =
-    curve.join(@horizon, @samples.get(before), @samples[from], @samples[to], @samples.get(after))
-  var worst: Int? = none, worst_angle = @max_angle
-  for index in from + 1..to {
-    invariant if worst is some(found) {
-      from < found < to and not span_fits(@samples, @max_angle, @horizon, before, from, to, after)
-    } else {
-      identical(worst_angle, @max_angle)
-        and every i in from + 1..index { miss(piece, @samples[i]) <= @max_angle }
-    }
-
-    // Put this way, a NaN would be a miss too.
-    angle = miss(piece, @samples[index])
-    if not (angle <= worst_angle) {
-      worst = index
-      worst_angle = angle
-    }
-  }
-
-  worst
-}
-
-// Returns the angle between a sample and the piece at its time.
-pub fn miss(piece: Piece, sample: Knot) -> F64 {
-  claim never panics
-  claim terminates
-
-  rotation.angle_between(piece.orientation_at(sample.time), sample.orientation)
-}
-
 fn Selection.keep(edit self, index: Int, before: Int, after: Int) {
-  require -1 <= before < index < after <= @samples.size
+  require -1 <= before < index < after <= @is_kept.size
 
   @is_kept[index] = true
   @link(before, index)
@@ -626,8 +555,8 @@ fn Selection.keep(edit self, index: Int, before: Int, after: Int) {
 }
 
 fn Selection.link(edit self, first: Int, second: Int) {
-  require -1 <= first < second <= @samples.size
+  require -1 <= first < second <= @is_kept.size
 
   if first >= 0 { @next[first] = second }
-  if second < @samples.size { @previous[second] = first }
+  if second < @is_kept.size { @previous[second] = first }
 }

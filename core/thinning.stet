@@ -4,8 +4,10 @@ part thinning_lemmas
 import ./curve { Curve }
 import ./horizon { Horizon }
 import ./keyframe { GimbalError, KeyError, Keyframe, Knot }
+import ./request { Request, is_required }
 import ./rotation
 import ./selection
+import ./span { Span, error_at }
 
 // In radians. `MaxAngle.of(x)` returns none for a negative number or a NaN.
 pub type MaxAngle = F64 where it >= 0.0
@@ -34,9 +36,12 @@ pub fn kept_indexes(
 
   // The answer depends only on the knots, which don't have the caller's signs.
   claim if succeeds {
-    result == marked_indexes(
-      selection.choose(keyframe.to_knots(samples, horizon), max_angle, horizon, max_gap)
-    )
+    result == marked_indexes(selection.choose(Request {
+      samples: keyframe.to_knots(samples, horizon),
+      max_angle,
+      horizon,
+      max_gap,
+    }))
   }
 
   claim if succeeds {
@@ -46,11 +51,12 @@ pub fn kept_indexes(
   }
 
   knots = keyframe.to_knots(samples, horizon)
-  is_kept = selection.choose(knots, max_angle, horizon, max_gap)
+  request = Request { samples: knots, max_angle, horizon, max_gap }
+  is_kept = selection.choose(request)
   kept = marked_indexes(is_kept)
 
   // The search measured the gaps between knots, which have the caller's times.
-  prove every i in 1..kept.size { selection.keeps_gap(knots, max_gap, kept[i - 1], kept[i]) }
+  prove every i in 1..kept.size { request.keeps_gap(kept[i - 1], kept[i]) }
   prove every i in 0..samples.size { identical(knots[i].time, samples[i].time) }
 
   proof kept_keys_make_the_same_knots(samples, horizon, knots, is_kept, kept)
@@ -59,7 +65,7 @@ pub fn kept_indexes(
   prove every i in 0..samples.size {
     is_kept[i] or passes_near(thinned, samples[i], max_angle)
   } by {
-    dropped_knot_is_near(knots, max_angle, horizon, is_kept, kept, kept_knots, thinned, i)
+    dropped_knot_is_near(request, is_kept, kept, kept_knots, thinned, i)
   }
 
   kept

@@ -23,7 +23,7 @@ proof fn kept_keys_make_the_same_knots(
 ) {
   require samples.size == knots.size == is_kept.size, keyframe.are_in_order(knots)
   require every i in 0..samples.size { identical(keyframe.knot_at(samples, horizon, i), knots[i]) }
-  require every i in 0..knots.size { is_kept[i] or not selection.is_required(knots, i) }
+  require every i in 0..knots.size { is_kept[i] or not is_required(knots, i) }
   require lists_the_marks(kept, is_kept)
 
   claim every i in 0..kept.size {
@@ -35,25 +35,26 @@ proof fn kept_keys_make_the_same_knots(
       prove identical(keyframe.knot_at(samples, horizon, kept[i] - 1), knots[kept[i] - 1])
       prove identical(keyframe.knot_at(samples, horizon, kept[i]), knots[kept[i]])
       prove knots[kept[i - 1]].time <= knots[kept[i] - 1].time
-      prove kept[i - 1] == kept[i] - 1 or not selection.is_required(knots, kept[i] - 1)
+      prove kept[i - 1] == kept[i] - 1 or not is_required(knots, kept[i] - 1)
       keyframe.knot_survives_a_wider_gap(samples, horizon, kept[i], pick(samples, kept), i)
     }
   }
 }
 
 proof fn dropped_knot_is_near(
-  knots: [Knot],
-  max_angle: F64,
-  horizon: Horizon?,
+  request: Request,
   is_kept: [Bool],
   kept: [Int],
   kept_knots: [Knot],
   thinned: Curve,
   index: Int,
 ) {
+  spec knots = request.samples
+  spec horizon = request.horizon
+  spec max_angle = request.max_angle
+
   require knots.size == is_kept.size, keyframe.are_in_order(knots), 0 <= index < knots.size
-  require selection.all_spans_fit(knots, max_angle, horizon, is_kept),
-    lists_the_marks(kept, is_kept)
+  require selection.all_spans_fit(request, is_kept), lists_the_marks(kept, is_kept)
   require are_picked(kept_knots, knots, kept), curve.joins(thinned, kept_knots, horizon)
 
   claim is_kept[index]
@@ -61,24 +62,24 @@ proof fn dropped_knot_is_near(
       <= max_angle
 
   if is_kept[index] { return }
-  span = (kept.find_where(each_kept => each_kept > index) else 0) - 1
-  (from, to) = (kept[span], kept[span + 1])
-  (before, after) = (kept.get(span - 1) else -1, kept.get(span + 2) else knots.size)
+  step = (kept.find_where(each_kept => each_kept > index) else 0) - 1
+  (from, to) = (kept[step], kept[step + 1])
+  (before, after) = (kept.get(step - 1) else -1, kept.get(step + 2) else knots.size)
 
   // The dropped sample is inside a span that the search measured with these same four keys.
   prove from < index < to and selection.are_neighbors(is_kept, from, to)
   prove selection.are_neighbors(is_kept, before, from)
   prove selection.are_neighbors(is_kept, to, after)
-  prove selection.span_fits(knots, max_angle, horizon, before, from, to, after)
+  prove Span { before, from, to, after }.fits(request)
 
-  piece = curve.piece_from(kept_knots, horizon, span)
+  piece = curve.piece_from(kept_knots, horizon, step)
   prove identical(
     piece,
     curve.join(horizon, knots.get(before), knots[from], knots[to], knots.get(after)),
   )
-  prove selection.miss(piece, knots[index]) <= max_angle
+  prove error_at(piece, knots[index]) <= max_angle
 
-  curve.follows_its_piece(thinned, kept_knots, horizon, span, knots[index].time)
+  curve.follows_its_piece(thinned, kept_knots, horizon, step, knots[index].time)
   rotation.angle_ignores_sign(
     piece.orientation_at(knots[index].time),
     knots[index].orientation,
