@@ -7,21 +7,12 @@
 // shake. Splitting a span only makes its gaps shorter, so they needn't be checked again until a key
 // is to be dropped.
 import ./keyframe
+import ./quick_look { QuickLook }
 import ./request { Request, is_required, split_keeps_gap }
 import ./shake
 import ./span { Miss, Span, error_at }
 import ./split
 import ./worklist { Worklist }
-
-// A quick look tries every sample of a short span. Of a longer one, it tries `probes` samples at
-// each end, twice as many in between, and the suspects.
-const short_span = 128
-const probes = 8
-const max_suspects = 32
-
-// A miss that a quick look overlooked. In a shake that repeats, a later span may well miss at the
-// same distance from its start or its end.
-data Suspect { index: Size, after_start: Size, before_end: Size }
 
 // The kept samples are a doubly linked list of indexes. Its ends link to -1 and to samples.size,
 // and a dropped sample's links are left as they were.
@@ -30,7 +21,7 @@ type Selection {
   is_kept: List<Bool>,
   previous: List<Int>,
   next: List<Int>,
-  suspects: List<Suspect> = [],
+  quick_look: QuickLook = QuickLook(),
 } where request.samples.size == is_kept.size == previous.size == next.size
 
 // Whether nothing is kept between two samples that are. The places just past the ends count as
@@ -284,7 +275,7 @@ fn Selection.can_wait(self, from: Int) -> Bool {
   proved require @is_linked() and (from == -1 or @has(from))
 
   span = @span_from(from) else return false
-  span.to - span.from > short_span and @seems_to_fit(span)
+  quick_look.is_long(span) and @quick_look.seems_to_fit(span, @request)
 }
 
 // Returns the span that starts at a key. The last key starts none, and nor does the place before
@@ -397,10 +388,8 @@ fn Selection.try_dropping(edit self, start: Int, most: Int, edit spans: Worklist
   }
 
   if dropped.is_empty() { return none }
-  Miss { span, worst, .. } = @next_miss(edit spans) else return key
-  suspect = Suspect { index: worst, after_start: worst - span.from, before_end: span.to - worst }
-  @suspects.truncate(max_suspects - 1)
-  @suspects.insert(0, suspect)
+  miss = @next_miss(edit spans) else return key
+  @quick_look.learn(miss)
   @restore(dropped)
   none
 }
@@ -486,9 +475,9 @@ fn Selection.seems_spare(self, key: Int) -> Bool {
   if is_required(@request.samples, key) { return false }
   joined = @span_without(key)
   @request.is_within_gap(joined.from, joined.to)
-    and @seems_to_fit(joined)
-    and (joined.after == @is_kept.size or @seems_to_fit(@span_after(joined)))
-    and (joined.before == -1 or @seems_to_fit(@span_before(joined)))
+    and @quick_look.seems_to_fit(joined, @request)
+    and (joined.after == @is_kept.size or @quick_look.seems_to_fit(@span_after(joined), @request))
+    and (joined.before == -1 or @quick_look.seems_to_fit(@span_before(joined), @request))
 }
 
 // Returns the span that dropping a key would leave in place of its two.
@@ -509,41 +498,6 @@ fn Selection.span_before(self, span: Span) -> Span {
   proved require @has(span.before)
 
   Span { before: @previous[span.before], from: span.before, to: span.from, after: span.to }
-}
-
-// Takes a quick look at a span, however long it is. It's never wrong about one that fits.
-fn Selection.seems_to_fit(self, span: Span) -> Bool {
-  proved require span.lies_in(@request)
-  claim if span.fits(@request) { result }
-
-  Span { from, to, .. } = span
-  inside = to - from - 1
-  if inside == 0 { return true }
-
-  piece = span.piece(@request)
-  if to - from <= short_span {
-    return @request.samples[from + 1..to].all(
-      sample => error_at(piece, sample) <= @request.max_angle
-    )
-  }
-
-  for suspect in @suspects {
-    for index in [suspect.index, from + suspect.after_start, to - suspect.before_end] {
-      if from < index < to and error_at(piece, @request.samples[index]) > @request.max_angle {
-        return false
-      }
-    }
-  }
-
-  for probe in 1..=probes {
-    // Evenly spaced samples could all be at one phase of a shake, so a large prime scatters them.
-    scattered = 1 + (probe * 2_654_435_761) % inside
-    for index in [from + probe, to - probe, from + scattered, to - scattered] {
-      if error_at(piece, @request.samples[index]) > @request.max_angle { return false }
-    }
-  }
-
-  true
 }
 
 fn Selection.keep(edit self, index: Int, before: Int, after: Int) {
