@@ -3,6 +3,7 @@ part thinning_lemmas
 
 import ./curve { Curve }
 import ./horizon { Horizon }
+import ./kept_keys { are_neighbors }
 import ./keyframe { GimbalError, KeyError, Keyframe, Knot }
 import ./request { Request, is_required }
 import ./rotation
@@ -112,9 +113,7 @@ fn marked_indexes(marks: [Bool]) -> List<Int> {
   var indexes = List<Int>()
   for index, is_marked in marks {
     invariant every i in 0..marks.size { indexes.has(i) == (i < index and marks[i]) }
-    invariant every i in 1..indexes.size {
-      selection.are_neighbors(marks, indexes[i - 1], indexes[i])
-    }
+    invariant every i in 1..indexes.size { are_neighbors(marks, indexes[i - 1], indexes[i]) }
 
     invariant every i in (indexes.last() else -1) + 1..index { not marks[i] }
     invariant if index > 0 and marks[0] { indexes.first() == 0 }

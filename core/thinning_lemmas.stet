@@ -4,7 +4,7 @@ part of thinning
 spec fn lists_the_marks(indexes: [Int], marks: [Bool]) -> Bool {
   is_subsequence_with_ends(indexes, marks.size)
     and marks[0]
-    and every i in 1..indexes.size { selection.are_neighbors(marks, indexes[i - 1], indexes[i]) }
+    and every i in 1..indexes.size { are_neighbors(marks, indexes[i - 1], indexes[i]) }
 }
 
 spec fn are_picked(picked: [Knot], knots: [Knot], indexes: [Int]) -> Bool {
@@ -30,7 +30,7 @@ proof fn kept_keys_make_the_same_knots(
     identical(keyframe.knot_at(pick(samples, kept), horizon, i), knots[kept[i]])
   } by {
     if i > 0 {
-      prove selection.are_neighbors(is_kept, kept[i - 1], kept[i])
+      prove are_neighbors(is_kept, kept[i - 1], kept[i])
       prove identical(keyframe.knot_at(samples, horizon, kept[i - 1]), knots[kept[i - 1]])
       prove identical(keyframe.knot_at(samples, horizon, kept[i] - 1), knots[kept[i] - 1])
       prove identical(keyframe.knot_at(samples, horizon, kept[i]), knots[kept[i]])
@@ -67,9 +67,9 @@ proof fn dropped_knot_is_near(
   (before, after) = (kept.get(step - 1) else -1, kept.get(step + 2) else knots.size)
 
   // The dropped sample is inside a span that the search measured with these same four keys.
-  prove from < index < to and selection.are_neighbors(is_kept, from, to)
-  prove selection.are_neighbors(is_kept, before, from)
-  prove selection.are_neighbors(is_kept, to, after)
+  prove from < index < to and are_neighbors(is_kept, from, to)
+  prove are_neighbors(is_kept, before, from)
+  prove are_neighbors(is_kept, to, after)
   prove Span { before, from, to, after }.fits(request)
 
   piece = curve.piece_from(kept_knots, horizon, step)
