@@ -18,7 +18,7 @@ pub fn KeptKeys.new(size: Size) -> KeptKeys {
   }
 }
 
-// Returns the number of samples, whether they're kept or not.
+// Returns the place just past the last sample, which is the number of samples.
 pub fn KeptKeys.end(self) -> Size { @is_kept.size }
 
 // Whether nothing is kept between two samples that are. The places just past the ends count as

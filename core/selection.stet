@@ -11,7 +11,8 @@ import ./keyframe
 import ./quick_look { QuickLook }
 import ./request { Request, is_required, split_keeps_gap }
 import ./shake
-import ./span { Miss, Span, error_at }
+import ./spacing
+import ./span { Miss, Span }
 import ./split
 import ./worklist { Worklist }
 
@@ -84,7 +85,7 @@ pub fn choose(request: Request) -> List<Bool> {
   }
 
   // If the latest keys that the gap allows are enough, no others could be fewer.
-  latest = Selection(request, List.filled(request.samples.size, 0.0))
+  latest = Selection(request, excesses: none)
   if latest.fits() { return latest.keys.is_kept }
 
   excesses = shake.excesses(request.samples, request.max_angle)
@@ -94,9 +95,11 @@ pub fn choose(request: Request) -> List<Bool> {
   selection.keys.is_kept
 }
 
-// Keeps the required samples, and between them, those that the gap calls for.
-fn Selection.new(request: Request, excesses: [F64]) -> Selection {
-  require not request.samples.is_empty(), excesses.size == request.samples.size
+// Keeps the required samples, and between them, those that the gap calls for. With no
+// excesses, it takes no notice of a shake.
+fn Selection.new(request: Request, excesses: [F64]?) -> Selection {
+  require not request.samples.is_empty()
+  require if excesses is some(known) { known.size == request.samples.size }
   proved require keyframe.are_in_order(request.samples)
 
   claim result.is_valid() and identical(result.request, request)
@@ -113,50 +116,10 @@ fn Selection.new(request: Request, excesses: [F64]) -> Selection {
     if index < due { continue }
     selection.keys.keep(index, last, samples.size)
     last = index
-    if last < samples.size - 1 { due = selection.key_after(last, excesses) }
+    if last < samples.size - 1 { due = spacing.key_after(request, last, excesses) }
   }
 
   selection
-}
-
-// Returns the next required sample, or else the last within the gap, or a calmer one in the gap's
-// later half. Where even the next sample is beyond the gap, it returns that one.
-fn Selection.key_after(self, last: Int, excesses: [F64]) -> Int {
-  require 0 <= last < @keys.end() - 1, excesses.size == @keys.end()
-  proved require keyframe.are_in_order(@request.samples)
-
-  claim @request.keeps_gap(last, result)
-  claim every i in last + 1..result { not is_required(@request.samples, i) }
-
-  end = @keys.end() - 1
-  for index in last + 1..end {
-    if is_required(@request.samples, index) { return index }
-    if @request.is_within_gap(last, index + 1) { continue }
-
-    // Coming early costs keys too, so it isn't done for a shake that's light just here.
-    following = min(index + (index - last), end)
-    if excesses[index] == 0.0 or (@has_room(last, index) and @has_room(index, following)) {
-      return index
-    }
-
-    earliest = index - (index - last) / 2
-    key = earliest + shake.calmest(excesses[earliest..=index], index - earliest)
-    if key < index {
-      proof split_keeps_gap(@request, last, key, index)
-    }
-
-    return key
-  }
-
-  end
-}
-
-// Whether a straight span would fit, with a tenth of the angle to spare for its bending.
-fn Selection.has_room(self, from: Int, to: Int) -> Bool {
-  require 0 <= from < to < @keys.end()
-
-  piece = Span { before: -1, from, to, after: @keys.end() }.piece(@request)
-  @request.samples[from + 1..to].all(sample => error_at(piece, sample) <= 0.9 * @request.max_angle)
 }
 
 fn Selection.fits(self) -> Bool {
