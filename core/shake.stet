@@ -4,7 +4,8 @@ import ./keyframe { Knot }
 import ./rotation { Vec3 }
 
 // A block needs several cycles of the shake, but little of the move's own bending, so these are all
-// tried. In longer ones, a sum of steps would drift from the orientation that it stands for.
+// tried. Each is twice the last, so a block's halves have already been measured. In longer ones, a
+// sum of steps would drift from the orientation that it stands for.
 const block_sizes = [8, 16, 32, 64, 128, 256, 512, 1024, 2048, 4096]
 
 // A shake is about as wide in each half of a block as in the whole, which a bend or a jolt isn't.
@@ -16,6 +17,9 @@ const leeway = 0.02
 // `turned` adds up the steps so far, so a steady pan is a straight line however far it goes.
 data Point { time: F64, turned: Vec3 }
 
+// A run of samples, with how far each is from their middle. Its width is the largest of those.
+type Block { start: Size, offsets: List<F64>, width: F64 } where not offsets.is_empty()
+
 // Returns how much too far each sample is from its shake's middle to make a good key. That's 0 if
 // there's no shake, or it's too wide to be left out.
 pub fn excesses(samples: [Knot], max_angle: F64) -> List<F64> {
@@ -24,34 +28,59 @@ pub fn excesses(samples: [Knot], max_angle: F64) -> List<F64> {
   claim result.size == samples.size
 
   path = path_of(samples)
-  var found = List.filled(path.size, 0.0), half_widths = List<F64>()
+  var found = List.filled(path.size, 0.0), smaller_widths = List<F64>()
   for size in block_sizes {
     var widths = List<F64>()
-    for block in 0..path.size / size {
-      halves = half_widths.first_items(2 * block + 2).last_items(2)
-      if halves.any(half => half > 2.0 * max_angle) {
-        widths.push(F64.infinity())  // It's far too wide already, and isn't worth measuring.
+    for index in 0..path.size / size {
+      widths_of_halves = smaller_widths.first_items(2 * index + 2).last_items(2)
+      if is_far_too_wide(widths_of_halves, max_angle) {
+        widths.push(F64.infinity())
         continue
       }
 
-      // The last block takes what's left over.
-      start = block * size
-      end = if path.size - start < 2 * size { path.size } else { start + size }
-      offsets = offsets_from_middle(path[start..end])
-      width = offsets.max() else never
-      widths.push(width)
-      if width <= max_angle * (1.0 + leeway)
-          and halves.count(half => half >= min_share_in_half * width) == 2 {
-        // Half of the room that the shake leaves is kept for the curve's bending between keys.
-        allowed = max((max_angle - width) / 2.0, (offsets.min() else never) + leeway * max_angle)
-        for i, offset in offsets { found[start + i] = max(offset - allowed, 0.0) }
-      }
+      block = Block(path, size, index)
+      if block.is_shake(widths_of_halves, max_angle) { block.write_excesses(edit found, max_angle) }
+      widths.push(block.width)
     }
 
-    half_widths = widths
+    smaller_widths = widths
   }
 
   found
+}
+
+// Whether a block's halves already show that it isn't worth measuring.
+fn is_far_too_wide(widths_of_halves: [F64], max_angle: F64) -> Bool {
+  widths_of_halves.any(width => width > 2.0 * max_angle)
+}
+
+// Measures one of the path's blocks of this size. The last takes what's left over.
+fn Block.new(path: [Point], size: Int, index: Int) -> Block {
+  require 0 < size, 0 <= index < path.size / size
+
+  claim result.start + result.offsets.size <= path.size
+
+  start = index * size
+  end = if path.size - start < 2 * size { path.size } else { start + size }
+  offsets = offsets_from_middle(path[start..end])
+  width = offsets.max() else never
+  Block { start, offsets, width }
+}
+
+// Whether the block has a shake that's narrow enough to be left out. One of the least size never
+// does, since it has no halves to compare.
+fn Block.is_shake(self, widths_of_halves: [F64], max_angle: F64) -> Bool {
+  @width <= max_angle * (1.0 + leeway)
+    and widths_of_halves.count(width => width >= min_share_in_half * @width) == 2
+}
+
+// Writes over whatever smaller blocks found for the same samples.
+fn Block.write_excesses(self, edit found: [F64], max_angle: F64) {
+  require @offsets.size <= found.size - @start
+
+  // Half of the room that the shake leaves is kept for the curve's bending between keys.
+  allowed = max((max_angle - @width) / 2.0, (@offsets.min() else never) + leeway * max_angle)
+  for i, offset in @offsets { found[@start + i] = max(offset - allowed, 0.0) }
 }
 
 // Of the indexes with the least excess, returns the nearest to the one that's wanted.
