@@ -1,5 +1,15 @@
-// Finds the samples that are out toward the peaks of a fast shake. A key there pulls the curve away
-// from the opposite peaks, which then need keys too. This only decides how many keys are kept.
+// Keeps keys off the peaks of a fast shake. A key there pulls the curve away from the opposite
+// peaks, which then need keys too. This only decides how many keys are kept.
+//
+// There are two ways to find a sample near a shake's middle, and each covers for the other.
+// - `most_typical` goes by the mean of a few errors from the curve so far. It has an answer for any
+//   shake, however brief or wide. But the mean is off the middle if the shake is lopsided, or if
+//   the move bends away from that curve.
+// - `calmest` goes by `excesses`, which allow for both of those. But they're only known where a
+//   shake is steady and within the angle, and elsewhere it leaves the choice as it was.
+//
+// So a split takes the most typical sample, and then the calmest near that one. A gap's keys are
+// placed before there's a curve, so they go by calmness alone.
 import ./keyframe { Knot }
 import ./rotation { Vec3 }
 
@@ -97,6 +107,24 @@ pub fn calmest(excesses: [F64], wanted: Int) -> Int {
   }
 
   best
+}
+
+// Returns the index of the error that's nearest to their mean. But if the wanted one stands out by
+// more than the angle, it's a corner or a glitch that needs its key, and so it stays.
+pub fn most_typical(errors: [Vec3], wanted: Int, max_angle: F64) -> Int {
+  require 0 <= wanted < errors.size
+
+  claim 0 <= result < errors.size
+
+  mean = mean_of(errors)
+  if (errors[wanted] - mean).length() > max_angle { return wanted }
+  errors.find_min_by(error => (error - mean).length_squared()) else never
+}
+
+fn mean_of(errors: [Vec3]) -> Vec3 {
+  var total = Vec3.zero()
+  for error in errors { total = total + error }
+  total / F64(errors.size)
 }
 
 fn path_of(samples: [Knot]) -> List<Point> {

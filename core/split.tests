@@ -28,5 +28,5 @@ test "a shaky span is split between its peaks" {
 
 test "a lopsided shake is split halfway between its peaks, and not at its mean" {
   readings = [0.0, 0.008, 0.008, -0.008, 0.003]
-  expect split_of(18, index => readings[index % 5]) % 5 == 0
+  expect split_of(each(16..=20), index => readings[index % 5]) % 5 == 0
 }
