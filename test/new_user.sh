@@ -17,18 +17,19 @@ fi
 
 rm -f src/main.tests
 
-# Takes the example's number, and some words that it should print.
-run_example() {
-  awk -v wanted="$1" '/^```/ { inside = $0 == "```stet" && ++seen == wanted; next } inside' \
-    "$package/README.md" >src/main.stet
-  stet prove
-  stet run src/main.stet | grep "$2"
+# Prints one of README.md's blocks, given its language and its number among those.
+block() {
+  awk -v fence='```'"$1" -v wanted="$2" \
+    '/^```/ { inside = $0 == fence && ++seen == wanted; next } inside' "$package/README.md"
 }
 
-run_example 1 'keys are enough'
-run_example 2 'leans by 0.0 degrees'
-run_example 3 '21 keys, 30 seconds apart'
-run_example 4 '2, 5, 3] keys'
+# Each example has to print just what the README shows.
+for example in 1 2 3 4; do
+  block stet "$example" >src/main.stet
+  stet prove
+  stet run src/main.stet >../printed
+  block text "$example" | diff - ../printed
+done
 
 # Each of a caller's mistakes panics.
 cat >src/main.stet <<'END'
