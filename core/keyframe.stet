@@ -80,7 +80,8 @@ pub spec fn knot_at(keys: [Keyframe], horizon: Horizon?, index: Int) -> Knot? {
   knot_of(keys.map(standardize), horizon, index)
 }
 
-// The limits are written out again here and below, so that a changed constant breaks the proof.
+// The limits are written out again here and in the three functions below, so that a changed
+// constant breaks the proof.
 spec fn knot_of(standardized: [Keyframe?], horizon: Horizon?, index: Int) -> Knot? {
   require 0 <= index < standardized.size
 

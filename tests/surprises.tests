@@ -1,4 +1,5 @@
-// Answers that follow from the rules, but would surprise a user. Angles are in degrees.
+// Answers that follow from the rules, but would surprise a user, as README.md warns. Angles are in
+// degrees.
 import turnpath { Curve, Keyframe, Quat }
 import vectors { vec3 }
 import /test/support/recordings { record, thin }
