@@ -213,6 +213,7 @@ pub proof fn steps_meet_at_one_velocity(keys: [Keyframe], index: Int) {
     and pieces[index].path is :free(after)
     and any velocity: rotation.Vec3 { before.arrives_at(velocity) and after.leaves_at(velocity) }
 
+  // This lemma says which velocity that is.
   curve.shares_a_velocity(Curve.new(keys), keyframe.to_knots(keys, none), index)
 }
 

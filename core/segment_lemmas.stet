@@ -50,7 +50,7 @@ proof fn no_slope_is_rest(segment: Segment, time: F64) {
   (swaying, factor) = (slopes.1 + sway.cross(slopes.1), 2.0 / (1.0 + sway.length_squared()))
   zeros.multiplied(slopes.1, sway)
   zeros.added(slopes.1, sway.cross(slopes.1))
-  zeros.scaled(swaying, factor)
+  zeros.scaled(swaying, factor)  // So the sway adds nothing to the velocity.
 
   stepping = segment.step.slope_at(progress) * slopes.0
   from_step = gibbs_rotation(sway).rotate(stepping)

@@ -42,8 +42,6 @@ fn Selection.drop_one(edit self, start: Int, edit spans: Worklist) -> Int? {
 
   var key = start
   for _ in 0..@keys.end() {
-    invariant @keys.is_kept == old @keys.is_kept and spans.is_queued.size == @keys.end()
-
     key = @next_candidate(key)
     if key == @keys.end() { break }
     if @try_dropping(key, 1, edit spans) is some(resume) { return resume }

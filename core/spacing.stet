@@ -1,6 +1,6 @@
 // Places the search's first keys, as far apart as the longest gap allows.
 import ./keyframe
-import ./request { Request, is_required, split_keeps_gap }
+import ./request { Request, is_required }
 import ./shake
 import ./span { Span, error_at }
 
@@ -18,12 +18,7 @@ pub fn key_after(request: Request, last: Int, excesses: [F64]?) -> Int {
   known = excesses else return latest
   if is_required(request.samples, latest) { return latest }
 
-  key = off_the_peaks(request, last, latest, known)
-  if key < latest {
-    proof split_keeps_gap(request, last, key, latest)
-  }
-
-  key
+  off_the_peaks(request, last, latest, known)
 }
 
 // Returns the next required sample, or else the last within the gap. Where even the next sample is

@@ -113,10 +113,10 @@ fn marked_indexes(marks: [Bool]) -> List<Int> {
   var indexes = List<Int>()
   for index, is_marked in marks {
     invariant every i in 0..marks.size { indexes.has(i) == (i < index and marks[i]) }
-    invariant every i in 1..indexes.size { are_neighbors(marks, indexes[i - 1], indexes[i]) }
 
+    // No mark has been skipped, either between the indexes or after them.
+    invariant every i in 1..indexes.size { are_neighbors(marks, indexes[i - 1], indexes[i]) }
     invariant every i in (indexes.last() else -1) + 1..index { not marks[i] }
-    invariant if index > 0 and marks[0] { indexes.first() == 0 }
 
     if is_marked { indexes.push(index) }
   }

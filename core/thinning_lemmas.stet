@@ -35,7 +35,6 @@ proof fn kept_keys_make_the_same_knots(
       prove identical(keyframe.knot_at(samples, horizon, kept[i] - 1), knots[kept[i] - 1])
       prove identical(keyframe.knot_at(samples, horizon, kept[i]), knots[kept[i]])
       prove knots[kept[i - 1]].time <= knots[kept[i] - 1].time
-      prove kept[i - 1] == kept[i] - 1 or not is_required(knots, kept[i] - 1)
       keyframe.knot_survives_a_wider_gap(samples, horizon, kept[i], pick(samples, kept), i)
     }
   }
