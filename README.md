@@ -156,7 +156,8 @@ These hold with or without a horizon or a longest gap.
 - **A quaternion's sign never matters.** Negating any of them gives the same curve, bit for bit, or
   the same refusal. Thinning keeps the same samples, too.
 - **Keys are refused only for the reasons under "Which keys are accepted", and always for those.**
-  The error names the first key at fault. Thinning refuses the same lists, with the same error.
+  The error names the first key at fault. Thinning refuses the same lists, with the same error. Of
+  a `turn_axis`, the proof only says that it can be scaled to unit length, and not which ones can.
 
 ### Proved in part
 The proofs in this table hold unless a number comes out as NaN. That none does is only tested, over

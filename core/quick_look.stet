@@ -58,6 +58,7 @@ pub fn QuickLook.seems_to_fit(self, span: Span, request: Request) -> Bool {
 
 // Remembers a miss that was overlooked, so that later looks try the same places.
 pub fn QuickLook.learn(edit self, miss: Miss) {
+  // These are indexes into a list, so they fit in a Size.
   proved require 0 <= miss.span.from < miss.worst < miss.span.to <= 1 << 56
 
   Miss { span, worst, .. } = miss

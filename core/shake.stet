@@ -14,8 +14,8 @@ import ./keyframe { Knot }
 import ./rotation { Vec3 }
 
 // A block needs several cycles of the shake, but little of the move's own bending, so these are all
-// tried. Each is twice the last, so a block's halves have already been measured. In longer ones, a
-// sum of steps would drift from the orientation that it stands for.
+// tried. In longer ones, a sum of steps would drift from the orientation that it stands for. Each
+// is twice the last, so a block's halves have already been measured.
 const block_sizes = [8, 16, 32, 64, 128, 256, 512, 1024, 2048, 4096]
 
 // A shake is about as wide in each half of a block as in the whole, which a bend or a jolt isn't.
