@@ -23,8 +23,9 @@
 - A `turn_axis` without extra turns means nothing, and isn't checked.
 - With a horizon, a key that's meant to be right at a limit of 89 degrees, 1e-3 radians or 1e-6
   radians is accepted, because each allows 1e-13 radians for rounding.
-- With a horizon, changes of heading and pitch count as equal if they're within 1e-13 radians between
-  level keys. They get harder to tell apart as the bank grows, so that grows to 6e-12 at 89 degrees.
+- With a horizon, changes of heading and pitch count as equal if they're within 1e-13 radians
+  between level keys. They get harder to tell apart as the bank grows, so that allowance grows too,
+  to 6e-12 at 89 degrees.
 - With a horizon and a bank of more than about 78 degrees, rounding a key to four places can change
   its heading by 1e-3 radians, and so direct extra turns that have no `turn_axis`.
 - With a horizon, a step that's so brief that an angle's change is lost in rounding is a pause for

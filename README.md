@@ -142,7 +142,8 @@ on examples and on many generated keys.
 
 **The proofs take the package's geometry on trust.** It's only tested that the package reads your
 quaternions, axes and horizon as you meant them, measures angles rightly, and turns a step's
-progress into the right orientation. Thinning's measure of an angle is tested to about 1e-14 radians.
+progress into the right orientation. Thinning's measure of an angle is tested to about 1e-14
+radians.
 
 ### Proved
 These hold with or without a horizon or a longest gap.
@@ -215,7 +216,8 @@ A list is accepted if all of these hold. Keys are never sorted or merged for you
 - If a key has extra turns and a `turn_axis`, that axis is finite, and isn't zero. With a horizon,
   it's also within 1e-6 radians of up or down.
 - If a key has extra turns and no `turn_axis`, its step is at least 1e-3 radians (0.057 degrees),
-  since a smaller one could be just rounding. With a horizon, its heading has to change by that much.
+  since a smaller one could be just rounding. With a horizon, its heading has to change by that
+  much.
 - With a horizon, no key is banked by more than 89 degrees either way.
 
 ### How the curve moves
@@ -277,8 +279,8 @@ On one core, a million keys take about 0.3 s to build, and a million lookups in 
 Thinning a million samples takes about 3 s, whether the gap is short or long, and can take four
 times that if the noise is right at the angle. With a horizon, each takes up to twice as long.
 
-A program that uses the package proves again that it can't panic, which adds up to a minute to its first
-`stet prove` or release.
+A program that uses the package proves again that it can't panic, which adds up to a minute to its
+first `stet prove` or release.
 
 ### Keeping a thinning call in a variable
 In Stet, a stored function has no optional arguments, so a plain `thinner = turnpath.thin` has to be
